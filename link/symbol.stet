@@ -1,0 +1,19 @@
+// What a fiber carries in one tick.
+
+// A symbol as an 8b/10b transceiver presents it: a byte, with bit 8 set if it's a control code.
+// Any value that isn't a byte or one of the constants below counts as damage.
+pub type Symbol = u16
+
+pub const idle: Symbol = 0x1bc           // K28.5
+pub const packet_start: Symbol = 0x1fb   // K27.7
+pub const packet_end: Symbol = 0x1fd     // K29.7
+pub const trigger_start: Symbol = 0x15c  // K28.2
+pub const trigger_end: Symbol = 0x1f7    // K23.7
+
+// Stands for a symbol that couldn't be decoded.
+pub const garbled: Symbol = 0x1fe  // K30.7
+
+// Stands for a tick in which the transceiver saw no light.
+pub const dark: Symbol = 0x200
+
+pub fn is_byte(symbol: Symbol) -> Bool { symbol <= 0xff }
