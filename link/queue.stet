@@ -1,0 +1,52 @@
+// Symbols that are waiting for the fiber, in memory that's allocated once.
+
+import ./symbol { Symbol }
+
+// There are twice as many slots as the capacity, so that symbols seldom have to move to the front.
+pub type Queue { slots: List<Symbol>, start: Size, end: Size, pub readonly capacity: Size }
+  claim @start <= @end <= @slots.size and @end - @start <= @capacity <= @slots.size
+
+pub fn Queue.new(capacity: Size) -> Queue {
+  claim result.waiting().is_empty() and result.capacity == capacity
+
+  Queue { slots: List.filled(2 * capacity, Symbol(0)), start: 0, end: 0, capacity }
+}
+
+// Returns the symbols in the order that they'll leave.
+pub fn Queue.waiting(self) -> [Symbol] { @slots[@start..@end] }
+
+pub fn Queue.size(self) -> Int { @end - @start }
+
+pub fn Queue.room(self) -> Int { @capacity - @size() }
+
+pub fn Queue.push(edit self, symbols: [Symbol]) {
+  require symbols.size <= @room()
+
+  claim @waiting() == (old self).waiting() + symbols and @capacity == old @capacity
+
+  @make_space(symbols.size)
+  @slots[@end..@end + symbols.size].copy_from(symbols)
+  @end += symbols.size
+}
+
+// Moves as many symbols as fit to the front of the output, and returns how many that was.
+pub fn Queue.drain(edit self, edit output: [Symbol]) -> Size {
+  claim result == min(output.size, (old self).size()) and @capacity == old @capacity
+  claim output[..result] == (old self).waiting()[..result]
+  claim @waiting() == (old self).waiting()[result..]
+
+  count = min(output.size, @size())
+  output[..count].copy_from(@waiting()[..count])
+  @start += count
+  count
+}
+
+fn Queue.make_space(edit self, count: Size) {
+  claim @waiting() == (old self).waiting() and @capacity == old @capacity
+  claim if count <= @room() { @end + count <= @slots.size }
+
+  if @end + count <= @slots.size { return }
+  @slots.copy_items(@start, 0, @end - @start)
+  @end -= @start
+  @start = 0
+}
