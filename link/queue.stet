@@ -29,6 +29,16 @@ pub fn Queue.push(edit self, symbols: [Symbol]) {
   @end += symbols.size
 }
 
+pub fn Queue.push_bytes(edit self, bytes: [u8]) {
+  require bytes.size <= @room()
+
+  claim @waiting() == (old self).waiting() + symbol.of_bytes(bytes) and @capacity == old @capacity
+
+  @make_space(bytes.size)
+  symbol.from_bytes(bytes, edit @slots[@end..@end + bytes.size])
+  @end += bytes.size
+}
+
 // Moves as many symbols as fit to the front of the output, and returns how many that was.
 pub fn Queue.drain(edit self, edit output: [Symbol]) -> Size {
   claim result == min(output.size, (old self).size()) and @capacity == old @capacity

@@ -1,5 +1,6 @@
 // The root of the tree, which decides what goes on the fiber in each tick.
 
+import ./packet { Address }
 import ./queue { Queue }
 import ./symbol { Symbol, idle }
 import ./timing { Delay }
@@ -12,6 +13,7 @@ pub type Source {
   // The tick of the next symbol to be transmitted, counted from 0.
   pub readonly now: Int,
   triggers: Queue,
+  packets: Queue,
 }
   claim @triggers.capacity == 4 * frame_size
 
@@ -22,8 +24,26 @@ TooDense is Shown {
   fn text(self) -> Text { "no trigger can meet the fixed delay until tick {@retry_at}" }
 }
 
-pub fn Source.new(delay: Delay) -> Source {
-  Source { delay, now: 0, triggers: Queue(queue_depth * frame_size) }
+// A packet was refused. If the buffer is only `full`, it will fit once more has been transmitted.
+pub type NoRoom = full | larger_than_buffer
+
+NoRoom is Shown {
+  fn text(self) -> Text {
+    match self {
+      :full => "the packet buffer is full for now"
+      :larger_than_buffer => "the packet is larger than the source's buffer_size"
+    }
+  }
+}
+
+// `buffer_size` is the room, in bytes, for packets that wait for the fiber. One packet can fill it.
+pub fn Source.new(delay: Delay, buffer_size: u32 = packet.default_buffer_size) -> Source {
+  Source {
+    delay,
+    now: 0,
+    triggers: Queue(queue_depth * frame_size),
+    packets: Queue(Int(buffer_size) + packet.overhead),
+  }
 }
 
 // Offers a trigger at the current tick, and returns the tick at which the heads will fire it.
@@ -39,6 +59,7 @@ pub fn Source.trigger(edit self, code: u8) -> Int fails TooDense {
       and @triggers.waiting() == ahead + trigger.encode(Trigger { code, wait: ahead.size })[..]
   }
 
+  claim identical(@packets, old @packets)
   claim never allocates
 
   backlog = @triggers.size()
@@ -47,11 +68,38 @@ pub fn Source.trigger(edit self, code: u8) -> Int fails TooDense {
   @now + @delay
 }
 
-// Writes the symbols of the next ticks, one for each place in the output.
-pub fn Source.transmit(edit self, edit output: [Symbol]) {
+// Queues a packet for one head, behind those that were sent before it.
+pub fn Source.send(edit self, to: Address, payload: [u8]) fails NoRoom {
+  claim if fails { identical(self, old self) }
+  claim if succeeds {
+    @packets.waiting() == (old @packets).waiting() + packet.framed(to, :bulk, payload)
+  }
+
+  claim identical(@triggers, old @triggers)
   claim never allocates
 
-  frames = @triggers.drain(edit output)
-  output[frames..].fill(idle)
+  needed = payload.size + packet.overhead
+  if needed > @packets.capacity { fail :larger_than_buffer }
+  if needed > @packets.room() { fail :full }
+  packet.write(edit @packets, to, :bulk, payload)
+}
+
+// Writes the symbols of the next ticks, one for each place in the output.
+pub fn Source.transmit(edit self, edit output: [Symbol]) {
+  spec frames = (old @triggers).waiting()
+  spec bulk = (old @packets).waiting()
+  spec frames_end = min(frames.size, output.size)
+  spec bulk_end = min(frames.size + bulk.size, output.size)
+
+  // Triggers leave first, and then the packets go on from just where they had stopped.
+  claim output[..frames_end] + @triggers.waiting() == frames
+  claim output[frames_end..bulk_end] + @packets.waiting() == bulk
+  claim every at in bulk_end..output.size { output[at] == idle }
+  claim @now == old @now + output.size
+  claim never allocates
+
+  urgent = @triggers.drain(edit output)
+  ordinary = @packets.drain(edit output[urgent..])
+  output[urgent + ordinary..].fill(idle)
   @now += output.size
 }

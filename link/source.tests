@@ -36,3 +36,29 @@ test "a trigger every five ticks never waits" {
     expect source.next(5) == frame(u8(code), 0)
   }
 }
+
+test "a packet's format" {
+  var source = Source(100)
+  source.send(0x0102, "hi")
+  expect source.next(12) == [0x1fb, 1, 2, 0, 'h', 'i', 0x08, 0x94, 0xf8, 0xc6, 0x1fd, idle]
+}
+
+test "a trigger goes between any two symbols of a packet, which then resumes" {
+  var source = Source(100), undisturbed = Source(100)
+  source.send(7, "nozzle")
+  undisturbed.send(7, "nozzle")
+  at = each(0..=15)
+  expect source.next(at) == undisturbed.next(at)
+  _ = source.trigger(9)
+  expect source.next(25) == frame(9, 0) + undisturbed.next(20)
+}
+
+test "a packet is refused until there's room for it" {
+  var source = Source(100, buffer_size: 12)
+  expect source.send(7, "thirteen long") fails :larger_than_buffer
+  source.send(7, "twelve bytes")
+  _ = source.next(9)
+  expect source.send(7, "a") fails :full
+  _ = source.next(1)
+  expect source.send(7, "a") succeeds
+}

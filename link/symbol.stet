@@ -17,3 +17,13 @@ pub const garbled: Symbol = 0x1fe  // K30.7
 pub const dark: Symbol = 0x200
 
 pub fn is_byte(symbol: Symbol) -> Bool { symbol <= 0xff }
+
+pub spec fn of_bytes(bytes: [u8]) -> [Symbol] { bytes.map(byte => Symbol(byte)) }
+
+pub simd fn from_bytes(bytes: [u8], edit symbols: [Symbol]) {
+  require symbols.size == bytes.size
+
+  claim symbols == of_bytes(bytes)
+
+  for at, byte in bytes { symbols[at] = byte }
+}
