@@ -53,3 +53,13 @@ fn closing(address: Address, channel: Channel, payload: [u8]) -> [Symbol; 5] {
   bytes = crc.crc32c(crc.crc32c(0, header(address, channel)), payload).le_bytes()
   [bytes[0], bytes[1], bytes[2], bytes[3], packet_end]
 }
+
+// `bytes` are those that came between a packet's start and its end.
+pub fn address_of(bytes: [u8]) -> Address? { bytes.be16(0) }
+
+// Returns none if the bytes aren't those of an intact packet.
+pub fn check(bytes: [u8]) -> Channel? {
+  end = bytes.size - checksum_size
+  if end < header_size or bytes.le32(end) != crc.crc32c(0, bytes[..end]) { return none }
+  try Channel.all.get(bytes[address_size])
+}

@@ -1,11 +1,9 @@
+import ./wire { frame }
+
 fn Source.next(edit self, ticks: Size) -> List<Symbol> {
   var output = List.filled(ticks, Symbol(0))
   @transmit(edit output)
   output
-}
-
-fn frame(code: u8, wait: trigger.Wait) -> List<Symbol> {
-  trigger.encode(Trigger { code, wait }).list()
 }
 
 test "each trigger is tagged with how long it waited" {

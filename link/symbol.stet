@@ -27,3 +27,34 @@ pub simd fn from_bytes(bytes: [u8], edit symbols: [Symbol]) {
 
   for at, byte in bytes { symbols[at] = byte }
 }
+
+// Copies symbols for as long as they're bytes and there's room, and returns how many it copied.
+pub simd fn copy_leading_bytes(symbols: [Symbol], edit bytes: [u8]) -> Size {
+  claim result <= symbols.size and result <= bytes.size
+
+  count = count_until(symbols.first_items(bytes.size), next => not is_byte(next))
+  for at in 0..count { bytes[at] = u8.wrap(symbols[at]) }
+  count
+}
+
+// Returns how many symbols come before the first `a` or `b`, which is all of them if there's none.
+pub simd fn count_before(symbols: [Symbol], a: Symbol, b: Symbol) -> Size {
+  claim result <= symbols.size
+
+  count_until(symbols, next => (next == a) | (next == b))
+}
+
+// Returns how many symbols at the front are `repeated`.
+pub simd fn count_leading(symbols: [Symbol], repeated: Symbol) -> Size {
+  claim result <= symbols.size
+
+  count_until(symbols, next => next != repeated)
+}
+
+inline fn count_until(symbols: [Symbol], stops: pure fn(Symbol) -> Bool) -> Size {
+  for at, next in symbols {
+    if stops(next) { return at }
+  }
+
+  symbols.size
+}
