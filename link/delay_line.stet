@@ -1,0 +1,39 @@
+// Gives back each symbol a fixed number of ticks after it went in, as a spool of fiber does.
+
+import ./symbol { Symbol, dark }
+
+// The first `length` slots are a ring, in which `oldest` is the next symbol to come out.
+pub type DelayLine { slots: List<Symbol>, pub readonly length: Size, oldest: Size }
+  claim @oldest <= @length <= @slots.size
+
+// A new line is dark until its first symbol has come through.
+pub fn DelayLine.new(length: Size) -> DelayLine {
+  DelayLine { slots: List.filled(length, dark), length, oldest: 0 }
+}
+
+pub fn DelayLine.max_length(self) -> Size { @slots.size }
+
+// Changes the length, and forgets the symbols that were on their way.
+pub fn DelayLine.reset(edit self, length: Size) {
+  require length <= @max_length()
+
+  @slots[..length].fill(dark)
+  (@length, @oldest) = (length, 0)
+}
+
+// Puts in the input, and visits as many symbols that come out, in pieces that may be empty.
+pub inline fn DelayLine.pass(edit self, input: [Symbol], visit: fn([Symbol])) {
+  // If the input is longer than the line, its front comes out without being stored.
+  stored = min(input.size, @length)
+  direct = input.size - stored
+  before_wrap = min(stored, @length - @oldest)
+  after_wrap = stored - before_wrap
+
+  visit(@slots[@oldest..@oldest + before_wrap])
+  visit(@slots[..after_wrap])
+  visit(input[..direct])
+
+  @slots[@oldest..@oldest + before_wrap].copy_from(input[direct..direct + before_wrap])
+  @slots[..after_wrap].copy_from(input[direct + before_wrap..])
+  @oldest = if after_wrap > 0 { after_wrap } else { @oldest + before_wrap }
+}
