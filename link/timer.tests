@@ -1,5 +1,5 @@
 import ./trigger { Wait }
-import ./wire { frame }
+import ./wire { frame, quiet }
 
 fn verdicts(line: [Symbol], block_size: Int = 1000) -> List<(Int, Verdict)> {
   var timer = Timer(), seen = List<(Int, Verdict)>(), start = 0
@@ -11,11 +11,11 @@ fn verdicts(line: [Symbol], block_size: Int = 1000) -> List<(Int, Verdict)> {
   seen
 }
 
-const rest = List.filled(20, idle)
+const rest = quiet(20)
 
 test "a trigger fires 19 ticks after it was offered, however long it waited" {
   wait = each(0..=15)
-  expect verdicts(List.filled(wait, idle) + frame(9, wait) + rest) == [(19, :fired(9))]
+  expect verdicts(quiet(wait) + frame(9, wait) + rest) == [(19, :fired(9))]
 }
 
 test "a full queue fires in the order that it was offered" {

@@ -1,0 +1,136 @@
+// A leaf of the tree, which fires triggers and receives packets.
+//
+//   fiber ──┬── pad ── timer ──▶ triggers
+//           └── reader ────────▶ packets, and the messages that set the pad
+
+import ./delay_line { DelayLine }
+import ./message { Message }
+import ./packet { Address }
+import ./queue { Queue }
+import ./reader { Flaw, Found, Reader }
+import ./symbol { Symbol, idle }
+import ./timer { Timer }
+import ./timing { Ticks, max_ticks }
+
+pub type Event =
+  | fired(u8)
+  | trigger_rejected
+  | packet([u8])
+  | packet_dropped(Flaw)
+  | calibrated(Ticks)
+  | calibration_lost
+
+pub type Head {
+  // The tick of the next symbol to arrive, counted from 0.
+  pub readonly now: Int = 0,
+  pub readonly is_calibrated: Bool = false,
+  pad: DelayLine,
+  timer: Timer = Timer(),
+  reader: Reader,
+  answers: Queue,
+
+  // The serial number of the last probe, unless the light has gone out since.
+  probed: u32? = none,
+}
+
+// `max_pad` costs two bytes for each tick, and a head never needs more than the source's delay.
+// `buffer_size` is the largest payload that it can receive, and is raised to fit a message.
+pub fn Head.new(
+  address: Address,
+  max_pad: Ticks = max_ticks,
+  buffer_size: u32 = packet.default_buffer_size,
+) -> Head {
+  claim not result.is_calibrated
+
+  Head {
+    pad: DelayLine(max_pad),
+    reader: Reader(address, max(buffer_size, message.size)),
+    answers: Queue(message.framed_size),
+  }
+}
+
+// Takes the symbols that arrived in the next ticks, and writes those that the head sends back in
+// the same ticks. Events are reported in order, each with its tick.
+pub fn Head.run(edit self, input: [Symbol], edit output: [Symbol], report: fn(Int, Event)) {
+  require output.size == input.size
+
+  // Whatever the reader finds may change the pad or call for an answer, so the rest of the head is
+  // brought up to that tick first.
+  var at: Size = 0
+  while at < input.size {
+    (count, found) = @reader.scan(input[at..])
+    @fire_triggers(input[at..at + count], report)
+    answered = @answers.drain(edit output[at..at + count])
+    output[at + answered..at + count].fill(idle)
+    at += count
+    @now += count
+    if found is some(finding) { @handle(finding, report) }
+  }
+}
+
+fn Head.fire_triggers(edit self, input: [Symbol], report: fn(Int, Event)) {
+  if not @is_calibrated { return }
+  var start = @now
+  @pad.pass(input, piece => {
+    @timer.run(piece, (at, verdict) => match verdict {
+      :fired(code) => report(start + at, :fired(code))
+      :rejected => report(start + at, :trigger_rejected)
+    })
+
+    start += piece.size
+  })
+}
+
+fn Head.handle(edit self, found: Found, report: fn(Int, Event)) {
+  tick = @now - 1
+  match found {
+    :packet(:bulk) => report(tick, :packet(@reader.payload()))
+    :dropped(flaw) => report(tick, :packet_dropped(flaw))
+    :packet(:calibration) => {
+      order = message.decode(@reader.payload()) else return report(tick, :packet_dropped(:damaged))
+      @obey(order, event => report(tick, event))
+    }
+
+    // The fiber may be another length when the light comes back.
+    :darkness => {
+      @probed = none
+      @clear_pad(event => report(tick, event))
+    }
+  }
+}
+
+fn Head.obey(edit self, order: Message, report: fn(Event)) {
+  answer: message.Kind = match order.kind {
+    :probe => {
+      @probed = order.serial
+      :echo
+    }
+
+    // This pad was measured before the light went out.
+    :set_pad if @probed != order.serial => return
+    :set_pad if order.pad <= @pad.max_length() => {
+      @set_pad(order.pad, report)
+      :pad_is_set
+    }
+    :set_pad | :clear_pad => {
+      @clear_pad(report)
+      :pad_is_clear
+    }
+    :echo | :pad_is_set | :pad_is_clear => return
+  }
+
+  message.write(edit @answers, @reader.address, Message { kind: answer, serial: order.serial })
+}
+
+fn Head.set_pad(edit self, ticks: Ticks, report: fn(Event)) {
+  // A calibration that finds no change mustn't lose the triggers that are on their way.
+  if @is_calibrated and @pad.length == ticks { return }
+  @pad.reset(ticks)
+  @timer = Timer()
+  @is_calibrated = true
+  report(:calibrated(ticks))
+}
+
+fn Head.clear_pad(edit self, report: fn(Event)) {
+  if replace(edit @is_calibrated, false) { report(:calibration_lost) }
+}
