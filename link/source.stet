@@ -1,9 +1,11 @@
 // The root of the tree, which decides what goes on the fiber in each tick.
 
+import ./calibrator { Calibrator, Outcome }
+import ./message
 import ./packet { Address }
 import ./queue { Queue }
 import ./symbol { Symbol, idle }
-import ./timing { Delay }
+import ./timing { Delay, Ticks, max_ticks }
 import ./trigger { Trigger, frame_size, max_wait, queue_depth }
 
 pub type Source {
@@ -12,8 +14,14 @@ pub type Source {
 
   // The tick of the next symbol to be transmitted, counted from 0.
   pub readonly now: Int,
+
+  // The tick of the next symbol to come back.
+  heard: Int,
   triggers: Queue,
+
+  // This keeps room for one calibration message, which `send` can't take.
   packets: Queue,
+  calibrator: Calibrator,
 }
   claim @triggers.capacity == 4 * frame_size
 
@@ -36,13 +44,27 @@ NoRoom is Shown {
   }
 }
 
+// Another head is still being calibrated.
+pub data Busy {}
+
+Busy is Shown {
+  fn text(self) -> Text { "a calibration is already under way" }
+}
+
 // `buffer_size` is the room, in bytes, for packets that wait for the fiber. One packet can fill it.
-pub fn Source.new(delay: Delay, buffer_size: u32 = packet.default_buffer_size) -> Source {
+// `reach` is the longest path from which a calibration waits for an answer.
+pub fn Source.new(
+  delay: Delay,
+  buffer_size: u32 = packet.default_buffer_size,
+  reach: Ticks = max_ticks,
+) -> Source {
   Source {
     delay,
     now: 0,
+    heard: 0,
     triggers: Queue(queue_depth * frame_size),
-    packets: Queue(Int(buffer_size) + packet.overhead),
+    packets: Queue(Int(buffer_size) + packet.overhead + message.framed_size),
+    calibrator: Calibrator(delay, reach),
   }
 }
 
@@ -78,7 +100,7 @@ pub fn Source.send(edit self, to: Address, payload: [u8]) fails NoRoom {
   claim identical(@triggers, old @triggers)
   claim never allocates
 
-  needed = payload.size + packet.overhead
+  needed = payload.size + packet.overhead + message.framed_size
   if needed > @packets.capacity { fail :larger_than_buffer }
   if needed > @packets.room() { fail :full }
   packet.write(edit @packets, to, :bulk, payload)
@@ -101,5 +123,26 @@ pub fn Source.transmit(edit self, edit output: [Symbol]) {
   urgent = @triggers.drain(edit output)
   ordinary = @packets.drain(edit output[urgent..])
   output[urgent + ordinary..].fill(idle)
+  @calibrator.note_sent(@now + urgent, ordinary)
   @now += output.size
 }
+
+// Takes the symbols that came back in all the ticks transmitted since the last call. If any were
+// left out, paths would be measured wrong, so that's a panic.
+pub fn Source.listen(edit self, input: [Symbol]) {
+  require input.size == @now - @heard
+
+  claim never allocates
+
+  @calibrator.listen(@heard, input, edit @packets)
+  @heard = @now
+}
+
+// Starts to measure and pad one head's branch. Triggers and packets can go on meanwhile.
+pub fn Source.calibrate(edit self, head: Address) fails Busy {
+  if @calibrator.is_busy() { fail Busy {} }
+  @calibrator.start(head, edit @packets)
+}
+
+// Returns how the latest calibration ended, or none if it hasn't.
+pub fn Source.outcome(self) -> Outcome? { @calibrator.outcome() }

@@ -1,4 +1,5 @@
-import ./wire { frame }
+import ./calibrator { Branch }
+import ./wire { frame, quiet, said }
 
 fn Source.next(edit self, ticks: Size) -> List<Symbol> {
   var output = List.filled(ticks, Symbol(0))
@@ -59,4 +60,55 @@ test "a packet is refused until there's room for it" {
   expect source.send(7, "a") fails :full
   _ = source.next(1)
   expect source.send(7, "a") succeeds
+}
+
+// Plays the head's part: expects a message, and answers it after a round trip.
+fn Source.exchange(edit self, expected: [Symbol], round_trip: Size, answer: [Symbol]) {
+  expect @next(32 + round_trip)[..16] == expected
+  @listen(quiet(16 + round_trip) + answer.list())
+}
+
+test "a path is half the round trip, and its pad is the rest of the delay" {
+  var source = Source(100)
+  (path, pad) = each((0, 81), (30, 51), (81, 0))
+  source.calibrate(7)
+  source.exchange(said(:probe), 2 * path, said(:echo))
+  expect source.outcome() is none
+  expect source.calibrate(8) fails Busy {}
+  source.exchange(said(:set_pad, 1, u16(pad)), 2 * path, said(:pad_is_set))
+  expect source.outcome() == :calibrated(Branch { path, pad })
+}
+
+test "a head that can't fire on time is told to clear its pad" {
+  var source = Source(100)
+  (round_trip, outcome) = each((164, Outcome.too_far(82)), (61, Outcome.asymmetric))
+  source.calibrate(7)
+  source.exchange(said(:probe), round_trip, said(:echo))
+  source.exchange(said(:clear_pad), round_trip, said(:pad_is_clear))
+  expect source.outcome() == outcome
+}
+
+test "an echo from beyond the reach is no answer" {
+  var source = Source(100, reach: 30)
+  round_trip = each(60, 61)
+  source.calibrate(7)
+  source.exchange(said(:probe), round_trip, said(:echo))
+  expect (source.outcome() == :no_answer) == (round_trip == 61)
+}
+
+test "a late echo or a reflected probe isn't taken for the echo" {
+  var source = Source(100, reach: 30)
+  source.calibrate(7)
+  source.exchange(said(:probe, 1), 60, quiet(16))
+  source.calibrate(7)
+  source.exchange(said(:probe, 2), 10, each(said(:echo, 1), said(:probe, 2)))
+  source.exchange(quiet(16), 60, quiet(16))
+  expect source.outcome() == :no_answer
+}
+
+test "a full buffer still has room for a probe" {
+  var source = Source(100, buffer_size: 1)
+  source.send(7, "a")
+  source.calibrate(7)
+  expect source.next(26) == wire.framed(7, "a") + said(:probe)
 }

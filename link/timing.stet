@@ -16,3 +16,10 @@ pub const overhead = max_wait + frame_size - 1
 
 pub type Ticks = Int where 0 <= it <= max_ticks
 pub type Delay = Int where overhead <= it <= max_ticks
+
+// Returns the pad that brings a path up to the fixed delay, or none if the path is too long.
+pub fn pad_for(path: Ticks, delay: Delay) -> Ticks? {
+  claim if result is some(pad) { 19 + path + pad == delay } else { 19 + path > delay }
+
+  Ticks.of(delay - overhead - path)
+}

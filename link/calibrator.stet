@@ -1,0 +1,132 @@
+// The source's side of calibration. It times a probe and its echo to find a head's path, and then
+// tells the head what pad to use. Heads share the way back, so it deals with one at a time.
+
+import ./message { Kind, Message }
+import ./packet { Address }
+import ./queue { Queue }
+import ./reader { Reader }
+import ./symbol { Symbol }
+import ./timing { Delay, Ticks }
+
+// The ticks that a symbol takes to reach a head, and those that the head has to add.
+pub data Branch { path: Ticks, pad: Ticks }
+
+pub type Outcome =
+  | calibrated(Branch)
+
+  // The path is too long for the fixed delay, so the head won't fire.
+  | too_far(Ticks)
+
+  // The pad is more than the head's max_pad, so it won't fire.
+  | too_near(Branch)
+
+  // The round trip can't be split into two equal paths, so the head won't fire.
+  | asymmetric
+
+  // The head is absent or out of reach, or a message was lost. It may or may not be calibrated.
+  | no_answer
+
+// While `ordering`, the outcome stands if the head confirms it.
+type Stage = resting | probing | ordering(Outcome) | done(Outcome)
+
+pub type Calibrator {
+  delay: Delay,
+  reach: Ticks,
+  reader: Reader,
+  stage: Stage = :resting,
+
+  // This tells the answers of the current calibration from late ones.
+  serial: u32 = 0,
+
+  // How many symbols of the packet queue have to leave before the latest message is out.
+  unsent: Size = 0,
+
+  // The tick on which that message's last symbol left. Timing from there means that neither the
+  // packets ahead of a probe nor the triggers inside it are counted as fiber.
+  sent_at: Int = 0,
+}
+
+pub fn Calibrator.new(delay: Delay, reach: Ticks) -> Calibrator {
+  Calibrator { delay, reach, reader: Reader(0, message.size) }
+}
+
+pub fn Calibrator.is_busy(self) -> Bool { @stage is :probing | :ordering(_) }
+
+pub fn Calibrator.outcome(self) -> Outcome? {
+  if @stage is :done(outcome) { outcome } else { none }
+}
+
+pub fn Calibrator.start(edit self, head: Address, edit packets: Queue) {
+  require not @is_busy()
+
+  @reader = Reader(head, message.size)
+  @serial = @serial +% 1
+  @stage = :probing
+  @send(:probe, 0, edit packets)
+}
+
+// Notes that `count` symbols of the packet queue have left, the first of them on the tick `start`.
+pub fn Calibrator.note_sent(edit self, start: Int, count: Size) {
+  if 0 < @unsent <= count { @sent_at = start + @unsent - 1 }
+  @unsent -= min(@unsent, count)
+}
+
+// Takes the symbols that came back, the first of them on the tick `start`.
+pub fn Calibrator.listen(edit self, start: Int, input: [Symbol], edit packets: Queue) {
+  var at: Size = 0
+  while at < input.size and @is_busy() {
+    (count, found) = @reader.scan(input[at..])
+    at += count
+    if found is some(:packet(:calibration)) and message.decode(@reader.payload()) is some(answer) {
+      @hear(answer, start + at - 1, edit packets)
+    }
+  }
+
+  is_overdue = @unsent == 0 and @round_trip(start + input.size) > 2 * @reach
+  if @is_busy() and is_overdue { @stage = :done(:no_answer) }
+}
+
+// The ticks spent on the path, there and back, if the answer's last symbol comes on this tick. A
+// head begins its answer on the tick after a message ends.
+fn Calibrator.round_trip(self, tick: Int) -> Int { tick - @sent_at - message.framed_size }
+
+fn Calibrator.hear(edit self, answer: Message, tick: Int, edit packets: Queue) {
+  round_trip = @round_trip(tick)
+  if answer.serial != @serial or @unsent > 0 or not 0 <= round_trip <= 2 * @reach { return }
+  match (@stage, answer.kind) {
+    (:probing, :echo) => @order(judge(round_trip, @delay), edit packets)
+    (:ordering(:calibrated(branch)), :pad_is_set) => @stage = :done(:calibrated(branch))
+    (:ordering(:calibrated(branch)), :pad_is_clear) => @stage = :done(:too_near(branch))
+    (:ordering(refusal), :pad_is_clear) => @stage = :done(refusal)
+    else => {}
+  }
+}
+
+fn judge(round_trip: Size, delay: Delay) -> Outcome {
+  require round_trip <= 2 * timing.max_ticks
+
+  claim (result is :calibrated(_)) == (round_trip % 2 == 0 and 19 + round_trip / 2 <= delay)
+  claim if result is :calibrated(branch) {
+    2 * branch.path == round_trip and 19 + branch.path + branch.pad == delay
+  }
+
+  if round_trip % 2 != 0 { return :asymmetric }
+  path = round_trip / 2
+  pad = timing.pad_for(path, delay) else return :too_far(path)
+  :calibrated(Branch { path, pad })
+}
+
+// A head that can't be calibrated is told so, since it may still have a pad from before.
+fn Calibrator.order(edit self, outcome: Outcome, edit packets: Queue) {
+  @stage = :ordering(outcome)
+  if outcome is :calibrated(branch) {
+    @send(:set_pad, branch.pad, edit packets)
+  } else {
+    @send(:clear_pad, 0, edit packets)
+  }
+}
+
+fn Calibrator.send(edit self, kind: Kind, pad: Ticks, edit packets: Queue) {
+  message.write(edit packets, @reader.address, Message { kind, serial: @serial, pad: u16(pad) })
+  @unsent = packets.size()
+}
