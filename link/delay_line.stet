@@ -37,3 +37,14 @@ pub inline fn DelayLine.pass(edit self, input: [Symbol], visit: fn([Symbol])) {
   @slots[..after_wrap].copy_from(input[direct + before_wrap..])
   @oldest = if after_wrap > 0 { after_wrap } else { @oldest + before_wrap }
 }
+
+// Puts in the input, and writes as many symbols that come out.
+pub fn DelayLine.carry(edit self, input: [Symbol], edit output: [Symbol]) {
+  require output.size == input.size
+
+  var at = 0
+  @pass(input, piece => {
+    output[at..at + piece.size].copy_from(piece)
+    at += piece.size
+  })
+}
