@@ -39,8 +39,8 @@ pub const overhead = timing.overhead
 pub type Symbol = symbol.Symbol
 
 // What a device sends when it has nothing to say.
-pub const idle: u16 = symbol.idle
+pub const idle: Symbol = symbol.idle
 
 // Give a device these for a tick with no light, and for one whose symbol couldn't be decoded.
-pub const dark: u16 = symbol.dark
-pub const garbled: u16 = symbol.garbled
+pub const dark: Symbol = symbol.dark
+pub const garbled: Symbol = symbol.garbled

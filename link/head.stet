@@ -49,6 +49,8 @@ pub fn Head.new(
   }
 }
 
+pub fn Head.address(self) -> Address { @reader.address }
+
 // Takes the symbols that arrived in the next ticks, and writes those that the head sends back in
 // the same ticks. Events are reported in order, each with its tick.
 pub fn Head.run(edit self, input: [Symbol], edit output: [Symbol], report: fn(Int, Event)) {

@@ -1,0 +1,64 @@
+import ./triglink { Branch, TooDense }
+
+data Plant { network: Network, hall: Node, cell: Node }
+
+// Head 1 is 5 ticks away, head 2 is 44 and head 3 is 81, which is as far as the delay allows.
+fn calibrated_plant() -> Plant {
+  var network = Network(Source(100, reach: 300))
+  hall = network.add_repeater(Repeater(4), 30)
+  cell = network.add_repeater(Repeater(0), 40, hall)
+  _ = network.add_head(Head(1, 100, 100), 5)
+  _ = network.add_head(Head(2, 100, 100), 10, hall)
+  _ = network.add_head(Head(3, 100, 100), 7, cell)
+  expect network.calibrate(1) == :calibrated(Branch { path: 5, pad: 76 })
+  expect network.calibrate(2) == :calibrated(Branch { path: 44, pad: 37 })
+  expect network.calibrate(3) == :calibrated(Branch { path: 81, pad: 0 })
+  Plant { network, hall, cell }
+}
+
+fn Network.offer(edit self, code: u8) -> Firing { Firing { tick: @source.trigger(code), code } }
+
+test "a trigger inside a packet fires everywhere at once" {
+  var network = calibrated_plant().network
+  network.source.send(2, [1, 2, 3])
+  network.run(each(0..=12))
+  shot = network.offer(9)
+  network.run(101)
+  expect network.take_activity(1) == Activity { fired: [shot] }
+  expect network.take_activity(2) == Activity { fired: [shot], packets: [[1, 2, 3]] }
+  expect network.take_activity(3) == Activity { fired: [shot] }
+}
+
+test "heads that can't be calibrated never fire" {
+  var network = calibrated_plant().network
+  _ = network.add_head(Head(4), 82)
+  _ = network.add_head(Head(5, max_pad: 79), 1)
+  _ = network.add_head(Head(6), 301)
+  expect network.add_head(Head(6), 1) fails AddressTaken { address: 6 }
+  expect network.calibrate(4) == :too_far(82)
+  expect network.calibrate(5) == :too_near(Branch { path: 1, pad: 80 })
+  expect network.calibrate(6) == :no_answer
+  expect network.calibrate(7) == :no_answer
+  _ = network.offer(9)
+  network.run(1000)
+  for address in 4..=6 { expect network.take_activity(u16(address)) == Activity {} }
+}
+
+test "the longest delay, with the longest and the shortest fiber" {
+  var network = Network(Source(65_535))
+  _ = network.add_head(Head(0), 1)
+  _ = network.add_head(Head(65_535), 65_516)
+  expect network.calibrate(0) == :calibrated(Branch { path: 1, pad: 65_515 })
+  expect network.calibrate(65_535) == :calibrated(Branch { path: 65_516, pad: 0 })
+
+  // This fills the near head's pad with triggers.
+  var shots = List<Firing>()
+  for number in 0..14_000 {
+    shots.push(network.offer(u8.wrap(number)))
+    network.run(5)
+  }
+
+  network.run(65_535)
+  expect network.take_activity(0) == Activity { fired: shots }
+  expect network.take_activity(65_535) == Activity { fired: shots }
+}
