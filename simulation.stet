@@ -10,6 +10,10 @@ import ./triglink { Address, Busy, Event, Head, Outcome, Repeater, Source, Symbo
 const block_size = 2048
 
 pub type Length = fiber.Length
+pub type Flips = fiber.Flips
+
+// `down` is away from the source.
+pub type Direction = down | up
 
 // A repeater or a head, and the fiber that leads to it. It's only valid in the network that made
 // it.
@@ -88,6 +92,31 @@ fn Network.connect(edit self, take device: Device, length: Length, behind: Node?
   Node { index: @stations.size - 1 }
 }
 
+// Both ends of the node's fiber go dark at once, and stay so until it's replaced.
+pub fn Network.cut_fiber(edit self, node: Node) { @stations[node.index].fiber.cut() }
+
+// The new fiber starts out dark, so the heads behind it lose their calibration.
+pub fn Network.replace_fiber(edit self, node: Node, length: Length) {
+  @stations[node.index].fiber = Fiber(length)
+}
+
+// Damages the symbol that will come out of the node's fiber on one of the source's ticks.
+pub fn Network.flip_bits(
+  edit self,
+  node: Node,
+  tick: Int,
+  flips: Flips,
+  direction: Direction = :down,
+) {
+  require tick >= @source.now
+
+  edit damaged = @stations[node.index].fiber
+  match direction {
+    :down => damaged.down.flip(tick, flips)
+    :up => damaged.up.flip(tick, flips)
+  }
+}
+
 // Runs the network until one head's calibration has ended.
 pub fn Network.calibrate(edit self, head: Address) -> Outcome fails Busy {
   @source.calibrate(head)
@@ -108,13 +137,18 @@ pub fn Network.run(edit self, ticks: Size) {
 }
 
 fn Network.run_block(edit self, ticks: Size) {
+  start = @source.now
   var arrived = [idle; block_size], leaving = [idle; block_size]
   for edit fork in @forks { fork.up[..ticks].fill(idle) }
 
   @source.transmit(edit @forks[0].down[..ticks])
   for edit station in @stations {
     :repeater(relay) = edit station.device else continue
-    station.fiber.down.carry(@forks[station.parent_fork].down[..ticks], edit arrived[..ticks])
+    station.fiber.down.carry(
+      start,
+      @forks[station.parent_fork].down[..ticks],
+      edit arrived[..ticks],
+    )
     relay.repeater.send_down(arrived[..ticks], edit @forks[relay.fork].down[..ticks])
   }
 
@@ -125,13 +159,17 @@ fn Network.run_block(edit self, ticks: Size) {
       :repeater(relay) =>
         relay.repeater.send_up(@forks[relay.fork].up[..ticks], edit leaving[..ticks])
       :head(address) => {
-        station.fiber.down.carry(@forks[station.parent_fork].down[..ticks], edit arrived[..ticks])
+        station.fiber.down.carry(
+          start,
+          @forks[station.parent_fork].down[..ticks],
+          edit arrived[..ticks],
+        )
         edit endpoint = @heads.get(address) else panic("every station's head is stored")
-        endpoint.run(@source.now - ticks, arrived[..ticks], edit leaving[..ticks])
+        endpoint.run(start, arrived[..ticks], edit leaving[..ticks])
       }
     }
 
-    station.fiber.up.carry(leaving[..ticks], edit arrived[..ticks])
+    station.fiber.up.carry(start, leaving[..ticks], edit arrived[..ticks])
     Repeater.merge(edit @forks[station.parent_fork].up[..ticks], arrived[..ticks])
   }
 

@@ -62,3 +62,55 @@ test "the longest delay, with the longest and the shortest fiber" {
   expect network.take_activity(0) == Activity { fired: shots }
   expect network.take_activity(65_535) == Activity { fired: shots }
 }
+
+test "a damaged trigger only misses the heads behind the damage, and spares its packet" {
+  var plant = calibrated_plant()
+  edit network = plant.network
+  network.source.send(3, [1, 2, 3])
+  network.run(5)
+  shot = network.offer(9)
+  network.flip_bits(plant.cell, network.source.now + 74 + each(1..5), each(0x01, 0xff, 0x100))
+  network.run(200)
+  expect network.take_activity(2) == Activity { fired: [shot] }
+  expect network.take_activity(3) == Activity { packets: [[1, 2, 3]], rejected_triggers: 1 }
+}
+
+test "heads behind a new fiber hold their fire until they're calibrated again" {
+  var plant = calibrated_plant()
+  edit network = plant.network
+  network.replace_fiber(plant.hall, 1)
+  before = network.offer(1)
+  expect network.calibrate(3) == :calibrated(Branch { path: 52, pad: 29 })
+  after = network.offer(2)
+  network.run(200)
+  expect network.take_activity(1) == Activity { fired: [before, after] }
+  expect network.take_activity(2) == Activity {}
+  expect network.take_activity(3) == Activity { fired: [after] }
+}
+
+test "a cut branch doesn't disturb its neighbor" {
+  var plant = calibrated_plant()
+  edit network = plant.network
+  network.cut_fiber(plant.cell)
+  shot = network.offer(1)
+  expect network.calibrate(3) == :no_answer
+  expect network.calibrate(2) == :calibrated(Branch { path: 44, pad: 37 })
+  expect network.take_activity(2) == Activity { fired: [shot] }
+  expect network.take_activity(3) == Activity {}
+}
+
+test "a fiber that's replaced at any tick of a calibration never causes a mistimed shot" {
+  for moment in 0..400 {
+    var plant = calibrated_plant()
+    edit network = plant.network
+    network.source.calibrate(3)
+    for _ in 0..moment { network.run(1) }
+    network.replace_fiber(plant.hall, 20)
+    for _ in 0..10 { network.run(100) }
+    shot = network.offer(1)
+    network.run(200)
+
+    // Only a probe that hasn't begun to leave measures the new fiber.
+    expect network.take_activity(3).fired == if moment == 0 { [shot] } else { [] }
+  }
+}

@@ -1,13 +1,35 @@
-// A simulated fiber, which takes the same time in each direction.
+// A simulated fiber, which takes the same time in each direction, and can be damaged or cut.
 
 import ./delay_line { DelayLine }
+import ./symbol { Symbol, dark }
 import ./timing { max_ticks }
 
 // A fiber's length in ticks. At 125 million symbols a second, a tick is about 1.6 meters.
 pub type Length = Int where 1 <= it <= max_ticks
 
-pub data Fiber { down: DelayLine, up: DelayLine }
+// The bits to flip in a symbol. Bit 8 turns a byte into a control code, or back.
+pub type Flips = u16 where it <= 0x1ff
+
+pub data Fiber { down: Strand, up: Strand }
 
 pub fn Fiber.new(length: Length) -> Fiber {
-  Fiber { down: DelayLine(length), up: DelayLine(length) }
+  Fiber { down: Strand { line: DelayLine(length) }, up: Strand { line: DelayLine(length) } }
+}
+
+pub fn Fiber.cut(edit self) { (@down.is_cut, @up.is_cut) = (true, true) }
+
+// One direction of a fiber. `damage` is keyed by the tick on which a symbol comes out.
+pub type Strand { line: DelayLine, is_cut: Bool = false, damage: Map<Int, Flips> = Map() }
+
+pub fn Strand.flip(edit self, tick: Int, flips: Flips) { @damage.get_or_insert(tick, 0) ^= flips }
+
+// `start` is the tick of the first symbol.
+pub fn Strand.carry(edit self, start: Int, input: [Symbol], edit output: [Symbol]) {
+  if @is_cut { return output.fill(dark) }
+  @line.carry(input, edit output)
+  if @damage.is_empty() { return }
+  for at in 0..output.size {
+    flips = @damage.swap_remove(start + at) else continue
+    if output[at] != dark { output[at] ^= flips }
+  }
 }

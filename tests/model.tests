@@ -1,17 +1,17 @@
 // Runs random traffic through random trees, and compares it with what SPEC.md promises.
 
 import random { Rng }
-import ../simulation { Activity, Firing, Network, Node }
-import ../triglink { Branch, Head, Outcome, Repeater, Source, TooDense }
+import ../simulation { Activity, Direction, Firing, Network, Node }
+import ../triglink { Branch, Busy, Head, Outcome, Repeater, Source, TooDense }
 
-pub const delay = 200
-pub const head_count = 5
+const delay = 200
+const head_count = 5
 
 // A head's address is its position in `paths`.
-pub data Tree { network: Network, paths: List<Int> }
+data Tree { network: Network, paths: List<Int>, nodes: List<Node> }
 
 // Some of its heads are usually too far away.
-pub fn random_tree(edit rng: Rng) -> Tree {
+fn random_tree(edit rng: Rng) -> Tree {
   var network = Network(Source(delay, buffer_size: 600, reach: 500)), paths = List<Int>()
   var forks: List<(Node?, Int)> = [(none, 0)]
   for _ in 0..rng.below(5) {
@@ -20,17 +20,18 @@ pub fn random_tree(edit rng: Rng) -> Tree {
     forks.push((network.add_repeater(Repeater(latency), length, parent), path + length + latency))
   }
 
+  var nodes = forks.filter_map(((node, _)) => node)
   for address in 0..head_count {
     (parent, path) = forks[rng.below(forks.size)]
     length = 1 + rng.below(130)
-    _ = network.add_head(Head(u16(address), delay, 300), length, parent)
+    nodes.push(network.add_head(Head(u16(address), delay, 300), length, parent))
     paths.push(path + length)
   }
 
-  Tree { network, paths }
+  Tree { network, paths, nodes }
 }
 
-pub fn outcome_for(path: Int) -> Outcome {
+fn outcome_for(path: Int) -> Outcome {
   if path + 19 <= delay {
     :calibrated(Branch { path, pad: delay - 19 - path })
   } else {
@@ -86,7 +87,39 @@ test "triggers, packets and calibrations share the fiber without disturbing each
   }
 }
 
-pub fn is_taken(edit source: Source, to: Int, payload: [u8]) -> Bool {
+fn is_taken(edit source: Source, to: Int, payload: [u8]) -> Bool {
   source.send(u16(to), payload) catch :full { return false }
   true
+}
+
+test "noise can lose a trigger or a packet, but can't alter or invent one" (seed: u32) {
+  var rng = random.new(seed), tree = random_tree(edit rng), model = Model {}
+  edit network = tree.network
+  var sent = List.filled(head_count, List<List<u8>>())
+  for _ in 0..600 {
+    model.offer(edit network.source, u8(rng.below(256)))
+    (to, payload) = (rng.below(head_count), rng.bytes(rng.below(20)))
+    if rng.chance(0.3) and is_taken(edit network.source, to, payload) { sent[to].push(payload) }
+    network.source.calibrate(u16(to)) catch Busy(_) {}
+
+    node = tree.nodes[rng.below(tree.nodes.size)]
+    network.flip_bits(node, network.source.now, u16(rng.below(512)), Direction.all[rng.below(2)])
+    network.run(rng.below(40))
+  }
+
+  network.run(1500)
+  for address in 0..head_count {
+    activity = network.take_activity(u16(address))
+    expect is_subsequence(activity.fired, model.fired)
+    expect is_subsequence(activity.packets, sent[address])
+  }
+}
+
+fn is_subsequence<T: Equal>(part: [T], whole: [T]) -> Bool {
+  var matched = 0
+  for item in whole {
+    if matched < part.size and part[matched] == item { matched += 1 }
+  }
+
+  matched == part.size
 }
