@@ -46,6 +46,7 @@ pub fn Queue.drain(edit self, edit output: [Symbol]) -> Size {
   claim @waiting() == (old self).waiting()[result..]
 
   count = min(output.size, @size())
+  if count == 0 { return 0 }  // This is common, and even an empty copy takes time.
   output[..count].copy_from(@waiting()[..count])
   @start += count
   count

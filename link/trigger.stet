@@ -48,21 +48,20 @@ fn syndrome(high: Symbol, middle: Symbol, low: Symbol) -> u32 {
   word ^ with_check(word >> 12)
 }
 
-const golay_polynomial: u32 = 0xc75
+// The check for each bit of a tag alone: its remainder by the polynomial 0xc75, and then a parity
+// bit.
+const golay_rows: [u32; 12] = [
+  0x8eb, 0x93e, 0xa97, 0xdc6, 0x367, 0x6cd, 0xd99, 0x3da, 0x7b4, 0xf68, 0x63b, 0xc75,
+]
 
 // This is mixed into the check, so that a line that's stuck at all zeros or all ones fails it.
 const check_mask: u32 = 0xa5c
 
 // Appends the check to the low 12 bits of the tag.
 fn with_check(tag: u32) -> u32 {
-  shifted = (tag & 0xfff) << 11
-  var remainder = shifted
-  for bit in reverse 0..12 {
-    remainder ^= ((remainder >> (bit + 11)) & 1) *% (golay_polynomial <<% bit)
-  }
-
-  word = shifted | (remainder & 0x7ff)
-  (word << 1) | u32(word.count_ones() & 1)
+  var word = (tag & 0xfff) << 12
+  for bit in 0..12 { word ^= ((tag >> bit) & 1) * golay_rows[bit] }
+  word
 }
 
 pub proof fn intact_frame_passes(trigger: Trigger) {
