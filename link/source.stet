@@ -51,8 +51,9 @@ Busy is Shown {
   fn text(self) -> Text { "a calibration is already under way" }
 }
 
-// `buffer_size` is the room, in bytes, for packets that wait for the fiber. One packet can fill it.
-// `reach` is the longest path from which a calibration waits for an answer.
+// `buffer_size` is the room, in bytes, for packets that wait for the fiber. One packet can fill it,
+// and it costs four times as much memory. `reach` is the longest path from which a calibration
+// waits for an answer.
 pub fn Source.new(
   delay: Delay,
   buffer_size: u32 = packet.default_buffer_size,
@@ -77,7 +78,7 @@ pub fn Source.trigger(edit self, code: u8) -> Int fails TooDense {
 
   // The tag is the number of symbols that will leave before this frame does.
   claim if succeeds {
-    result == @now + @delay
+    result == old @now + old @delay
       and @triggers.waiting() == ahead + trigger.encode(Trigger { code, wait: ahead.size })[..]
   }
 
@@ -92,6 +93,7 @@ pub fn Source.trigger(edit self, code: u8) -> Int fails TooDense {
 
 // Queues a packet for one head, behind those that were sent before it.
 pub fn Source.send(edit self, to: Address, payload: [u8]) fails NoRoom {
+  claim fails == (payload.size + packet.overhead + message.framed_size > (old @packets).room())
   claim if fails { identical(self, old self) }
   claim if succeeds {
     @packets.waiting() == (old @packets).waiting() + packet.framed(to, :bulk, payload)
