@@ -4,6 +4,7 @@
 - **Does a pad count as a trigger queue?** I took it that it doesn't. A pad is a delay line of raw symbols, like a spool of extra fiber, and costs a head two bytes a tick. The queues at the source and behind each pad hold four triggers. If a head may store nothing more than those four, the source would have to refuse all but four triggers in the time of the longest pad.
 - **Do diagnostics also travel back from the heads?** The spec says "to each cutting head", so packets go one way. The way back carries only the answers to calibration.
 - **Is a tick fine enough?** I took a tick to be the time of one symbol, on a clock that every device recovers from the fiber. Paths are whole ticks, and take as long in each direction.
+- **Should triggers leave room for packets?** They always go first, so a steady trigger every five ticks holds up all packets and calibrations until it stops.
 
 ## Rules that must always hold
 1. Every accepted trigger fires once at every calibrated head that it reaches intact, exactly the fixed delay after it was accepted.
@@ -12,3 +13,14 @@
 4. Inserting triggers never alters a packet's bytes.
 5. A head that isn't calibrated never fires.
 6. No trigger queue holds more than four triggers, or overflows.
+
+## Other rules
+- Up to four triggers can be accepted on one tick. They fire on one tick, in the order that they were offered.
+- The source accepts triggers whether or not any head is calibrated.
+- A head that loses the light, or is given a different pad, drops the triggers that it was holding. Being given the same pad again drops none.
+- A head ignores a pad that was measured before it last lost the light.
+- A head that's found to be too far, too near or on an asymmetric path is told to give up any pad that it had.
+- Packets aren't padded, and reach a head whether or not it's calibrated.
+- Nothing is sent again. A dropped packet is reported at its head, unless the damage hid its start or its address, or the light went out.
+- Damage to a trigger's first symbol also costs the packet around it. Damage to the other four doesn't, unless it makes a packet's start.
+- A branch that sends back noise can make calibration of the others end in `no_answer`. It can't disturb triggers or packets.
