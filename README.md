@@ -47,8 +47,8 @@ fn main() {
     source.listen(up)
   }
 }
-// 79 calibrated(81)
-// 228 fired(7)
+// 79 padded by 81
+// 228 fired 7
 ```
 
 A `Repeater` goes between them, with `send_down`, `merge` and `send_up`. On real fibers, the timing depends on you in four ways:

@@ -12,6 +12,8 @@ import ./symbol { Symbol, idle }
 import ./timer { Timer }
 import ./timing { Ticks, max_ticks }
 
+// `fired` has the trigger's code, and `calibrated` has the pad. A packet's payload is borrowed from
+// the head, so copy it to keep it.
 pub type Event =
   | fired(u8)
   | trigger_rejected
@@ -19,6 +21,19 @@ pub type Event =
   | packet_dropped(Flaw)
   | calibrated(Ticks)
   | calibration_lost
+
+Event is Shown {
+  fn text(self) -> Text {
+    match self {
+      :fired(code) => "fired {code}"
+      :trigger_rejected => "trigger rejected"
+      :packet(payload) => "packet {payload.map(byte => Int(byte))}"
+      :packet_dropped(flaw) => "packet dropped: {flaw}"
+      :calibrated(pad) => "padded by {pad}"
+      :calibration_lost => "calibration lost"
+    }
+  }
+}
 
 pub type Head {
   // The tick of the next symbol to arrive, counted from 0.

@@ -14,7 +14,7 @@ fn Head.feed(edit self, input: [Symbol]) -> Run {
 fn padded_by(pad: u16) -> Head {
   var head = Head(7, max_pad: 100, buffer_size: 50)
   expect head.feed(said(:probe) + said(:set_pad, 1, pad) + quiet(16))
-    == Run { events: ["31 calibrated({pad})"], output: quiet(16) + said(:echo) + said(:pad_is_set) }
+    == Run { events: ["31 padded by {pad}"], output: quiet(16) + said(:echo) + said(:pad_is_set) }
 
   head
 }
@@ -23,20 +23,20 @@ test "the pad delays a trigger, but not the packet around it" {
   pad: u16 = each(0, 1, 100)
   var head = padded_by(pad)
   line = inserted(framed(7, [1, 2]), 5, frame(9, 0)) + quiet(120)
-  expect head.feed(line).events == ["15 packet([1, 2])", "{5 + 19 + pad} fired(9)"]
+  expect head.feed(line).events == ["15 packet [1, 2]", "{5 + 19 + pad} fired 9"]
 }
 
 test "a head that isn't calibrated takes packets, and doesn't fire" {
   var head = Head(7)
-  expect head.feed(frame(9, 0) + framed(7, []) + quiet(70_000)).events == ["13 packet([])"]
+  expect head.feed(frame(9, 0) + framed(7, []) + quiet(70_000)).events == ["13 packet []"]
 }
 
 test "losing the light cancels the triggers in the pad and the queue" {
   var head = padded_by(10)
   gap = each(0..24)
-  expect head.feed(frame(9, 0) + quiet(gap) + [dark]).events == ["{5 + gap} calibration_lost"]
+  expect head.feed(frame(9, 0) + quiet(gap) + [dark]).events == ["{5 + gap} calibration lost"]
   line = said(:probe, 2) + said(:set_pad, 2, 10) + quiet(50)
-  expect head.feed(line).events == ["31 calibrated(10)"]
+  expect head.feed(line).events == ["31 padded by 10"]
 }
 
 test "a pad that was measured before the light went out is ignored" {
@@ -48,14 +48,14 @@ test "a pad that was measured before the light went out is ignored" {
 test "confirming a pad keeps the triggers that are in it" {
   var head = padded_by(100)
   line = frame(9, 0) + said(:probe, 2) + said(:set_pad, 2, 100) + quiet(100)
-  expect head.feed(line).events == ["119 fired(9)"]
+  expect head.feed(line).events == ["119 fired 9"]
 }
 
 test "a head stops firing if it's told to, or can't hold its new pad" {
   var head = padded_by(100)
   order = each(said(:clear_pad, 2), said(:set_pad, 2, 101))
   expect head.feed(said(:probe, 2) + order + frame(9, 0) + quiet(200)) == Run {
-    events: ["31 calibration_lost"],
+    events: ["31 calibration lost"],
     output: quiet(16) + said(:echo, 2) + said(:pad_is_clear, 2) + quiet(189),
   }
 }
@@ -65,7 +65,7 @@ test "damage is reported" {
   line[1] ^= 1
   line[9] ^= 1
   expect head.feed(line).events
-    == ["4 trigger_rejected", "14 packet_dropped(damaged)", "24 packet_dropped(damaged)"]
+    == ["4 trigger rejected", "14 packet dropped: damaged", "24 packet dropped: damaged"]
 }
 
 type Small = u16 where it <= 40
