@@ -51,6 +51,12 @@ test "confirming a pad keeps the triggers that are in it" {
   expect head.feed(line).events == ["119 fired 9"]
 }
 
+test "a new pad drops the triggers that were timed by the old one" {
+  var head = padded_by(each(20, 100))
+  line = frame(8, 0) + said(:probe, 2) + said(:set_pad, 2, 99) + frame(9, 0) + quiet(200)
+  expect head.feed(line).events == ["36 padded by 99", "{37 + 19 + 99} fired 9"]
+}
+
 test "a head stops firing if it's told to, or can't hold its new pad" {
   var head = padded_by(100)
   order = each(said(:clear_pad, 2), said(:set_pad, 2, 101))
