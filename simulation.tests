@@ -29,6 +29,19 @@ test "a trigger inside a packet fires everywhere at once" {
   expect network.take_activity(3) == Activity { fired: [shot] }
 }
 
+test "a head that joins a running network fires on the same tick as the others" {
+  var plant = calibrated_plant()
+  edit network = plant.network
+  network.run(each(0, 1, block_size + 1))
+  _ = network.add_head(Head(4), 20, plant.hall)
+  expect network.calibrate(4) == :calibrated(Branch { path: 54, pad: 27 })
+  shot = network.offer(9)
+  network.run(101)
+  for address in 1..=4 {
+    expect network.take_activity(u16(address)) == Activity { fired: [shot] }
+  }
+}
+
 test "heads that can't be calibrated never fire" {
   var network = calibrated_plant().network
   _ = network.add_head(Head(4), 82)

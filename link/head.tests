@@ -45,6 +45,19 @@ test "a pad that was measured before the light went out is ignored" {
     == Run { events: [], output: quiet(16) + said(:echo) + quiet(17) }
 }
 
+test "a pad that was measured by any probe but the last is ignored" {
+  var head = padded_by(10)
+  line = said(:probe, 2) + said(:set_pad, each(1, 3), 50) + frame(9, 0) + quiet(100)
+  expect head.feed(line)
+    == Run { events: ["{32 + 19 + 10} fired 9"], output: quiet(16) + said(:echo, 2) + quiet(105) }
+}
+
+test "a head with no room for packets can still be calibrated" {
+  var head = Head(7, buffer_size: each(0, 6))
+  expect head.feed(said(:probe) + said(:set_pad, 1, 3) + framed(7, "8 bytes!")).events
+    == ["31 padded by 3", "47 packet dropped: larger_than_buffer"]
+}
+
 test "confirming a pad keeps the triggers that are in it" {
   var head = padded_by(100)
   line = frame(9, 0) + said(:probe, 2) + said(:set_pad, 2, 100) + quiet(100)

@@ -47,6 +47,12 @@ test "a packet with a flipped bit isn't delivered, and the next one is" {
   expect read_all(line + framed(7, [4])) == report + [:payload([4])]
 }
 
+test "a false trigger at the end of one packet doesn't cost the next" {
+  var line = framed(7, [1, 2, 3])
+  line[each(8..12)] = trigger_start
+  expect read_all(line + framed(7, [4])) == [:dropped(:damaged), :payload([4])]
+}
+
 test "a packet that's too short to hold a checksum is damaged" {
   expect read_all([packet_start, 0, 7, packet_end]) == [:dropped(:damaged)]
 }

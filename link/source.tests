@@ -106,6 +106,21 @@ test "a late echo or a reflected probe isn't taken for the echo" {
   expect source.outcome() == :no_answer
 }
 
+test "an answer that comes before its message has left is ignored" {
+  var source = Source(100)
+  source.send(7, List.filled(each(8, 100), u8(0)))
+  source.calibrate(7)
+  _ = source.next(32)
+  source.listen(quiet(16) + said(:echo))
+
+  // Nothing follows the probe until its real echo comes, and that one gives the path.
+  left = source.packets.size()
+  expect source.next(left + 76)[left..] == quiet(76)
+  source.listen(quiet(left + 60) + said(:echo))
+  source.exchange(said(:set_pad, 1, 51), 60, said(:pad_is_set))
+  expect source.outcome() == :calibrated(Branch { path: 30, pad: 51 })
+}
+
 test "a full buffer still has room for a probe" {
   var source = Source(100, buffer_size: 1)
   source.send(7, "a")
