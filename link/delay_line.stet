@@ -8,7 +8,16 @@ pub type DelayLine { slots: List<Symbol>, pub readonly length: Size, oldest: Siz
 
 // A new line is dark until its first symbol has come through.
 pub fn DelayLine.new(length: Size) -> DelayLine {
+  claim result.held() == symbol.darkness(length) and result.max_length() == length
+
   DelayLine { slots: List.filled(length, dark), length, oldest: 0 }
+}
+
+// The symbols that are on their way, in the order that they'll come out.
+pub spec fn DelayLine.held(self) -> [Symbol] {
+  claim result.size == @length
+
+  @slots[@oldest..@length] + @slots[..@oldest]
 }
 
 pub fn DelayLine.max_length(self) -> Size { @slots.size }
@@ -16,6 +25,8 @@ pub fn DelayLine.max_length(self) -> Size { @slots.size }
 // Changes the length, and forgets the symbols that were on their way.
 pub fn DelayLine.reset(edit self, length: Size) {
   require length <= @max_length()
+
+  claim @held() == symbol.darkness(length) and @max_length() == (old self).max_length()
 
   @slots[..length].fill(dark)
   (@length, @oldest) = (length, 0)
@@ -41,6 +52,8 @@ pub inline fn DelayLine.pass(edit self, input: [Symbol], visit: fn([Symbol])) {
 // Puts in the input, and writes as many symbols that come out.
 pub fn DelayLine.carry(edit self, input: [Symbol], edit output: [Symbol]) {
   require output.size == input.size
+
+  claim output + @held() == (old self).held() + input and @length == old @length
 
   var at = 0
   @pass(input, piece => {

@@ -6,8 +6,11 @@ import ./symbol { Symbol, dark, garbled, idle }
 import ./timing { Ticks }
 
 pub type Repeater { down: DelayLine, up: DelayLine }
+  claim @down.length == @up.length
 
 pub fn Repeater.new(latency: Ticks) -> Repeater {
+  claim result.down.held() == symbol.darkness(latency) and result.up.held() == result.down.held()
+
   Repeater { down: DelayLine(latency), up: DelayLine(latency) }
 }
 
@@ -15,6 +18,7 @@ pub fn Repeater.new(latency: Ticks) -> Repeater {
 pub fn Repeater.send_down(edit self, input: [Symbol], edit output: [Symbol]) {
   require output.size == input.size
 
+  claim output + @down.held() == (old @down).held() + input and identical(@up, old @up)
   claim never allocates
 
   @down.carry(input, edit output)
@@ -25,6 +29,7 @@ pub fn Repeater.send_down(edit self, input: [Symbol], edit output: [Symbol]) {
 pub fn Repeater.send_up(edit self, merged: [Symbol], edit output: [Symbol]) {
   require output.size == merged.size
 
+  claim output + @up.held() == (old @up).held() + merged and identical(@down, old @down)
   claim never allocates
 
   @up.carry(merged, edit output)

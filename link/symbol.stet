@@ -18,6 +18,12 @@ pub const dark: Symbol = 0x200
 
 pub fn is_byte(symbol: Symbol) -> Bool { symbol <= 0xff }
 
+pub spec fn darkness(ticks: Size) -> [Symbol] {
+  claim result.size == ticks and every next in result { next == dark }
+
+  range_list(0, ticks).map(_ => dark)
+}
+
 pub spec fn of_bytes(bytes: [u8]) -> [Symbol] { bytes.map(byte => Symbol(byte)) }
 
 pub simd fn from_bytes(bytes: [u8], edit symbols: [Symbol]) {
