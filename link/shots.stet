@@ -1,7 +1,7 @@
 // A head's trigger queue: four slots that are packed into two words, so that they all count down at
 // once. Slot 0 is in the lowest bits, and has the newest trigger.
 
-import ./trigger { Trigger, max_wait, queue_depth }
+import ./trigger { Trigger, Wait, max_wait, queue_depth }
 
 const lowest_bits: u64 = 0x0001_0001_0001_0001
 
@@ -17,6 +17,17 @@ pub fn Shots.code(self, slot: Slot) -> u8 { u8.wrap(@codes >> (8 * slot)) }
 
 pub fn Shots.is_empty(self) -> Bool { @fuses == 0 }
 
+// The codes of the shots that fire so many ticks from now, oldest first.
+pub spec fn Shots.due_in(self, ticks: Wait) -> [u8] {
+  @code_if_due(3, ticks) + @code_if_due(2, ticks) + @code_if_due(1, ticks) + @code_if_due(0, ticks)
+}
+
+spec fn Shots.code_if_due(self, slot: Slot, ticks: Wait) -> [u8] {
+  if is_lit(@fuse(slot), ticks) { [@code(slot)] } else { [] }
+}
+
+spec fn is_lit(fuse: u16, ticks: Wait) -> Bool { (fuse >> ticks) & 1 == 1 }
+
 pub fn Shots.pushed(self, arrived: Trigger) -> Shots {
   proved require @fuse(3) == 0
 
@@ -24,6 +35,11 @@ pub fn Shots.pushed(self, arrived: Trigger) -> Shots {
   claim every slot in 0..3 {
     result.fuse(slot + 1) == @fuse(slot) and result.code(slot + 1) == @code(slot)
   } by bits
+
+  claim every ticks in 0..16 {
+    result.due_in(ticks)
+      == @due_in(ticks) + if ticks == 15 - arrived.wait { [arrived.code] } else { [] }
+  }
 
   Shots {
     fuses: (@fuses << 16) | (u64(1) << (max_wait - arrived.wait)),
@@ -43,6 +59,8 @@ pub inline fn Shots.each_due(self, visit: fn(u8)) {
 pub fn Shots.burned(self) -> Shots {
   claim every slot in 0..4 { result.fuse(slot) == @fuse(slot) / 2 } by bits
   claim result.codes == @codes
+  claim every ticks in 0..15 { result.due_in(ticks) == @due_in(ticks + 1) }
+  claim result.due_in(15).is_empty()
 
   Shots { fuses: (@fuses & ~lowest_bits) >> 1, codes: @codes }
 }

@@ -46,6 +46,7 @@ pub simd fn copy_leading_bytes(symbols: [Symbol], edit bytes: [u8]) -> Size {
 // Returns how many symbols come before the first `a` or `b`, which is all of them if there's none.
 pub simd fn count_before(symbols: [Symbol], a: Symbol, b: Symbol) -> Size {
   claim result <= symbols.size
+  claim every next in symbols[..result] { next != a and next != b }
 
   count_until(symbols, next => (next == a) | (next == b))
 }

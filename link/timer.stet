@@ -1,13 +1,22 @@
 // Finds the triggers in a stream of symbols, and holds each for the part of max_wait that it didn't
 // spend at the source.
 
+import ./schedule { Shot, announced, codes_on }
 import ./shots { Shots }
 import ./symbol { Symbol, idle, trigger_end, trigger_start }
 import ./trigger { Frame, Trigger, frame_size }
 
 pub type Verdict = fired(u8) | rejected
 
-pub type Timer { frame: Frame = [idle; frame_size], filled: Size = 0, queue: Shots = Shots {} }
+pub type Timer {
+  frame: Frame = [idle; frame_size],
+  filled: Size = 0,
+  queue: Shots = Shots {},
+
+  // Every symbol that it has taken, and every shot that it has reported.
+  pub readonly seen: ProofOnly<List<Symbol>> = proof_only([]),
+  pub readonly fired: ProofOnly<List<Shot>> = proof_only([]),
+}
   claim @filled < frame_size
 
   // Frames can't overlap, so each fuse has burned five ticks longer than the next. That's why the
@@ -15,23 +24,80 @@ pub type Timer { frame: Frame = [idle; frame_size], filled: Size = 0, queue: Sho
   claim @queue.fuse(0) < 0x8000 >> @filled and @queue.fuse(1) < 0x400 >> @filled
   claim @queue.fuse(2) < 0x20 >> @filled and @queue.fuse(3) == 0
 
+  // It has the front of any frame that's arriving, and just the shots that are still to come.
+  claim @filled == open_size(@seen)
+  claim every at in 0..@filled { @frame[at] == @seen[@seen.size - @filled + at] }
+  claim every ticks in 0..16 {
+    @queue.due_in(ticks) == codes_on(announced(@seen), @seen.size + ticks)
+  }
+
+// How many symbols have come of a frame that has started and isn't yet whole.
+spec fn open_size(line: [Symbol]) -> Int {
+  claim 0 <= result <= min(line.size, 4)
+
+  for size in 1..5 {
+    if size <= line.size and line[line.size - size] == trigger_start { return size }
+  }
+
+  0
+}
+
 pub fn Timer.new() -> Timer { Timer {} }
+
+// Whether it has fired just the triggers in the symbols that it has taken, each on its tick.
+pub spec fn Timer.is_on_time(self) -> Bool { schedule.is_kept(@seen, @fired) }
 
 // Takes one symbol for each tick, and reports each verdict with the position of its tick's symbol.
 pub fn Timer.run(edit self, symbols: [Symbol], report: fn(Size, Verdict)) {
+  claim @seen == old @seen + symbols
+  claim if (old self).is_on_time() { @is_on_time() }
+
   var at: Size = 0
   while at < symbols.size {
+    invariant at <= symbols.size and @seen == old @seen + symbols[..at]
+    invariant if (old self).is_on_time() { @is_on_time() }
+
     // With no frame or shot under way, the ticks before the next frame can all be passed over.
     if @filled == 0 and @queue.is_empty() {
-      at += symbol.count_before(symbols[at..], trigger_start, trigger_end)
+      at += @pass_over(symbols[at..])
       if at == symbols.size { break }
     }
 
+    spec (line, earlier) = (@seen, @fired)
     (is_rejected, held) = @tick(symbols[at])
     if is_rejected { report(at, :rejected) }
-    held.each_due(code => report(at, :fired(code)))
+    held.each_due(code => {
+      report(at, :fired(code))
+      @fired = with_shot(@fired, @seen, code)
+    })
+
+    prove @fired == earlier + schedule.shots_on(line.size, held.due_in(0))
+    proof schedule.one_more_tick(line, symbols[at], earlier)
     at += 1
   }
+}
+
+// Takes the symbols that come before the next frame, and returns how many that was.
+fn Timer.pass_over(edit self, symbols: [Symbol]) -> Size {
+  proved require @filled == 0 and @queue.is_empty()
+
+  claim result <= symbols.size and @seen == old @seen + symbols[..result]
+  claim @fired == old @fired
+  claim if (old self).is_on_time() { @is_on_time() }
+
+  count = symbol.count_before(symbols, trigger_start, trigger_end)
+  proof nothing_starts(@seen, symbols[..count])
+  @seen = proof_only(@seen + symbols[..count])
+  count
+}
+
+// Adds a shot on the tick of the last symbol.
+fn with_shot(
+  fired: ProofOnly<List<Shot>>,
+  seen: ProofOnly<List<Symbol>>,
+  code: u8,
+) -> ProofOnly<List<Shot>> {
+  proof_only(fired + [Shot { tick: seen.size - 1, code }])
 }
 
 // Returns whether the symbol showed a trigger to be damaged, and the queue as it is on this tick.
@@ -47,11 +113,17 @@ fn Timer.tick(edit self, next: Symbol) -> (Bool, Shots) {
     }
 
   claim @queue == result.1.burned()
+  claim @seen == old @seen + [next] and @fired == old @fired
+  claim result.1.due_in(0) == codes_on(announced(@seen), old @seen.size)
   claim never panics
 
   arrival = collect(edit @frame, edit @filled, next)
   held = if arrival is :passed(arrived) { @queue.pushed(arrived) } else { @queue }
   @queue = held.burned()
+  @seen = proof_only(@seen + [next])
+  prove schedule.last_trigger(@seen)
+    == if arrival is :passed(arrived) { some(arrived) } else { none }
+  proof queue_keeps_up(old @seen, next, old @queue, held)
   (arrival is :failed, held)
 }
 
@@ -76,4 +148,32 @@ fn collect(edit frame: Frame, edit filled: Size, next: Symbol) -> Arrival {
   if filled < frame_size { return :nothing }
   filled = 0
   :passed(trigger.decode(frame) else return :failed)
+}
+
+proof fn nothing_starts(line: [Symbol], more: [Symbol]) {
+  require open_size(line) == 0, every next in more { next != trigger_start }
+
+  claim open_size(line + more) == 0 and announced(line + more) == announced(line)
+
+  if more.size > 0 { nothing_starts(line, more[..more.size - 1]) }
+}
+
+proof fn queue_keeps_up(line: [Symbol], next: Symbol, queue: Shots, held: Shots) {
+  require queue.fuse(3) == 0
+  require held
+    == if schedule.last_trigger(line + [next]) is some(arrived) {
+      queue.pushed(arrived)
+    } else {
+      queue
+    }
+
+  require every ticks in 0..16 {
+    queue.due_in(ticks) == codes_on(announced(line), line.size + ticks)
+  }
+
+  spec shots = announced(line + [next])
+  claim every ticks in 0..16 { held.due_in(ticks) == codes_on(shots, line.size + ticks) }
+  claim every ticks in 0..16 {
+    held.burned().due_in(ticks) == codes_on(shots, line.size + 1 + ticks)
+  }
 }

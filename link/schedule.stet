@@ -1,0 +1,64 @@
+// Says which triggers a stream of symbols calls for, and when. The source and the head are both
+// proved against this, and it knows nothing of their queues. A tick is a position in the stream.
+
+import ./symbol { Symbol, trigger_start }
+import ./trigger { Trigger }
+
+pub spec data Shot { tick: Int, code: u8 }
+
+// The trigger that the last five symbols make, if they pass the check.
+pub spec fn last_trigger(line: [Symbol]) -> Trigger? {
+  at = line.size - 5
+  if at < 0 { return none }
+  trigger.decode([line[at], line[at + 1], line[at + 2], line[at + 3], line[at + 4]])
+}
+
+// A shot for every five symbols in a row that pass the check, 19 ticks after it was offered.
+pub spec fn announced(line: [Symbol]) -> [Shot] {
+  claim every shot in result { 0 <= shot.tick < line.size + 15 }
+
+  if line.is_empty() { return [] }
+  earlier = announced(line[..line.size - 1])
+  arrived = last_trigger(line) else return earlier
+  earlier + [Shot { tick: line.size - 5 - arrived.wait + 19, code: arrived.code }]
+}
+
+// The codes of the shots that have one tick, in order.
+pub spec fn codes_on(shots: [Shot], tick: Int) -> [u8] {
+  shots.filter(shot => shot.tick == tick).map(shot => shot.code)
+}
+
+pub spec fn shots_on(tick: Int, codes: [u8]) -> [Shot] { codes.map(code => Shot { tick, code }) }
+
+// Whether each tick of the line has had just the shots that were announced for it.
+pub spec fn is_kept(line: [Symbol], fired: [Shot]) -> Bool {
+  opaque
+  (every shot in fired { 0 <= shot.tick < line.size })
+    and every tick in 0..line.size { codes_on(fired, tick) == codes_on(announced(line), tick) }
+}
+
+// Later symbols change nothing about a tick that has passed.
+pub proof fn past_is_settled(line: [Symbol], more: [Symbol], tick: Int) {
+  require tick < line.size
+
+  claim codes_on(announced(line + more), tick) == codes_on(announced(line), tick)
+
+  if more.size > 0 { past_is_settled(line, more[..more.size - 1], tick) }
+}
+
+pub proof fn one_more_tick(line: [Symbol], next: Symbol, fired: [Shot]) {
+  spec due = codes_on(announced(line + [next]), line.size)
+
+  claim if is_kept(line, fired) { is_kept(line + [next], fired + shots_on(line.size, due)) }
+
+  prove every tick in 0..=line.size {
+    codes_on(fired + shots_on(line.size, due), tick)
+      == codes_on(fired, tick) + if tick == line.size { due } else { [] }
+  }
+
+  prove every tick in 0..line.size {
+    codes_on(announced(line + [next]), tick) == codes_on(announced(line), tick)
+  } by {
+    past_is_settled(line, [next], tick)
+  }
+}
