@@ -1,6 +1,7 @@
 // This file is only here for its proofs.
 
-import ./triglink { Head, Symbol }
+import ./link/watch { Watch }
+import ./triglink { Address, Head, Symbol, Ticks, idle }
 
 // On Head.run itself, this claim would also bind the closure that its caller passes.
 pub fn run_head(edit head: Head, input: [Symbol], edit output: [Symbol]) {
@@ -9,4 +10,24 @@ pub fn run_head(edit head: Head, input: [Symbol], edit output: [Symbol]) {
   claim never allocates
 
   head.run(input, edit output, (_, _) => {})
+}
+
+// Whatever arrives, a head only fires after `calibrated`, and before the next `calibration_lost`.
+pub fn watch_new_head(
+  address: Address,
+  max_pad: Ticks,
+  buffer_size: u32,
+  blocks: [List<Symbol>],
+) -> Watch {
+  claim not result.has_fired_uncalibrated
+
+  var head = Head(address, max_pad, buffer_size), told = Watch()
+  for input in blocks {
+    invariant told.agrees_with(head)
+
+    var output = List.filled(input.size, idle)
+    told.run(edit head, input, edit output)
+  }
+
+  told
 }

@@ -43,10 +43,13 @@ pub inline fn DelayLine.pass(edit self, input: [Symbol], visit: fn([Symbol])) {
   visit(@slots[@oldest..@oldest + before_wrap])
   visit(@slots[..after_wrap])
   visit(input[..direct])
+  spec was = @held()
+  spec visited = @slots[@oldest..@oldest + before_wrap] + @slots[..after_wrap] + input[..direct]
 
   @slots[@oldest..@oldest + before_wrap].copy_from(input[direct..direct + before_wrap])
   @slots[..after_wrap].copy_from(input[direct + before_wrap..])
   @oldest = if after_wrap > 0 { after_wrap } else { @oldest + before_wrap }
+  prove visited + @held() == was + input
 }
 
 // Puts in the input, and writes as many symbols that come out.

@@ -8,6 +8,7 @@ import ./message { Message }
 import ./packet { Address }
 import ./queue { Queue }
 import ./reader { Flaw, Found, Reader }
+import ./schedule { Shot }
 import ./symbol { Symbol, idle }
 import ./timer { Timer }
 import ./timing { Ticks, max_ticks }
@@ -39,13 +40,29 @@ pub type Head {
   // The tick of the next symbol to arrive, counted from 0.
   pub readonly now: Int = 0,
   pub readonly is_calibrated: Bool = false,
-  pad: DelayLine,
+  internal readonly pad: DelayLine,
   timer: Timer = Timer(),
   reader: Reader,
   answers: Queue,
 
   // The serial number of the last probe, unless the light has gone out since.
   probed: u32? = none,
+
+  // The symbols that have arrived since it took its pad, and the shots that it has reported, with
+  // ticks counted from then.
+  internal readonly heard: ProofOnly<List<Symbol>> = proof_only([]),
+  internal readonly fired: ProofOnly<List<Shot>> = proof_only([]),
+}
+  claim every method {
+    if (old self).is_on_time() { @is_on_time() }
+  }
+
+// Whether it has fired just the triggers that have come out of its pad, each on its tick.
+internal spec fn Head.is_on_time(self) -> Bool {
+  if not @is_calibrated { return true }
+  @timer.seen + @pad.held() == symbol.darkness(@pad.length) + @heard
+    and @timer.is_on_time()
+    and @fired == @timer.fired
 }
 
 // `max_pad` costs two bytes for each tick, and a head never needs more than the source's delay.
@@ -71,10 +88,17 @@ pub fn Head.address(self) -> Address { @reader.address }
 pub fn Head.run(edit self, input: [Symbol], edit output: [Symbol], report: fn(Int, Event)) {
   require output.size == input.size
 
+  claim @now == old @now + input.size
+  claim @goes_on_from(old self, input)
+
   // Whatever the reader finds may change the pad or call for an answer, so the rest of the head is
   // brought up to that tick first.
   var at: Size = 0
   while at < input.size {
+    invariant at <= input.size and @now == old @now + at
+    invariant @goes_on_from(old self, input[..at])
+    invariant if (old self).is_on_time() { @is_on_time() }
+
     (count, found) = @reader.scan(input[at..])
     @fire_triggers(input[at..at + count], report)
     answered = @answers.drain(edit output[at..at + count])
@@ -85,20 +109,45 @@ pub fn Head.run(edit self, input: [Symbol], edit output: [Symbol], report: fn(In
   }
 }
 
+// Whether `heard` has gained all of the input, or has just the part that came after a new pad.
+internal spec fn Head.goes_on_from(self, earlier: Head, input: [Symbol]) -> Bool {
+  not @is_calibrated
+    or (earlier.is_calibrated and @heard == earlier.heard + input)
+    or (@heard.size <= input.size and @heard == input[input.size - @heard.size..])
+}
+
 fn Head.fire_triggers(edit self, input: [Symbol], report: fn(Int, Event)) {
+  claim if @is_calibrated { @heard == old @heard + input }
+
   if not @is_calibrated { return }
   var start = @now
+  spec were_alike = @fired == @timer.fired and @heard.size == @timer.seen.size
   @pad.pass(input, piece => {
-    @timer.run(piece, (at, verdict) => match verdict {
-      :fired(code) => report(start + at, :fired(code))
-      :rejected => report(start + at, :trigger_rejected)
+    prove if were_alike { @heard.size + start - @now == @timer.seen.size }
+    @timer.run(piece, (at, verdict) => {
+      match verdict {
+        :fired(code) => {
+          report(start + at, :fired(code))
+          @fired = schedule.with_shot(@fired, @heard, start + at - @now, code)
+        }
+        :rejected => report(start + at, :trigger_rejected)
+      }
     })
 
+    prove if were_alike { @fired == @timer.fired }
     start += piece.size
   })
+
+  prove @timer.seen + @pad.held() == old @timer.seen + (old @pad).held() + input
+  @heard = proof_only(@heard + input)
 }
 
 fn Head.handle(edit self, found: Found, report: fn(Int, Event)) {
+  claim if found is :darkness { not @is_calibrated and @probed is none }
+
+  // No packet of the caller's, and no damage, costs a head its pad or the triggers in it.
+  claim if found is :packet(:bulk) | :dropped(_) { identical(self, old self) }
+
   tick = @now - 1
   match found {
     :packet(:bulk) => report(tick, :packet(@reader.payload()))
@@ -117,6 +166,21 @@ fn Head.handle(edit self, found: Found, report: fn(Int, Event)) {
 }
 
 fn Head.obey(edit self, order: Message, report: fn(Event)) {
+  spec is_fresh = order.kind is :set_pad and old @probed == order.serial
+  spec fits = order.pad <= (old @pad).max_length()
+
+  // It takes a pad exactly when that was measured by the last probe, and fits.
+  claim if is_fresh and fits {
+    @is_calibrated and @pad.length == order.pad
+  } else if is_fresh or order.kind is :clear_pad {
+    not @is_calibrated
+  } else {
+    @is_calibrated == old @is_calibrated and @pad.length == old @pad.length
+  }
+
+  // Unless its pad changes, it keeps the triggers that are on their way.
+  claim if old @is_calibrated and @pad.length == old @pad.length { @heard == old @heard }
+
   answer: message.Kind = match order.kind {
     :probe => {
       @probed = order.serial
@@ -142,12 +206,14 @@ fn Head.obey(edit self, order: Message, report: fn(Event)) {
 fn Head.set_pad(edit self, ticks: Ticks, report: fn(Event)) {
   // A calibration that finds no change mustn't lose the triggers that are on their way.
   if @is_calibrated and @pad.length == ticks { return }
+  report(:calibrated(ticks))
   @pad.reset(ticks)
   @timer = Timer()
+  (@heard, @fired) = (proof_only([]), proof_only([]))
   @is_calibrated = true
-  report(:calibrated(ticks))
 }
 
 fn Head.clear_pad(edit self, report: fn(Event)) {
-  if replace(edit @is_calibrated, false) { report(:calibration_lost) }
+  if @is_calibrated { report(:calibration_lost) }
+  @is_calibrated = false
 }

@@ -37,6 +37,16 @@ pub spec fn is_kept(line: [Symbol], fired: [Shot]) -> Bool {
     and every tick in 0..line.size { codes_on(fired, tick) == codes_on(announced(line), tick) }
 }
 
+// Adds a shot, at an offset from the end of the line. A closure can't say `proof_only` itself.
+pub fn with_shot(
+  fired: ProofOnly<List<Shot>>,
+  line: ProofOnly<List<Symbol>>,
+  offset: Int,
+  code: u8,
+) -> ProofOnly<List<Shot>> {
+  proof_only(fired + [Shot { tick: line.size + offset, code }])
+}
+
 // Later symbols change nothing about a tick that has passed.
 pub proof fn past_is_settled(line: [Symbol], more: [Symbol], tick: Int) {
   require tick < line.size

@@ -50,9 +50,16 @@ pub fn Shots.pushed(self, arrived: Trigger) -> Shots {
 // Visits the codes of the shots that fire now, oldest first.
 pub inline fn Shots.each_due(self, visit: fn(u8)) {
   if @fuses & lowest_bits == 0 { return }
-  for slot in reverse 0..queue_depth {
-    if @fuse(slot) & 1 == 1 { visit(@code(slot)) }
-  }
+
+  // In a loop, proofs would need an invariant for each closure that's passed in.
+  @visit_if_due(3, visit)
+  @visit_if_due(2, visit)
+  @visit_if_due(1, visit)
+  @visit_if_due(0, visit)
+}
+
+inline fn Shots.visit_if_due(self, slot: Slot, visit: fn(u8)) {
+  if @fuse(slot) & 1 == 1 { visit(@code(slot)) }
 }
 
 // Returns the queue as it is one tick later.

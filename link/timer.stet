@@ -68,7 +68,7 @@ pub fn Timer.run(edit self, symbols: [Symbol], report: fn(Size, Verdict)) {
     if is_rejected { report(at, :rejected) }
     held.each_due(code => {
       report(at, :fired(code))
-      @fired = with_shot(@fired, @seen, code)
+      @fired = schedule.with_shot(@fired, @seen, -1, code)
     })
 
     prove @fired == earlier + schedule.shots_on(line.size, held.due_in(0))
@@ -89,15 +89,6 @@ fn Timer.pass_over(edit self, symbols: [Symbol]) -> Size {
   proof nothing_starts(@seen, symbols[..count])
   @seen = proof_only(@seen + symbols[..count])
   count
-}
-
-// Adds a shot on the tick of the last symbol.
-fn with_shot(
-  fired: ProofOnly<List<Shot>>,
-  seen: ProofOnly<List<Symbol>>,
-  code: u8,
-) -> ProofOnly<List<Shot>> {
-  proof_only(fired + [Shot { tick: seen.size - 1, code }])
 }
 
 // Returns whether the symbol showed a trigger to be damaged, and the queue as it is on this tick.

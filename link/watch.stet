@@ -1,0 +1,53 @@
+// This file is only here for its proofs. A head's own claims are about what it notes as fired, and
+// these show that its caller is told just the same.
+
+import ./head { Event, Head }
+import ./schedule { Shot }
+import ./symbol { Symbol }
+import ./timing { Ticks }
+
+// What a head's caller can tell from its events alone.
+pub type Watch {
+  // The pad of the last `calibrated`, unless `calibration_lost` has come since.
+  pad: Ticks? = none,
+
+  // The first tick with that pad, from which the ticks in `fired` are counted.
+  since: Int = 0,
+  fired: ProofOnly<List<Shot>> = proof_only([]),
+  pub readonly has_fired_uncalibrated: Bool = false,
+}
+
+pub fn Watch.new() -> Watch { Watch {} }
+
+fn Watch.note(edit self, tick: Int, event: Event) {
+  match event {
+    :calibrated(pad) => (@pad, @since, @fired) = (pad, tick + 1, proof_only([]))
+    :calibration_lost => @pad = none
+    :fired(_) if @pad is none => @has_fired_uncalibrated = true
+    :fired(code) => @fired = proof_only(@fired + [Shot { tick: tick - @since, code }])
+    :trigger_rejected | :packet(_) | :packet_dropped(_) => {}
+  }
+}
+
+pub spec fn Watch.agrees_with(self, head: Head) -> Bool {
+  @shows(head.is_calibrated, head.pad.length, head.now - head.heard.size, head.fired)
+}
+
+spec fn Watch.shows(self, is_calibrated: Bool, pad: Int, since: Int, fired: [Shot]) -> Bool {
+  if @has_fired_uncalibrated { return false }
+  told = @pad else return not is_calibrated
+  is_calibrated and told == pad and @since == since and @fired == fired
+}
+
+pub fn Watch.run(edit self, edit head: Head, input: [Symbol], edit output: [Symbol]) {
+  require output.size == input.size
+  proved require @agrees_with(head)
+
+  claim @agrees_with(head)
+
+  head.run(input, edit output, (tick, event) => {
+    invariant @shows(head.is_calibrated, head.pad.length, head.now - head.heard.size, head.fired)
+
+    @note(tick, event)
+  })
+}
