@@ -1,7 +1,7 @@
 // This file is only here for its proofs.
 
 import ./link/watch { Watch }
-import ./triglink { Address, Head, Symbol, Ticks, idle }
+import ./triglink { Address, Head, Source, Symbol, Ticks, idle }
 
 // On Head.run itself, this claim would also bind the closure that its caller passes.
 pub fn run_head(edit head: Head, input: [Symbol], edit output: [Symbol]) {
@@ -30,4 +30,17 @@ pub fn watch_new_head(
   }
 
   told
+}
+
+// After a refusal, the next trigger is accepted exactly if it's offered at `retry_at` or later.
+pub fn retry_at_is_exact(edit source: Source, code: u8, edit meanwhile: [Symbol]) -> Bool {
+  claim result
+
+  _ = source.trigger(code) catch refusal {
+    source.transmit(edit meanwhile)
+    _ = source.trigger(code) catch _ { return source.now < refusal.retry_at }
+    return source.now >= refusal.retry_at
+  }
+
+  true
 }

@@ -46,6 +46,13 @@ pub type Calibrator {
   sent_at: Int = 0,
 }
 
+// Whether the packet queue will have room for the next message by the time that there is one.
+pub spec fn Calibrator.has_room_in(self, packets: Queue) -> Bool {
+  packets.room() + @unsent >= message.framed_size
+    and (@is_busy() or @unsent == 0)
+    and packets.capacity >= message.framed_size
+}
+
 pub fn Calibrator.new(delay: Delay, reach: Ticks) -> Calibrator {
   Calibrator { delay, reach, reader: Reader(0, message.size) }
 }
@@ -58,6 +65,9 @@ pub fn Calibrator.outcome(self) -> Outcome? {
 
 pub fn Calibrator.start(edit self, head: Address, edit packets: Queue) {
   require not @is_busy()
+  proved require @has_room_in(packets)
+
+  claim @has_room_in(packets) and message.is_added(old packets, packets)
 
   @reader = Reader(head, message.size)
   @serial = @serial +% 1
@@ -73,8 +83,17 @@ pub fn Calibrator.note_sent(edit self, start: Int, count: Size) {
 
 // Takes the symbols that came back, the first of them on the tick `start`.
 pub fn Calibrator.listen(edit self, start: Int, input: [Symbol], edit packets: Queue) {
+  proved require @has_room_in(packets)
+
+  claim @has_room_in(packets)
+  claim identical(packets, old packets) or message.is_added(old packets, packets)
+
   var at: Size = 0
   while at < input.size and @is_busy() {
+    invariant @has_room_in(packets)
+    invariant identical(packets, old packets)
+      or (@unsent > 0 and message.is_added(old packets, packets))
+
     (count, found) = @reader.scan(input[at..])
     at += count
     if found is some(:packet(:calibration)) and message.decode(@reader.payload()) is some(answer) {
@@ -91,6 +110,16 @@ pub fn Calibrator.listen(edit self, start: Int, input: [Symbol], edit packets: Q
 fn Calibrator.round_trip(self, tick: Int) -> Int { tick - @sent_at - message.framed_size }
 
 fn Calibrator.hear(edit self, answer: Message, tick: Int, edit packets: Queue) {
+  proved require @has_room_in(packets)
+
+  // Nothing can answer a message that hasn't left, and another calibration's answers don't count.
+  claim if old @unsent > 0 or answer.serial != old @serial {
+    identical(self, old self) and identical(packets, old packets)
+  }
+
+  claim @has_room_in(packets)
+  claim identical(packets, old packets) or (@unsent > 0 and message.is_added(old packets, packets))
+
   round_trip = @round_trip(tick)
   if answer.serial != @serial or @unsent > 0 or not 0 <= round_trip <= 2 * @reach { return }
   match (@stage, answer.kind) {
@@ -118,6 +147,8 @@ fn judge(round_trip: Size, delay: Delay) -> Outcome {
 
 // A head that can't be calibrated is told so, since it may still have a pad from before.
 fn Calibrator.order(edit self, outcome: Outcome, edit packets: Queue) {
+  proved require packets.room() >= message.framed_size
+
   @stage = :ordering(outcome)
   if outcome is :calibrated(branch) {
     @send(:set_pad, branch.pad, edit packets)
@@ -127,6 +158,8 @@ fn Calibrator.order(edit self, outcome: Outcome, edit packets: Queue) {
 }
 
 fn Calibrator.send(edit self, kind: Kind, pad: Ticks, edit packets: Queue) {
+  proved require packets.room() >= message.framed_size
+
   message.write(edit packets, @reader.address, Message { kind, serial: @serial, pad: u16(pad) })
   @unsent = packets.size()
 }

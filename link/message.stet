@@ -19,7 +19,18 @@ pub data Message { kind: Kind, serial: u32, pad: u16 = 0 }
 pub fn write(edit queue: Queue, address: Address, message: Message) {
   require framed_size <= queue.room()
 
+  claim is_added(old queue, queue)
+
   packet.write(edit queue, address, :calibration, encode(message))
+}
+
+// Whether a queue has just what it had, and then one whole message.
+pub spec fn is_added(was: Queue, now: Queue) -> Bool {
+  now.capacity == was.capacity and now.size() == was.size() + framed_size and any address: Address {
+    any message: Message {
+      now.waiting() == was.waiting() + packet.framed(address, :calibration, encode(message))
+    }
+  }
 }
 
 pub fn encode(message: Message) -> [u8; size] {

@@ -24,8 +24,10 @@ pub type Source {
   calibrator: Calibrator,
 }
   claim @triggers.capacity == 4 * frame_size
+  claim @calibrator.has_room_in(@packets)
 
-// A trigger was refused, and will never fire. One that's offered at `retry_at` will be accepted.
+// A trigger was refused, and will never fire. The first that's offered at `retry_at` or later will
+// be accepted.
 pub data TooDense { retry_at: Int }
 
 TooDense is Shown {
@@ -75,6 +77,7 @@ pub fn Source.trigger(edit self, code: u8) -> Int fails TooDense {
 
   claim fails == (ahead.size > 15)
   claim if fails { identical(self, old self) }
+  claim if fails refusal { refusal.retry_at == @now + ahead.size - 15 }
 
   // The tag is the number of symbols that will leave before this frame does.
   claim if succeeds {
@@ -134,6 +137,8 @@ pub fn Source.transmit(edit self, edit output: [Symbol]) {
 pub fn Source.listen(edit self, input: [Symbol]) {
   require input.size == @now - @heard
 
+  claim identical(@triggers, old @triggers) and @now == old @now
+  claim identical(@packets, old @packets) or message.is_added(old @packets, @packets)
   claim never allocates
 
   @calibrator.listen(@heard, input, edit @packets)
@@ -142,6 +147,10 @@ pub fn Source.listen(edit self, input: [Symbol]) {
 
 // Starts to measure and pad one head's branch. Triggers and packets can go on meanwhile.
 pub fn Source.calibrate(edit self, head: Address) fails Busy {
+  claim fails == (old @calibrator).is_busy()
+  claim if fails { identical(self, old self) } else { message.is_added(old @packets, @packets) }
+  claim identical(@triggers, old @triggers) and @now == old @now
+
   if @calibrator.is_busy() { fail Busy {} }
   @calibrator.start(head, edit @packets)
 }
