@@ -1,7 +1,7 @@
 // Says which triggers a stream of symbols calls for, and when. The source and the head are both
 // proved against this, and it knows nothing of their queues. A tick is a position in the stream.
 
-import ./symbol { Symbol, trigger_start }
+import ./symbol { Symbol, trigger_end, trigger_start }
 import ./trigger { Trigger }
 
 pub spec data Shot { tick: Int, code: u8 }
@@ -21,6 +21,11 @@ pub spec fn announced(line: [Symbol]) -> [Shot] {
   earlier = announced(line[..line.size - 1])
   arrived = last_trigger(line) else return earlier
   earlier + [Shot { tick: line.size - 5 - arrived.wait + 19, code: arrived.code }]
+}
+
+// Whether the symbols have neither of the control codes that a trigger needs.
+pub spec fn is_ordinary(symbols: [Symbol]) -> Bool {
+  every next in symbols { next != trigger_start and next != trigger_end }
 }
 
 // The codes of the shots that have one tick, in order.
@@ -71,4 +76,20 @@ pub proof fn one_more_tick(line: [Symbol], next: Symbol, fired: [Shot]) {
   } by {
     past_is_settled(line, [next], tick)
   }
+}
+
+pub proof fn nothing_ends(line: [Symbol], more: [Symbol]) {
+  require every next in more { next != trigger_end }
+
+  claim announced(line + more) == announced(line)
+
+  if more.size > 0 { nothing_ends(line, more[..more.size - 1]) }
+}
+
+pub proof fn frame_is_announced(line: [Symbol], sent: Trigger) {
+  claim announced(line + trigger.encode(sent)[..])
+    == announced(line) + [Shot { tick: line.size - sent.wait + 19, code: sent.code }]
+
+  trigger.intact_frame_passes(sent)
+  nothing_ends(line, trigger.encode(sent)[..4])
 }

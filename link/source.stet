@@ -4,6 +4,7 @@ import ./calibrator { Calibrator, Outcome }
 import ./message
 import ./packet { Address }
 import ./queue { Queue }
+import ./schedule { Shot, announced }
 import ./symbol { Symbol, idle }
 import ./timing { Delay, Ticks, max_ticks }
 import ./trigger { Trigger, frame_size, max_wait, queue_depth }
@@ -22,9 +23,18 @@ pub type Source {
   // This keeps room for one calibration message, which `send` can't take.
   packets: Queue,
   calibrator: Calibrator,
+
+  // Every symbol that it has transmitted, and every trigger that it has accepted, with the tick at
+  // which a head with no path and no pad would fire it.
+  internal readonly sent: ProofOnly<List<Symbol>> = proof_only([]),
+  internal readonly accepted: ProofOnly<List<Shot>> = proof_only([]),
 }
   claim @triggers.capacity == 4 * frame_size
   claim @calibrator.has_room_in(@packets)
+
+  // The fiber gets each accepted trigger once, and nothing else that could pass for one.
+  claim @sent.size == @now and announced(@sent + @triggers.waiting()) == @accepted
+  claim schedule.is_ordinary(@packets.waiting())
 
 // A trigger was refused, and will never fire. The first that's offered at `retry_at` or later will
 // be accepted.
@@ -85,12 +95,18 @@ pub fn Source.trigger(edit self, code: u8) -> Int fails TooDense {
       and @triggers.waiting() == ahead + trigger.encode(Trigger { code, wait: ahead.size })[..]
   }
 
+  claim if succeeds {
+    @accepted == old @accepted + [Shot { tick: @now + 19, code }]
+  }
+
   claim identical(@packets, old @packets)
   claim never allocates
 
   backlog = @triggers.size()
   wait = trigger.Wait.of(backlog) else fail TooDense { retry_at: @now + backlog - max_wait }
+  proof schedule.frame_is_announced(@sent + @triggers.waiting(), Trigger { code, wait })
   @triggers.push(trigger.encode(Trigger { code, wait }))
+  @accepted = proof_only(@accepted + [Shot { tick: @now + 19, code }])
   @now + @delay
 }
 
@@ -122,7 +138,7 @@ pub fn Source.transmit(edit self, edit output: [Symbol]) {
   claim output[..frames_end] + @triggers.waiting() == frames
   claim output[frames_end..bulk_end] + @packets.waiting() == bulk
   claim every at in bulk_end..output.size { output[at] == idle }
-  claim @now == old @now + output.size
+  claim @now == old @now + output.size and @sent == old @sent + output
   claim never allocates
 
   urgent = @triggers.drain(edit output)
@@ -130,6 +146,11 @@ pub fn Source.transmit(edit self, edit output: [Symbol]) {
   output[urgent + ordinary..].fill(idle)
   @calibrator.note_sent(@now + urgent, ordinary)
   @now += output.size
+
+  spec line = @sent + frames
+  @sent = proof_only(@sent + output)
+  prove @sent + @triggers.waiting() == line + output[urgent..]
+  proof schedule.nothing_ends(line, output[urgent..])
 }
 
 // Takes the symbols that came back in all the ticks transmitted since the last call. If any were
