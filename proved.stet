@@ -1,5 +1,6 @@
 // This file is only here for its proofs.
 
+import ./link/rig
 import ./link/watch { Watch }
 import ./triglink { Address, Head, Source, Symbol, Ticks, idle }
 
@@ -44,3 +45,6 @@ pub fn retry_at_is_exact(edit source: Source, code: u8, edit meanwhile: [Symbol]
 
   true
 }
+
+// Its first claim is the main promise: a calibrated head fires on the tick that the source gave.
+pub type Rig = rig.Rig

@@ -217,3 +217,13 @@ fn Head.clear_pad(edit self, report: fn(Event)) {
   if @is_calibrated { report(:calibration_lost) }
   @is_calibrated = false
 }
+
+internal proof fn fires_behind_its_pad(head: Head, tick: Int) {
+  require head.is_calibrated, head.is_on_time(), 0 <= tick < head.heard.size
+
+  claim schedule.codes_on(head.fired, tick)
+    == schedule.codes_on(schedule.announced(head.heard), tick - head.pad.length)
+
+  schedule.past_is_settled(head.timer.seen, head.pad.held(), tick)
+  schedule.darkness_postpones(head.pad.length, head.heard, tick - head.pad.length)
+}

@@ -93,3 +93,33 @@ pub proof fn frame_is_announced(line: [Symbol], sent: Trigger) {
   trigger.intact_frame_passes(sent)
   nothing_ends(line, trigger.encode(sent)[..4])
 }
+
+pub proof fn darkness_postpones(ticks: Size, line: [Symbol], tick: Int) {
+  claim codes_on(announced(symbol.darkness(ticks) + line), ticks + tick)
+    == codes_on(announced(line), tick)
+
+  joining_late(symbol.darkness(ticks), line, tick)
+  nothing_is_whole(symbol.darkness(ticks) + line[..min(line.size, 4)])
+}
+
+proof fn nothing_is_whole(line: [Symbol]) {
+  require every at in 0..line.size - 4 { line[at] != trigger_start }
+
+  claim announced(line).is_empty()
+
+  if line.size > 0 { nothing_is_whole(line[..line.size - 1]) }
+}
+
+// To miss the front of a stream is to miss just the frames that start in it.
+pub proof fn joining_late(front: [Symbol], rest: [Symbol], tick: Int) {
+  spec missed = codes_on(announced(front + rest[..min(rest.size, 4)]), front.size + tick)
+
+  claim codes_on(announced(front + rest), front.size + tick)
+    == missed + codes_on(announced(rest), tick)
+  claim if tick >= 19 { missed.is_empty() }
+
+  if rest.size > 4 {
+    joining_late(front, rest[..rest.size - 1], tick)
+    prove last_trigger(front + rest) == last_trigger(rest)
+  }
+}

@@ -178,3 +178,11 @@ pub fn Source.calibrate(edit self, head: Address) fails Busy {
 
 // Returns how the latest calibration ended, or none if it hasn't.
 pub fn Source.outcome(self) -> Outcome? { @calibrator.outcome() }
+
+internal proof fn has_sent_what_is_due(source: Source, tick: Int) {
+  require tick < source.now
+
+  claim schedule.codes_on(announced(source.sent), tick) == schedule.codes_on(source.accepted, tick)
+
+  schedule.past_is_settled(source.sent, source.triggers.waiting(), tick)
+}

@@ -66,15 +66,25 @@ pub fn Timer.run(edit self, symbols: [Symbol], report: fn(Size, Verdict)) {
     spec (line, earlier) = (@seen, @fired)
     (is_rejected, held) = @tick(symbols[at])
     if is_rejected { report(at, :rejected) }
-    held.each_due(code => {
-      report(at, :fired(code))
-      @fired = schedule.with_shot(@fired, @seen, -1, code)
-    })
-
-    prove @fired == earlier + schedule.shots_on(line.size, held.due_in(0))
+    fire(held, @seen, edit @fired, code => report(at, :fired(code)))
     proof schedule.one_more_tick(line, symbols[at], earlier)
     at += 1
   }
+}
+
+// Reports the shots that are due on the tick of the last symbol seen, and notes them in `fired`.
+fn fire(
+  held: Shots,
+  seen: ProofOnly<List<Symbol>>,
+  edit fired: ProofOnly<List<Shot>>,
+  report: fn(u8),
+) {
+  claim fired == old fired + schedule.shots_on(seen.size - 1, held.due_in(0))
+
+  held.each_due(code => {
+    report(code)
+    fired = schedule.with_shot(fired, seen, -1, code)
+  })
 }
 
 // Takes the symbols that come before the next frame, and returns how many that was.

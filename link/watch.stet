@@ -9,11 +9,11 @@ import ./timing { Ticks }
 // What a head's caller can tell from its events alone.
 pub type Watch {
   // The pad of the last `calibrated`, unless `calibration_lost` has come since.
-  pad: Ticks? = none,
+  pub readonly pad: Ticks? = none,
 
   // The first tick with that pad, from which the ticks in `fired` are counted.
-  since: Int = 0,
-  fired: ProofOnly<List<Shot>> = proof_only([]),
+  pub readonly since: Int = 0,
+  pub readonly fired: ProofOnly<List<Shot>> = proof_only([]),
   pub readonly has_fired_uncalibrated: Bool = false,
 }
 
@@ -44,6 +44,8 @@ pub fn Watch.run(edit self, edit head: Head, input: [Symbol], edit output: [Symb
   proved require @agrees_with(head)
 
   claim @agrees_with(head)
+  claim head.now == old head.now + input.size and head.goes_on_from(old head, input)
+  claim if (old head).is_on_time() { head.is_on_time() }
 
   head.run(input, edit output, (tick, event) => {
     invariant @shows(head.is_calibrated, head.pad.length, head.now - head.heard.size, head.fired)

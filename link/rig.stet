@@ -1,0 +1,123 @@
+// This file is only here for its proofs. It joins the real source to a real head, and shows that
+// the head fires on the ticks that the source promised, after any calls in any order.
+
+import ./delay_line { DelayLine }
+import ./head { Head }
+import ./packet { Address }
+import ./schedule { Shot, announced, codes_on }
+import ./source { Source }
+import ./symbol { Symbol, darkness, idle }
+import ./timing { Delay, Ticks }
+import ./watch { Watch }
+
+pub type Rig {
+  source: Source,
+
+  // This stands for all the fibers and repeaters between the two.
+  path: DelayLine,
+  head: Head,
+  told: Watch = Watch(),
+
+  // What `Source.trigger` has returned, with each code.
+  promised: ProofOnly<List<Shot>> = proof_only([]),
+}
+  // A head with the right pad fires nothing that wasn't promised for that tick. It fires all that
+  // was, apart from the triggers that may have passed it before it took its pad.
+  claim if @told.pad is some(pad) and 19 + @path.length + pad == @source.delay {
+    every tick in @told.since..@source.now {
+      fired = codes_on(@told.fired, tick - @told.since)
+      due = codes_on(@promised, tick)
+      if tick >= @told.since + pad + 19 { fired == due } else { is_tail(fired, due) }
+    }
+  }
+
+  // The rest say how the parts are joined.
+  claim @head.now == @source.now and @head.is_on_time() and @told.agrees_with(@head)
+  claim @promised == postponed(@source.accepted, @source.delay - 19)
+  claim is_tail(@path.held(), darkness(@path.length) + @source.sent)
+  claim if @head.is_calibrated {
+    is_tail(@head.heard + @path.held(), darkness(@path.length) + @source.sent)
+  }
+
+spec fn is_tail<T: Exact + Equal>(part: [T], whole: [T]) -> Bool {
+  part.size <= whole.size and part == whole[whole.size - part.size..]
+}
+
+spec fn postponed(shots: [Shot], ticks: Int) -> [Shot] {
+  shots.map(shot => Shot { ..shot, tick: shot.tick + ticks })
+}
+
+pub fn Rig.new(
+  delay: Delay,
+  path: Ticks,
+  address: Address,
+  max_pad: Ticks,
+  buffer_size: u32,
+) -> Rig {
+  Rig {
+    source: Source(delay, buffer_size),
+    path: DelayLine(path),
+    head: Head(address, max_pad, buffer_size),
+  }
+}
+
+pub fn Rig.trigger(edit self, code: u8) {
+  tick = @source.trigger(code)
+  @promised = proof_only(@promised + [Shot { tick, code }])
+}
+
+pub fn Rig.send(edit self, to: Address, payload: [u8]) { @source.send(to, payload) }
+
+pub fn Rig.calibrate(edit self, address: Address) { @source.calibrate(address) }
+
+// Anything at all may come back.
+pub fn Rig.listen(edit self, input: [Symbol]) { @source.listen(input) }
+
+// Runs for as many ticks as there's room for the head's answers.
+pub fn Rig.run(edit self, edit answers: [Symbol]) {
+  var leaving = List.filled(answers.size, idle), arriving = List.filled(answers.size, idle)
+  @source.transmit(edit leaving)
+  @path.carry(leaving, edit arriving)
+  @told.run(edit @head, arriving, edit answers)
+
+  prove if @head.is_calibrated {
+    is_tail(@head.heard + @path.held(), darkness(@path.length) + @source.sent)
+  }
+
+  proof if @head.is_calibrated and 19 + @path.length + @head.pad.length == @source.delay {
+    prove every tick in @told.since..@source.now {
+      fired = codes_on(@told.fired, tick - @told.since)
+      due = codes_on(@promised, tick)
+      if tick >= @told.since + @head.pad.length + 19 { fired == due } else { is_tail(fired, due) }
+    } by {
+      promise_is_kept(@source, @path, @head, tick)
+    }
+  }
+}
+
+proof fn promise_is_kept(from: Source, path: DelayLine, to: Head, tick: Int) {
+  spec line = darkness(path.length) + from.sent
+  spec since = from.now - to.heard.size
+  spec pad = to.pad.length
+
+  require to.is_calibrated, to.is_on_time(), is_tail(to.heard + path.held(), line)
+  require 19 + path.length + pad == from.delay, since <= tick < from.now
+
+  spec fired = codes_on(to.fired, tick - since)
+  spec due = codes_on(postponed(from.accepted, from.delay - 19), tick)
+  claim is_tail(fired, due)
+  claim if tick >= since + pad + 19 { fired == due }
+
+  // This follows the tick back from the head to the source.
+  head.fires_behind_its_pad(to, tick - since)
+  schedule.joining_late(line[..since], to.heard, tick - since - pad)
+  prove line[..since] + to.heard + path.held() == line
+  schedule.past_is_settled(line[..since] + to.heard, path.held(), tick - pad)
+  schedule.darkness_postpones(path.length, from.sent, tick - pad - path.length)
+  source.has_sent_what_is_due(from, tick - pad - path.length)
+  postponing(from.accepted, from.delay - 19, tick - pad - path.length)
+}
+
+proof fn postponing(shots: [Shot], ticks: Int, tick: Int) {
+  claim codes_on(postponed(shots, ticks), tick + ticks) == codes_on(shots, tick)
+}
