@@ -1,6 +1,7 @@
 // The root of the tree, which decides what goes on the fiber in each tick.
 
 import ./calibrator { Calibrator, Outcome }
+import ./contents { Packet, bulk_in }
 import ./message
 import ./packet { Address }
 import ./queue { Queue }
@@ -28,6 +29,9 @@ pub type Source {
   // which a head with no path and no pad would fire it.
   internal readonly sent: ProofOnly<List<Symbol>> = proof_only([]),
   internal readonly accepted: ProofOnly<List<Shot>> = proof_only([]),
+
+  // Every packet that `send` has taken.
+  internal readonly queued: ProofOnly<List<Packet>> = proof_only([]),
 }
   claim @triggers.capacity == 4 * frame_size
   claim @calibrator.has_room_in(@packets)
@@ -35,6 +39,13 @@ pub type Source {
   // The fiber gets each accepted trigger once, and nothing else that could pass for one.
   claim @sent.size == @now and announced(@sent + @triggers.waiting()) == @accepted
   claim schedule.is_ordinary(@packets.waiting())
+
+  // With the triggers taken out, the fiber gets each packet once, unchanged and in order.
+  claim bulk_in(@sent + @triggers.waiting() + @packets.waiting()) == @queued
+  claim contents.to_skip(@sent + @triggers.waiting()) == 0
+
+// What it has transmitted, and then all that's waiting.
+internal spec fn Source.line(self) -> [Symbol] { @sent + @triggers.waiting() + @packets.waiting() }
 
 // A trigger was refused, and will never fire. The first that's offered at `retry_at` or later will
 // be accepted.
@@ -104,8 +115,11 @@ pub fn Source.trigger(edit self, code: u8) -> Int fails TooDense {
 
   backlog = @triggers.size()
   wait = trigger.Wait.of(backlog) else fail TooDense { retry_at: @now + backlog - max_wait }
-  proof schedule.frame_is_announced(@sent + @triggers.waiting(), Trigger { code, wait })
-  @triggers.push(trigger.encode(Trigger { code, wait }))
+  frame = trigger.encode(Trigger { code, wait })
+  proof schedule.frame_is_announced(@sent + ahead, Trigger { code, wait })
+  proof contents.trigger_changes_nothing(@sent + ahead, frame, @packets.waiting())
+  proof contents.trigger_changes_nothing(@sent + ahead, frame, [])
+  @triggers.push(frame)
   @accepted = proof_only(@accepted + [Shot { tick: @now + 19, code }])
   @now + @delay
 }
@@ -118,13 +132,19 @@ pub fn Source.send(edit self, to: Address, payload: [u8]) fails NoRoom {
     @packets.waiting() == (old @packets).waiting() + packet.framed(to, :bulk, payload)
   }
 
+  claim if succeeds {
+    @queued == old @queued + [Packet { to, channel: :bulk, payload }]
+  }
+
   claim identical(@triggers, old @triggers)
   claim never allocates
 
   needed = payload.size + packet.overhead + message.framed_size
   if needed > @packets.capacity { fail :larger_than_buffer }
   if needed > @packets.room() { fail :full }
+  proof contents.packet_reads_back(@line(), to, :bulk, payload)
   packet.write(edit @packets, to, :bulk, payload)
+  @queued = proof_only(@queued + [Packet { to, channel: :bulk, payload }])
 }
 
 // Writes the symbols of the next ticks, one for each place in the output.
@@ -151,6 +171,9 @@ pub fn Source.transmit(edit self, edit output: [Symbol]) {
   @sent = proof_only(@sent + output)
   prove @sent + @triggers.waiting() == line + output[urgent..]
   proof schedule.nothing_ends(line, output[urgent..])
+  proof contents.nothing_to_skip(line, output[urgent..])
+  prove @sent + @triggers.waiting() + @packets.waiting() == line + bulk + output[bulk_end..]
+  proof contents.idling_changes_nothing(line + bulk, output[bulk_end..])
 }
 
 // Takes the symbols that came back in all the ticks transmitted since the last call. If any were
@@ -163,6 +186,7 @@ pub fn Source.listen(edit self, input: [Symbol]) {
   claim never allocates
 
   @calibrator.listen(@heard, input, edit @packets)
+  proof message_is_not_bulk(@sent + @triggers.waiting(), old @packets, @packets)
   @heard = @now
 }
 
@@ -174,6 +198,7 @@ pub fn Source.calibrate(edit self, head: Address) fails Busy {
 
   if @calibrator.is_busy() { fail Busy {} }
   @calibrator.start(head, edit @packets)
+  proof message_is_not_bulk(@sent + @triggers.waiting(), old @packets, @packets)
 }
 
 // Returns how the latest calibration ended, or none if it hasn't.
@@ -185,4 +210,19 @@ internal proof fn has_sent_what_is_due(source: Source, tick: Int) {
   claim schedule.codes_on(announced(source.sent), tick) == schedule.codes_on(source.accepted, tick)
 
   schedule.past_is_settled(source.sent, source.triggers.waiting(), tick)
+}
+
+proof fn message_is_not_bulk(line: [Symbol], was: Queue, now: Queue) {
+  claim if message.is_added(was, now) {
+    bulk_in(line + now.waiting()) == bulk_in(line + was.waiting())
+  }
+
+  prove every to: Address {
+    every order: message.Message {
+      bulk_in(line + (was.waiting() + packet.framed(to, :calibration, message.encode(order))))
+        == bulk_in(line + was.waiting())
+    }
+  } by {
+    contents.packet_reads_back(line + was.waiting(), to, :calibration, message.encode(order))
+  }
 }
