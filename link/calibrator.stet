@@ -45,6 +45,7 @@ pub type Calibrator {
   // packets ahead of a probe nor the triggers inside it are counted as fiber.
   sent_at: Int = 0,
 }
+  claim @reader.follows(@reader.seen)
 
 // Whether the packet queue will have room for the next message by the time that there is one.
 pub spec fn Calibrator.has_room_in(self, packets: Queue) -> Bool {

@@ -27,6 +27,11 @@ pub spec fn bulk_in(line: [Symbol]) -> [Packet] {
   packets_in(line).filter(each => each.channel is :bulk)
 }
 
+// The packets that are for one address, and not too large.
+pub spec fn share(packets: [Packet], address: Int, max_payload: Int) -> [Packet] {
+  packets.filter(each => each.to == address and each.payload.size <= max_payload)
+}
+
 // The bytes of the packet that's under way, without the triggers that have cut into it.
 pub spec fn open_bytes(line: [Symbol]) -> [u8]? {
   last = try line.last()

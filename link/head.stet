@@ -53,6 +53,7 @@ pub type Head {
   internal readonly heard: ProofOnly<List<Symbol>> = proof_only([]),
   internal readonly fired: ProofOnly<List<Shot>> = proof_only([]),
 }
+  claim @reader.follows(@reader.seen)
   claim every method {
     if (old self).is_on_time() { @is_on_time() }
   }

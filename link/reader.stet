@@ -3,6 +3,7 @@
 
 must only panic explicitly
 
+import ./contents { Packet, open_bytes, packets_in }
 import ./packet { Address, Channel, address_size, checksum_size, header_size }
 import ./symbol { Symbol, dark, is_byte, packet_end, packet_start, trigger_start }
 import ./trigger { frame_size }
@@ -23,20 +24,54 @@ pub type Reader {
 
   // How many symbols are left of a trigger that has cut into the packet.
   to_skip: Size = 0,
+
+  // Every symbol that it has read.
+  pub readonly seen: ProofOnly<List<Symbol>> = proof_only([]),
 }
-  claim @filled <= @buffer.size
+  claim @filled <= @buffer.size and @buffer.size >= header_size + checksum_size
+
+pub spec fn Reader.max_payload(self) -> Int { @buffer.size - header_size - checksum_size }
+
+// Whether it has the bytes of the packet that's under way in the line, if that could be its own.
+pub spec fn Reader.follows(self, line: [Symbol]) -> Bool {
+  if (@state is :unlit) != ((line.last() else dark) == dark) { return false }
+  if open_bytes(line) is some(bytes)
+      and bytes.size <= @buffer.size
+      and (bytes.size < 2 or 256 * Int(bytes[0]) + bytes[1] == @address) {
+    @state is :inside and @buffer[..@filled] == bytes and @to_skip == contents.to_skip(line)
+  } else {
+    @state is not :inside
+  }
+}
+
+// The packets in the line that have its address, and fit.
+pub spec fn Reader.share_of(self, line: [Symbol]) -> [Packet] {
+  contents.share(packets_in(line), @address, @max_payload())
+}
 
 pub fn Reader.new(address: Address, max_payload: u32) -> Reader {
+  claim result.address == address and result.max_payload() == max_payload and result.follows([])
+
   Reader { address, buffer: List.filled(header_size + Int(max_payload) + checksum_size, u8(0)) }
 }
 
 // Reads up to and including the first symbol that finds something, or else all of them. Returns how
 // many it read, and what it found.
 pub fn Reader.scan(edit self, symbols: [Symbol]) -> (Size, Found?) {
+  proved require @follows(@seen)
+
   claim min(1, symbols.size) <= result.0 <= symbols.size
+  claim @seen == old @seen + symbols[..result.0] and @follows(@seen)
+  claim @max_payload() == (old self).max_payload()
+
+  // It finds every intact packet that it can take, with the triggers taken out, and no other.
+  claim @has_found(result.1, old @seen)
 
   var at: Size = 0
   while at < symbols.size {
+    invariant at <= symbols.size and @seen == old @seen + symbols[..at] and @follows(@seen)
+    invariant @has_found(none, old @seen)
+
     at += @take_run(symbols[at..])
     if at == symbols.size { break }
     at += 1
@@ -46,6 +81,13 @@ pub fn Reader.scan(edit self, symbols: [Symbol]) -> (Size, Found?) {
   (at, none)
 }
 
+// Whether its share has grown since `earlier` by just what it says that it found.
+pub spec fn Reader.has_found(self, found: Found?, earlier: [Symbol]) -> Bool {
+  some(:packet(channel)) = found else return @share_of(@seen) == @share_of(earlier)
+  if @filled < header_size + checksum_size { return false }
+  @share_of(@seen) == @share_of(earlier) + [Packet { to: @address, channel, payload: @payload() }]
+}
+
 // The payload of the packet that the last scan found.
 pub fn Reader.payload(self) -> [u8] {
   @buffer.slice(header_size, @filled - checksum_size) else panic("no packet has been found")
@@ -53,21 +95,34 @@ pub fn Reader.payload(self) -> [u8] {
 
 // The fast path, which takes all the symbols at the front that leave the state as it is.
 fn Reader.take_run(edit self, symbols: [Symbol]) -> Size {
-  claim result <= symbols.size
+  proved require @follows(@seen)
 
-  match @state {
+  claim result <= symbols.size and @seen == old @seen + symbols[..result] and @follows(@seen)
+  claim @has_found(none, old @seen)
+
+  taken = match @state {
     :unlit => symbol.count_leading(symbols, dark)
     :between => symbol.count_before(symbols, packet_start, dark)
     :inside => {
       if @to_skip > 0 or @filled < address_size { return 0 }
       count = symbol.copy_leading_bytes(symbols, edit @buffer[@filled..])
+      proof contents.bytes_are_added(@seen, @buffer[@filled..@filled + count])
       @filled += count
       count
     }
   }
+
+  proof if @state is not :inside { nothing_begins(self, symbols[..taken]) }
+  @seen = proof_only(@seen + symbols[..taken])
+  taken
 }
 
 fn Reader.step(edit self, next: Symbol) -> Found? {
+  proved require @follows(@seen)
+
+  claim @seen == old @seen + [next] and @follows(@seen) and @has_found(result, old @seen)
+
+  @seen = proof_only(@seen + [next])
   if next == dark {
     return if replace(edit @state, :unlit) is :unlit { none } else { :darkness }
   }
@@ -114,4 +169,16 @@ fn Reader.finish(edit self) -> Found? {
 fn Reader.abandon(edit self, flaw: Flaw) -> Found? {
   was_inside = replace(edit @state, :between) is :inside
   if was_inside and @filled >= address_size { :dropped(flaw) } else { none }
+}
+
+proof fn nothing_begins(reader: Reader, more: [Symbol]) {
+  require reader.follows(reader.seen), reader.state is not :inside
+  require every next in more {
+    next != packet_start and (next == dark) == (reader.state is :unlit)
+  }
+
+  claim reader.follows(reader.seen + more)
+  claim reader.share_of(reader.seen + more) == reader.share_of(reader.seen)
+
+  if more.size > 0 { nothing_begins(reader, more[..more.size - 1]) }
 }

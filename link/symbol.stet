@@ -37,6 +37,7 @@ pub simd fn from_bytes(bytes: [u8], edit symbols: [Symbol]) {
 // Copies symbols for as long as they're bytes and there's room, and returns how many it copied.
 pub simd fn copy_leading_bytes(symbols: [Symbol], edit bytes: [u8]) -> Size {
   claim result <= symbols.size and result <= bytes.size
+  claim of_bytes(bytes[..result]) == symbols[..result]
 
   count = count_until(symbols.first_items(bytes.size), next => not is_byte(next))
   for at in 0..count { bytes[at] = u8.wrap(symbols[at]) }
@@ -54,6 +55,7 @@ pub simd fn count_before(symbols: [Symbol], a: Symbol, b: Symbol) -> Size {
 // Returns how many symbols at the front are `repeated`.
 pub simd fn count_leading(symbols: [Symbol], repeated: Symbol) -> Size {
   claim result <= symbols.size
+  claim every next in symbols[..result] { next == repeated }
 
   count_until(symbols, next => next != repeated)
 }
