@@ -62,7 +62,7 @@ pub type Head {
 internal spec fn Head.is_on_time(self) -> Bool {
   if not @is_calibrated { return true }
   @timer.seen + @pad.held() == symbol.darkness(@pad.length) + @heard
-    and @timer.is_on_time()
+    and @timer.fired == @timer.due
     and @fired == @timer.fired
 }
 

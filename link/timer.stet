@@ -13,8 +13,10 @@ pub type Timer {
   filled: Size = 0,
   queue: Shots = Shots {},
 
-  // Every symbol that it has taken, and every shot that it has reported.
+  // Every symbol that it has taken, every shot that has come due, and every one that it has
+  // reported.
   pub readonly seen: ProofOnly<List<Symbol>> = proof_only([]),
+  pub readonly due: ProofOnly<List<Shot>> = proof_only([]),
   pub readonly fired: ProofOnly<List<Shot>> = proof_only([]),
 }
   claim @filled < frame_size
@@ -31,6 +33,9 @@ pub type Timer {
     @queue.due_in(ticks) == codes_on(announced(@seen), @seen.size + ticks)
   }
 
+  // Each trigger in those symbols has come due on its tick, and nothing else has.
+  claim schedule.is_kept(@seen, @due)
+
 // How many symbols have come of a frame that has started and isn't yet whole.
 spec fn open_size(line: [Symbol]) -> Int {
   claim 0 <= result <= min(line.size, 4)
@@ -44,18 +49,15 @@ spec fn open_size(line: [Symbol]) -> Int {
 
 pub fn Timer.new() -> Timer { Timer {} }
 
-// Whether it has fired just the triggers in the symbols that it has taken, each on its tick.
-pub spec fn Timer.is_on_time(self) -> Bool { schedule.is_kept(@seen, @fired) }
-
 // Takes one symbol for each tick, and reports each verdict with the position of its tick's symbol.
 pub fn Timer.run(edit self, symbols: [Symbol], report: fn(Size, Verdict)) {
   claim @seen == old @seen + symbols
-  claim if (old self).is_on_time() { @is_on_time() }
+  claim if old @fired == old @due { @fired == @due }
 
   var at: Size = 0
   while at < symbols.size {
     invariant at <= symbols.size and @seen == old @seen + symbols[..at]
-    invariant if (old self).is_on_time() { @is_on_time() }
+    invariant if old @fired == old @due { @fired == @due }
 
     // With no frame or shot under way, the ticks before the next frame can all be passed over.
     if @filled == 0 and @queue.is_empty() {
@@ -63,11 +65,9 @@ pub fn Timer.run(edit self, symbols: [Symbol], report: fn(Size, Verdict)) {
       if at == symbols.size { break }
     }
 
-    spec (line, earlier) = (@seen, @fired)
     (is_rejected, held) = @tick(symbols[at])
     if is_rejected { report(at, :rejected) }
     fire(held, @seen, edit @fired, code => report(at, :fired(code)))
-    proof schedule.one_more_tick(line, symbols[at], earlier)
     at += 1
   }
 }
@@ -92,8 +92,6 @@ fn Timer.pass_over(edit self, symbols: [Symbol]) -> Size {
   proved require @filled == 0 and @queue.is_empty()
 
   claim result <= symbols.size and @seen == old @seen + symbols[..result]
-  claim @fired == old @fired
-  claim if (old self).is_on_time() { @is_on_time() }
 
   count = symbol.count_before(symbols, trigger_start, trigger_end)
   proof nothing_starts(@seen, symbols[..count])
@@ -114,17 +112,19 @@ fn Timer.tick(edit self, next: Symbol) -> (Bool, Shots) {
     }
 
   claim @queue == result.1.burned()
-  claim @seen == old @seen + [next] and @fired == old @fired
-  claim result.1.due_in(0) == codes_on(announced(@seen), old @seen.size)
+  claim @seen == old @seen + [next]
+  claim @due == old @due + schedule.shots_on(old @seen.size, result.1.due_in(0))
   claim never panics
 
   arrival = collect(edit @frame, edit @filled, next)
   held = if arrival is :passed(arrived) { @queue.pushed(arrived) } else { @queue }
   @queue = held.burned()
   @seen = proof_only(@seen + [next])
+  @due = proof_only(@due + schedule.shots_on(@seen.size - 1, held.due_in(0)))
   prove schedule.last_trigger(@seen)
     == if arrival is :passed(arrived) { some(arrived) } else { none }
   proof queue_keeps_up(old @seen, next, old @queue, held)
+  proof schedule.one_more_tick(old @seen, next, old @due)
   (arrival is :failed, held)
 }
 
