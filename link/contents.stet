@@ -27,6 +27,10 @@ pub spec fn bulk_in(line: [Symbol]) -> [Packet] {
   packets_in(line).filter(each => each.channel is :bulk)
 }
 
+pub spec fn bulk_payloads(packets: [Packet]) -> [List<u8>] {
+  packets.filter(each => each.channel is :bulk).map(each => each.payload)
+}
+
 // The packets that are for one address, and not too large.
 pub spec fn share(packets: [Packet], address: Int, max_payload: Int) -> [Packet] {
   packets.filter(each => each.to == address and each.payload.size <= max_payload)
@@ -122,12 +126,25 @@ pub proof fn bytes_are_added(line: [Symbol], more: [u8]) {
   if more.size > 0 { bytes_are_added(line, more[..more.size - 1]) }
 }
 
-pub proof fn idling_changes_nothing(line: [Symbol], more: [Symbol]) {
-  require every next in more { next == symbol.idle }
+pub proof fn later_symbols_only_add(line: [Symbol], more: [Symbol]) {
+  claim packets_in(line).is_prefix_of(packets_in(line + more))
+  claim if not more.has(packet_end) { packets_in(line + more) == packets_in(line) }
 
-  claim packets_in(line + more) == packets_in(line)
+  if more.size > 0 { later_symbols_only_add(line, more[..more.size - 1]) }
+}
 
-  if more.size > 0 { idling_changes_nothing(line, more[..more.size - 1]) }
+pub proof fn darkness_changes_nothing(ticks: Size, line: [Symbol]) {
+  decreases ticks + line.size
+
+  spec late = symbol.darkness(ticks) + line
+  claim packets_in(late) == packets_in(line)
+  claim open_bytes(late) == open_bytes(line) and to_skip(late) == to_skip(line)
+
+  if line.size > 0 {
+    darkness_changes_nothing(ticks, line[..line.size - 1])
+  } else {
+    if ticks > 0 { darkness_changes_nothing(ticks - 1, line) }
+  }
 }
 
 pub proof fn nothing_to_skip(line: [Symbol], more: [Symbol]) {

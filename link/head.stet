@@ -3,6 +3,7 @@
 //   fiber ──┬── pad ── timer ──▶ triggers
 //           └── reader ────────▶ packets, and the messages that set the pad
 
+import ./contents
 import ./delay_line { DelayLine }
 import ./message { Message }
 import ./packet { Address }
@@ -42,7 +43,7 @@ pub type Head {
   pub readonly is_calibrated: Bool = false,
   internal readonly pad: DelayLine,
   timer: Timer = Timer(),
-  reader: Reader,
+  internal readonly reader: Reader,
   answers: Queue,
 
   // The serial number of the last probe, unless the light has gone out since.
@@ -52,6 +53,9 @@ pub type Head {
   // ticks counted from then.
   internal readonly heard: ProofOnly<List<Symbol>> = proof_only([]),
   internal readonly fired: ProofOnly<List<Shot>> = proof_only([]),
+
+  // The payload of every packet that it has reported.
+  internal readonly delivered: ProofOnly<List<List<u8>>> = proof_only([]),
 }
   claim @reader.follows(@reader.seen)
   claim every method {
@@ -66,6 +70,16 @@ internal spec fn Head.is_on_time(self) -> Bool {
     and @fired == @timer.fired
 }
 
+// Whether it has reported just the packets that have arrived for it intact.
+internal spec fn Head.has_delivered(self) -> Bool {
+  @delivered == contents.bulk_payloads(@reader.share_of(@reader.seen))
+}
+
+// Whether the light has stayed on for as long as it has been calibrated.
+internal spec fn Head.has_had_light(self) -> Bool {
+  not @is_calibrated or (symbol.ends_lit(@reader.seen) and not @heard.has(symbol.dark))
+}
+
 // `max_pad` costs two bytes for each tick, and a head never needs more than the source's delay.
 // `buffer_size` is the largest payload that it can receive, and is raised to fit a message.
 pub fn Head.new(
@@ -73,7 +87,8 @@ pub fn Head.new(
   max_pad: Ticks = max_ticks,
   buffer_size: u32 = packet.default_buffer_size,
 ) -> Head {
-  claim not result.is_calibrated
+  claim not result.is_calibrated and result.has_delivered()
+  claim result.reader.max_payload() >= buffer_size and result.reader.max_payload() >= message.size
 
   Head {
     pad: DelayLine(max_pad),
@@ -89,8 +104,10 @@ pub fn Head.address(self) -> Address { @reader.address }
 pub fn Head.run(edit self, input: [Symbol], edit output: [Symbol], report: fn(Int, Event)) {
   require output.size == input.size
 
-  claim @now == old @now + input.size
+  claim @now == old @now + input.size and @reader.seen == old @reader.seen + input
   claim @goes_on_from(old self, input)
+  claim if (old self).has_delivered() { @has_delivered() }
+  claim if (old self).has_had_light() { @has_had_light() }
 
   // Whatever the reader finds may change the pad or call for an answer, so the rest of the head is
   // brought up to that tick first.
@@ -99,6 +116,9 @@ pub fn Head.run(edit self, input: [Symbol], edit output: [Symbol], report: fn(In
     invariant at <= input.size and @now == old @now + at
     invariant @goes_on_from(old self, input[..at])
     invariant if (old self).is_on_time() { @is_on_time() }
+    invariant @reader.seen == old @reader.seen + input[..at]
+    invariant if (old self).has_delivered() { @has_delivered() }
+    invariant if (old self).has_had_light() { @has_had_light() }
 
     (count, found) = @reader.scan(input[at..])
     @fire_triggers(input[at..at + count], report)
@@ -147,11 +167,16 @@ fn Head.handle(edit self, found: Found, report: fn(Int, Event)) {
   claim if found is :darkness { not @is_calibrated and @probed is none }
 
   // No packet of the caller's, and no damage, costs a head its pad or the triggers in it.
-  claim if found is :packet(:bulk) | :dropped(_) { identical(self, old self) }
+  claim if found is :packet(:bulk) | :dropped(_) {
+    identical(self, Head { ..old self, delivered: @delivered })
+  }
 
   tick = @now - 1
   match found {
-    :packet(:bulk) => report(tick, :packet(@reader.payload()))
+    :packet(:bulk) => {
+      report(tick, :packet(@reader.payload()))
+      @delivered = proof_only(@delivered + [@reader.payload()])
+    }
     :dropped(flaw) => report(tick, :packet_dropped(flaw))
     :packet(:calibration) => {
       order = message.decode(@reader.payload()) else return report(tick, :packet_dropped(:damaged))

@@ -34,7 +34,7 @@ pub spec fn Reader.max_payload(self) -> Int { @buffer.size - header_size - check
 
 // Whether it has the bytes of the packet that's under way in the line, if that could be its own.
 pub spec fn Reader.follows(self, line: [Symbol]) -> Bool {
-  if (@state is :unlit) != ((line.last() else dark) == dark) { return false }
+  if (@state is :unlit) == symbol.ends_lit(line) { return false }
   if open_bytes(line) is some(bytes)
       and bytes.size <= @buffer.size
       and (bytes.size < 2 or 256 * Int(bytes[0]) + bytes[1] == @address) {
@@ -67,10 +67,15 @@ pub fn Reader.scan(edit self, symbols: [Symbol]) -> (Size, Found?) {
   // It finds every intact packet that it can take, with the triggers taken out, and no other.
   claim @has_found(result.1, old @seen)
 
+  // It never misses the light going out.
+  claim if symbol.ends_lit(old @seen) { (result.1 == :darkness) == symbols[..result.0].has(dark) }
+  claim if result.1 is some(:packet(_)) { symbol.ends_lit(@seen) }
+
   var at: Size = 0
   while at < symbols.size {
     invariant at <= symbols.size and @seen == old @seen + symbols[..at] and @follows(@seen)
     invariant @has_found(none, old @seen)
+    invariant if symbol.ends_lit(old @seen) { not symbols[..at].has(dark) }
 
     at += @take_run(symbols[at..])
     if at == symbols.size { break }

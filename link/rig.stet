@@ -1,6 +1,7 @@
 // This file is only here for its proofs. It joins the real source to a real head, and shows that
 // the head fires on the ticks that the source promised, after any calls in any order.
 
+import ./contents { Packet }
 import ./delay_line { DelayLine }
 import ./head { Head }
 import ./packet { Address }
@@ -31,13 +32,25 @@ pub type Rig {
     }
   }
 
+  // The head gets the packets that were sent to it and fit, unchanged and in order, and no others.
+  // Once no packet's end is still on its way, it has them all.
+  claim @told.packets.is_prefix_of(owed(@source, @head))
+  claim if not (@path.held() + @source.waiting()).has(symbol.packet_end) {
+    @told.packets == owed(@source, @head)
+  }
+
   // The rest say how the parts are joined.
-  claim @head.now == @source.now and @head.is_on_time() and @told.agrees_with(@head)
+  claim @head.now == @source.now and @head.is_on_time() and @head.has_delivered()
+  claim @told.agrees_with(@head)
   claim @promised == postponed(@source.accepted, @source.delay - 19)
-  claim is_tail(@path.held(), darkness(@path.length) + @source.sent)
+  claim @head.reader.seen + @path.held() == darkness(@path.length) + @source.sent
   claim if @head.is_calibrated {
     is_tail(@head.heard + @path.held(), darkness(@path.length) + @source.sent)
   }
+
+spec fn owed(from: Source, to: Head) -> [List<u8>] {
+  contents.share(from.queued, to.address(), to.reader.max_payload()).map(sent => sent.payload)
+}
 
 spec fn is_tail<T: Exact + Equal>(part: [T], whole: [T]) -> Bool {
   part.size <= whole.size and part == whole[whole.size - part.size..]
@@ -80,6 +93,7 @@ pub fn Rig.run(edit self, edit answers: [Symbol]) {
   @path.carry(leaving, edit arriving)
   @told.run(edit @head, arriving, edit answers)
 
+  proof packets_arrive(@source, @path, @head)
   prove if @head.is_calibrated {
     is_tail(@head.heard + @path.held(), darkness(@path.length) + @source.sent)
   }
@@ -120,4 +134,27 @@ proof fn promise_is_kept(from: Source, path: DelayLine, to: Head, tick: Int) {
 
 proof fn postponing(shots: [Shot], ticks: Int, tick: Int) {
   claim codes_on(postponed(shots, ticks), tick + ticks) == codes_on(shots, tick)
+}
+
+proof fn packets_arrive(from: Source, path: DelayLine, to: Head) {
+  require to.has_delivered(), to.reader.seen + path.held() == darkness(path.length) + from.sent
+
+  spec coming = path.held() + from.waiting()
+  claim to.delivered.is_prefix_of(owed(from, to))
+  claim if not coming.has(symbol.packet_end) { to.delivered == owed(from, to) }
+
+  contents.later_symbols_only_add(to.reader.seen, coming)
+  contents.darkness_changes_nothing(path.length, from.sent + from.waiting())
+  prove to.reader.seen + coming == darkness(path.length) + (from.sent + from.waiting())
+  arrived = contents.packets_in(to.reader.seen)
+  all = contents.packets_in(from.sent + from.waiting())
+  sharing(arrived, all[arrived.size..], to.address(), to.reader.max_payload())
+  prove all == arrived + all[arrived.size..]
+}
+
+proof fn sharing(first: [Packet], rest: [Packet], address: Int, max_payload: Int) {
+  claim contents.share((first + rest).filter(each => each.channel is :bulk), address, max_payload)
+      .map(sent => sent.payload)
+    == contents.bulk_payloads(contents.share(first, address, max_payload))
+      + contents.bulk_payloads(contents.share(rest, address, max_payload))
 }

@@ -44,8 +44,7 @@ pub type Source {
   claim bulk_in(@sent + @triggers.waiting() + @packets.waiting()) == @queued
   claim contents.to_skip(@sent + @triggers.waiting()) == 0
 
-// What it has transmitted, and then all that's waiting.
-internal spec fn Source.line(self) -> [Symbol] { @sent + @triggers.waiting() + @packets.waiting() }
+internal spec fn Source.waiting(self) -> [Symbol] { @triggers.waiting() + @packets.waiting() }
 
 // A trigger was refused, and will never fire. The first that's offered at `retry_at` or later will
 // be accepted.
@@ -142,7 +141,7 @@ pub fn Source.send(edit self, to: Address, payload: [u8]) fails NoRoom {
   needed = payload.size + packet.overhead + message.framed_size
   if needed > @packets.capacity { fail :larger_than_buffer }
   if needed > @packets.room() { fail :full }
-  proof contents.packet_reads_back(@line(), to, :bulk, payload)
+  proof contents.packet_reads_back(@sent + @waiting(), to, :bulk, payload)
   packet.write(edit @packets, to, :bulk, payload)
   @queued = proof_only(@queued + [Packet { to, channel: :bulk, payload }])
 }
@@ -173,7 +172,7 @@ pub fn Source.transmit(edit self, edit output: [Symbol]) {
   proof schedule.nothing_ends(line, output[urgent..])
   proof contents.nothing_to_skip(line, output[urgent..])
   prove @sent + @triggers.waiting() + @packets.waiting() == line + bulk + output[bulk_end..]
-  proof contents.idling_changes_nothing(line + bulk, output[bulk_end..])
+  proof contents.later_symbols_only_add(line + bulk, output[bulk_end..])
 }
 
 // Takes the symbols that came back in all the ticks transmitted since the last call. If any were

@@ -24,6 +24,8 @@ pub spec fn darkness(ticks: Size) -> [Symbol] {
   range_list(0, ticks).map(_ => dark)
 }
 
+pub spec fn ends_lit(line: [Symbol]) -> Bool { line.last() is some(last) and last != dark }
+
 pub spec fn of_bytes(bytes: [u8]) -> [Symbol] { bytes.map(byte => Symbol(byte)) }
 
 pub simd fn from_bytes(bytes: [u8], edit symbols: [Symbol]) {

@@ -15,6 +15,7 @@ pub type Watch {
   pub readonly since: Int = 0,
   pub readonly fired: ProofOnly<List<Shot>> = proof_only([]),
   pub readonly has_fired_uncalibrated: Bool = false,
+  pub readonly packets: ProofOnly<List<List<u8>>> = proof_only([]),
 }
 
 pub fn Watch.new() -> Watch { Watch {} }
@@ -25,12 +26,14 @@ fn Watch.note(edit self, tick: Int, event: Event) {
     :calibration_lost => @pad = none
     :fired(_) if @pad is none => @has_fired_uncalibrated = true
     :fired(code) => @fired = proof_only(@fired + [Shot { tick: tick - @since, code }])
-    :trigger_rejected | :packet(_) | :packet_dropped(_) => {}
+    :packet(payload) => @packets = proof_only(@packets + [payload])
+    :trigger_rejected | :packet_dropped(_) => {}
   }
 }
 
 pub spec fn Watch.agrees_with(self, head: Head) -> Bool {
   @shows(head.is_calibrated, head.pad.length, head.now - head.heard.size, head.fired)
+    and @packets == head.delivered
 }
 
 spec fn Watch.shows(self, is_calibrated: Bool, pad: Int, since: Int, fired: [Shot]) -> Bool {
@@ -46,9 +49,12 @@ pub fn Watch.run(edit self, edit head: Head, input: [Symbol], edit output: [Symb
   claim @agrees_with(head)
   claim head.now == old head.now + input.size and head.goes_on_from(old head, input)
   claim if (old head).is_on_time() { head.is_on_time() }
+  claim head.reader.seen == old head.reader.seen + input
+  claim if (old head).has_delivered() { head.has_delivered() }
 
   head.run(input, edit output, (tick, event) => {
     invariant @shows(head.is_calibrated, head.pad.length, head.now - head.heard.size, head.fired)
+    invariant @packets == head.delivered
 
     @note(tick, event)
   })
