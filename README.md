@@ -73,6 +73,7 @@ So choose a delay of at least 19 more than the longest path. The most is 65,535.
 - The source refuses a trigger exactly when it would wait more than 15 ticks, and a refusal changes nothing. An accepted one is tagged with the number of symbols ahead of it.
 - The source queues a packet's payload unchanged. It transmits the waiting triggers first, and then goes on with the packets from just where they stopped.
 - An intact trigger passes its check, with its code and its wait. One with up to seven flipped bits, or any one wrong symbol, fails it.
+- Nothing in a packet passes for a trigger, and wrong symbols that are five or more ticks apart can't invent or alter one.
 - A head queues a trigger exactly when the five symbols that it collected pass the check, and counts it down from 15 less its wait. Collecting them, and reporting the shot, are only tested.
 - The trigger queues hold four triggers at most, and no stream of symbols can overflow a head's.
 - Half of a measured round trip, its pad and 19 add up to the fixed delay. The measuring is only tested.
@@ -81,9 +82,16 @@ So choose a delay of at least 19 more than the longest path. The most is 65,535.
 ## What's only tested
 - That all calibrated heads fire on the promised tick, and that packets come out as they went in. Random trees and traffic are compared with a model, while calibrations run.
 - That a head never fires unless it's calibrated, even if its fiber is replaced at any tick of a calibration.
-- That scattered wrong symbols lose triggers and packets, but don't alter or invent them.
+- That random noise loses packets, but doesn't alter or invent them.
 
-No check catches everything: if all three of a trigger's bytes are replaced at random, it passes one time in 4,096. Slices of the wrong sizes are caught at run time, by a panic.
+Slices of the wrong sizes are caught at run time, by a panic.
+
+## What damage can get past the checks
+Two wrong symbols within five ticks can make a head fire a trigger that was never sent, so don't let this link be a laser's only interlock.
+- If they're a trigger's start and end, four ticks apart, the three bytes of packet between them fire if they happen to pass the check. One in 4,096 does, such as 131, 3, 131.
+- If two or three of a real trigger's bytes are replaced at random, it passes about one time in 4,096, with another code or wait.
+
+A damaged packet passes its CRC about one time in 2^32. If a payload quotes a whole packet or calibration message, two wrong symbols can also give that a start and an end, and it's then read as a real one.
 
 ## Speed
 bench/main.stet times 125 million ticks, which is one second of the link, on one core of an AMD EPYC.

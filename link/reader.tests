@@ -53,6 +53,15 @@ test "a false trigger at the end of one packet doesn't cost the next" {
   expect read_all(line + framed(7, [4])) == [:dropped(:damaged), :payload([4])]
 }
 
+// README.md gives this as a limit.
+test "a packet that's quoted in another is read if its start and its end are both made by damage" {
+  (is_start_wrong, is_end_wrong) = each((true, false), (false, true), (true, true))
+  var line = framed(8, framed(7, [4]).map(next => u8.wrap(next)))
+  if is_start_wrong { line[4] = packet_start }
+  if is_end_wrong { line[13] = packet_end }
+  expect read_all(line).has(:payload([4])) == (is_start_wrong and is_end_wrong)
+}
+
 test "a packet that's too short to hold a checksum is damaged" {
   expect read_all([packet_start, 0, 7, packet_end]) == [:dropped(:damaged)]
 }

@@ -2,6 +2,7 @@
 
 import ./calibrator { Calibrator, Outcome }
 import ./contents { Packet, bulk_in }
+import ./damage
 import ./message
 import ./packet { Address }
 import ./queue { Queue }
@@ -38,6 +39,7 @@ pub type Source {
 
   // The fiber gets each accepted trigger once, and nothing else that could pass for one.
   claim @sent.size == @now and announced(@sent + @triggers.waiting()) == @accepted
+  claim damage.is_well_framed(@sent + @triggers.waiting())
   claim schedule.is_ordinary(@packets.waiting())
 
   // With the triggers taken out, the fiber gets each packet once, unchanged and in order.
@@ -116,6 +118,7 @@ pub fn Source.trigger(edit self, code: u8) -> Int fails TooDense {
   wait = trigger.Wait.of(backlog) else fail TooDense { retry_at: @now + backlog - max_wait }
   frame = trigger.encode(Trigger { code, wait })
   proof schedule.frame_is_announced(@sent + ahead, Trigger { code, wait })
+  proof damage.frame_keeps_framing(@sent + ahead, Trigger { code, wait })
   proof contents.trigger_changes_nothing(@sent + ahead, frame, @packets.waiting())
   proof contents.trigger_changes_nothing(@sent + ahead, frame, [])
   @triggers.push(frame)
@@ -170,6 +173,7 @@ pub fn Source.transmit(edit self, edit output: [Symbol]) {
   @sent = proof_only(@sent + output)
   prove @sent + @triggers.waiting() == line + output[urgent..]
   proof schedule.nothing_ends(line, output[urgent..])
+  proof damage.ordinary_keeps_framing(line, output[urgent..])
   proof contents.nothing_to_skip(line, output[urgent..])
   prove @sent + @triggers.waiting() + @packets.waiting() == line + bulk + output[bulk_end..]
   proof contents.later_symbols_only_add(line + bulk, output[bulk_end..])
