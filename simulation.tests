@@ -88,6 +88,36 @@ test "a damaged trigger only misses the heads behind the damage, and spares its 
   expect network.take_activity(3) == Activity { packets: [[1, 2, 3]], rejected_triggers: 1 }
 }
 
+test "every rejected trigger and dropped packet is counted" {
+  var plant = calibrated_plant()
+  edit network = plant.network
+  for _ in 0..2 {
+    _ = network.offer(9)
+    network.source.send(3, [1, 2, 3])
+    for at in [1, 10] {
+      network.flip_bits(plant.cell, network.source.now + 74 + at, 1)
+    }
+
+    network.run(200)
+  }
+
+  expect network.take_activity(3) == Activity { rejected_triggers: 2, dropped_packets: 2 }
+}
+
+test "noise on the way back stops a calibration, but no trigger or packet" {
+  var plant = calibrated_plant()
+  edit network = plant.network
+  for tick in 0..1000 {
+    network.flip_bits(plant.cell, network.source.now + tick, 1, :up)
+  }
+
+  network.source.send(3, [1, 2, 3])
+  shot = network.offer(9)
+  expect network.calibrate(2) == :no_answer
+  expect network.take_activity(2) == Activity { fired: [shot] }
+  expect network.take_activity(3) == Activity { fired: [shot], packets: [[1, 2, 3]] }
+}
+
 test "heads behind a new fiber hold their fire until they're calibrated again" {
   var plant = calibrated_plant()
   edit network = plant.network

@@ -79,6 +79,12 @@ test "a head stops firing if it's told to, or can't hold its new pad" {
   }
 }
 
+test "a head doesn't answer an answer" {
+  var head = padded_by(10)
+  answer = each(said(:echo), said(:pad_is_set), said(:pad_is_clear))
+  expect head.feed(answer + quiet(16)) == Run { events: [], output: quiet(32) }
+}
+
 test "damage is reported" {
   var head = padded_by(0), line = frame(9, 0) + framed(7, [1]) + framed(7, [1], :calibration)
   line[1] ^= 1

@@ -46,5 +46,6 @@ pub fn decode(bytes: [u8]) -> Message? {
 
 expect encode(Message { kind: :set_pad, serial: 0x0102, pad: 3 }) == [1, 2, 1, 0, 0, 3, 0]
 expect decode([6, 0, 0, 0, 0, 0, 0]) is none
+expect decode([0, 0, 0, 0, 0, 0, 0, 0]) is none
 
 test "decoding undoes encoding" (message: Message) { expect decode(encode(message)) == message }

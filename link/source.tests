@@ -121,6 +121,46 @@ test "an answer that comes before its message has left is ignored" {
   expect source.outcome() == :calibrated(Branch { path: 30, pad: 51 })
 }
 
+test "an echo that began before its probe had ended is ignored" {
+  var source = Source(100)
+  source.calibrate(7)
+  _ = source.next(31)
+  source.listen(quiet(15) + said(:echo))
+  expect source.next(16) == quiet(16) and source.outcome() is none
+}
+
+test "a packet of the caller's that reads like an echo is ignored" {
+  var source = Source(100)
+  source.calibrate(7)
+  source.exchange(said(:probe), 60, wire.framed(7, message.encode(message.Message {
+    kind: :echo,
+    serial: 1,
+  })))
+
+  expect source.next(16) == quiet(16) and source.outcome() is none
+}
+
+test "a second echo isn't measured, or taken to confirm an order" {
+  var source = Source(100)
+  (round_trip, order) = each((60, said(:set_pad, 1, 51)), (164, said(:clear_pad)))
+  source.calibrate(7)
+  source.exchange(said(:probe), round_trip, said(:echo))
+  source.exchange(order, round_trip, said(:echo))
+  expect source.next(16) == quiet(16) and source.outcome() is none
+}
+
+test "an echo from the edge of the reach is waited for, wherever the input is cut" {
+  var source = Source(100, reach: 30)
+  source.calibrate(7)
+  back = quiet(76) + said(:echo)
+  for block in back.chunks(each(1..=92)) {
+    _ = source.next(block.size)
+    source.listen(block)
+  }
+
+  expect source.next(16) == said(:set_pad, 1, 51)
+}
+
 test "a full buffer still has room for a probe" {
   var source = Source(100, buffer_size: 1)
   source.send(7, "a")

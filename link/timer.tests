@@ -29,6 +29,12 @@ test "a damaged trigger is rejected, and the one after it fires" {
   expect verdicts(line) == [(4, :rejected), (19, :fired(2))]
 }
 
+test "a trigger that's cut short by the next is rejected" {
+  size = each(1..5)
+  expect verdicts(frame(1, 0)[..size].list() + frame(2, 0) + rest)
+    == [(size, :rejected), (size + 19, :fired(2))]
+}
+
 test "one wrong symbol can't fire a packet that quotes a trigger" {
   var line = wire.framed(7, frame(1, 0).map(next => u8.wrap(next))) + rest
   line[each(0..14)] = each(trigger_start, trigger_end)
