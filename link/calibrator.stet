@@ -64,7 +64,7 @@ pub fn Calibrator.outcome(self) -> Outcome? {
   if @stage is :done(outcome) { outcome } else { none }
 }
 
-pub fn Calibrator.start(edit self, head: Address, edit packets: Queue) {
+internal fn Calibrator.start(edit self, head: Address, edit packets: Queue) {
   require not @is_busy()
   proved require @has_room_in(packets)
 
@@ -83,7 +83,7 @@ pub fn Calibrator.note_sent(edit self, start: Int, count: Size) {
 }
 
 // Takes the symbols that came back, the first of them on the tick `start`.
-pub fn Calibrator.listen(edit self, start: Int, input: [Symbol], edit packets: Queue) {
+internal fn Calibrator.listen(edit self, start: Int, input: [Symbol], edit packets: Queue) {
   proved require @has_room_in(packets)
 
   claim @has_room_in(packets)

@@ -70,6 +70,8 @@ pub spec fn parse(bytes: [u8]) -> Packet? {
 
 // A packet reads back as it was sent, whatever came before it.
 pub proof fn packet_reads_back(line: [Symbol], to: Address, channel: Channel, payload: [u8]) {
+  require payload.size <= Size.max_items()
+
   claim packets_in(line + packet.framed(to, channel, payload))
     == packets_in(line) + [Packet { to, channel, payload }]
 

@@ -57,7 +57,7 @@ pub fn Reader.new(address: Address, max_payload: u32) -> Reader {
 
 // Reads up to and including the first symbol that finds something, or else all of them. Returns how
 // many it read, and what it found.
-pub fn Reader.scan(edit self, symbols: [Symbol]) -> (Size, Found?) {
+internal fn Reader.scan(edit self, symbols: [Symbol]) -> (Size, Found?) {
   proved require @follows(@seen)
 
   claim min(1, symbols.size) <= result.0 <= symbols.size

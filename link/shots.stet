@@ -28,7 +28,7 @@ spec fn Shots.code_if_due(self, slot: Slot, ticks: Wait) -> [u8] {
 
 spec fn is_lit(fuse: u16, ticks: Wait) -> Bool { (fuse >> ticks) & 1 == 1 }
 
-pub fn Shots.pushed(self, arrived: Trigger) -> Shots {
+internal fn Shots.pushed(self, arrived: Trigger) -> Shots {
   proved require @fuse(3) == 0
 
   claim result.fuse(0) == u16(1) << (15 - arrived.wait) and result.code(0) == arrived.code by bits

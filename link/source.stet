@@ -184,6 +184,7 @@ pub fn Source.transmit(edit self, edit output: [Symbol]) {
 pub fn Source.listen(edit self, input: [Symbol]) {
   require input.size == @now - @heard
 
+  claim @heard == old @heard + input.size
   claim identical(@triggers, old @triggers) and @now == old @now
   claim identical(@packets, old @packets) or message.is_added(old @packets, @packets)
   claim never allocates

@@ -119,6 +119,7 @@ fn Timer.tick(edit self, next: Symbol) -> (Bool, Shots) {
   arrival = collect(edit @frame, edit @filled, next)
   held = if arrival is :passed(arrived) { @queue.pushed(arrived) } else { @queue }
   @queue = held.burned()
+  proof fuses_stay_apart(old @queue, old @filled, arrival, @filled)
   @seen = proof_only(@seen + [next])
   @due = proof_only(@due + schedule.shots_on(@seen.size - 1, held.due_in(0)))
   prove schedule.last_trigger(@seen)
@@ -149,6 +150,17 @@ fn collect(edit frame: Frame, edit filled: Size, next: Symbol) -> Arrival {
   if filled < frame_size { return :nothing }
   filled = 0
   :passed(trigger.decode(frame) else return :failed)
+}
+
+proof fn fuses_stay_apart(queue: Shots, was_filled: Size, arrival: Arrival, filled: Size) {
+  require was_filled < 5, filled < 5, filled <= was_filled + 1
+  require if arrival is :passed(_) { was_filled == 4 and filled == 0 }
+  require queue.fuse(0) < 0x8000 >> was_filled, queue.fuse(1) < 0x400 >> was_filled
+  require queue.fuse(2) < 0x20 >> was_filled, queue.fuse(3) == 0
+
+  spec later = (if arrival is :passed(arrived) { queue.pushed(arrived) } else { queue }).burned()
+  claim later.fuse(0) < 0x8000 >> filled and later.fuse(1) < 0x400 >> filled
+  claim later.fuse(2) < 0x20 >> filled and later.fuse(3) == 0
 }
 
 proof fn nothing_starts(line: [Symbol], more: [Symbol]) {
