@@ -19,7 +19,7 @@
 - Up to four triggers can be accepted on one tick. They fire on one tick, in the order that they were offered.
 - The source accepts triggers whether or not any head is calibrated.
 - A head that loses the light, or is given a different pad, drops the triggers that it was holding. Being given the same pad again drops none.
-- A head ignores a pad that was measured before it last lost the light.
+- A head ignores a pad that wasn't measured by its last probe, or was measured before it last lost the light.
 - A head that's found to be too far, too near or on an asymmetric path is told to give up any pad that it had.
 - Packets aren't padded, and reach a head whether or not it's calibrated.
 - Nothing is sent again. A dropped packet is reported at its head, unless the damage hid its start or its address, or the light went out.

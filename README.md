@@ -70,19 +70,34 @@ A trigger never waits for a packet, only for other triggers. One that would wait
 So choose a delay of at least 19 more than the longest path. The most is 65,535. The files in link/ begin with their formats, and NOTES.md has the smaller rules.
 
 ## What's proved
-- The source refuses a trigger exactly when it would wait more than 15 ticks, and a refusal changes nothing. An accepted one is tagged with the number of symbols ahead of it.
-- The source queues a packet's payload unchanged. It transmits the waiting triggers first, and then goes on with the packets from just where they stopped.
-- An intact trigger passes its check, with its code and its wait. One with up to seven flipped bits, or any one wrong symbol, fails it.
-- Nothing in a packet passes for a trigger, and wrong symbols that are five or more ticks apart can't invent or alter one.
-- A head queues a trigger exactly when the five symbols that it collected pass the check, and counts it down from 15 less its wait. Collecting them, and reporting the shot, are only tested.
-- The trigger queues hold four triggers at most, and no stream of symbols can overflow a head's.
+link/rig.stet joins the real source and head by an undamaged path of any length. After any calls in any order, however the ticks are cut into slices:
+- A head whose pad is right for its path fires every accepted trigger once, on the tick that `trigger` returned, and fires nothing else. So all such heads fire together. It can only miss those that are due in the first 19 + pad ticks after it takes that pad. That calibration gives it the right pad is only tested.
+- A head reports the packets that were sent to it and fit its buffer, unchanged and in order, and no others, wherever triggers cut in.
+
+Of a head, whatever symbols arrive:
+- It never fires before it reports `calibrated`, or after `calibration_lost`. A dark tick always ends its calibration.
+- While it's calibrated, it fires a trigger exactly when five symbols in a row have passed the check, after its pad and the rest of the trigger's 15 ticks. Its queue of four can't overflow.
+- It reports a packet exactly when one for it, with the triggers taken out, passes its CRC and fits.
+- It obeys an order to take a pad exactly when that has the serial number of its last probe, and fits. Decoding the order and noting the probe are only tested.
+
+Of the source:
+- It refuses a trigger exactly when that would wait more than 15 ticks, so it holds four at most, and a refusal changes nothing. The next is accepted exactly if it's offered at `retry_at` or later.
+- It transmits the waiting triggers first, and then goes on with the packets from just where they stopped. Nothing in a packet passes for a trigger.
+- `calibrate` and `listen` leave the waiting triggers and packets as they were. They add at most one message behind them, which always has room.
 - Half of a measured round trip, its pad and 19 add up to the fixed delay. The measuring is only tested.
+
+Of the rest:
+- A trigger with up to seven flipped bits, or any one wrong symbol, fails its check. Wrong symbols that are five or more ticks apart can't invent or alter a trigger.
+- A repeater delays every symbol by just its latency, in each direction.
 - Offering, sending, transmitting, listening, passing symbols through a repeater and running a head allocate no memory.
 
+The proofs are about calls that return, and take about two minutes. The `ProofOnly` fields are there for them, and aren't in a build.
+
 ## What's only tested
-- That all calibrated heads fire on the promised tick, and that packets come out as they went in. Random trees and traffic are compared with a model, while calibrations run.
-- That a head never fires unless it's calibrated, even if its fiber is replaced at any tick of a calibration.
-- That random noise loses packets, but doesn't alter or invent them.
+- That calibration measures the true path and ends, among other traffic and stray answers, and that a fiber replaced at any tick of one never leaves a head with a wrong pad.
+- The simulation: its tree, its damage, and the merging of branches. Random trees and traffic are compared with a model, while calibrations run.
+- That rejected triggers and dropped packets are reported, and that events of different ticks come in order.
+- That random noise doesn't alter or invent packets, and that no stream of symbols makes a device panic.
 
 Slices of the wrong sizes are caught at run time, by a panic.
 
