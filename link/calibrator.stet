@@ -91,7 +91,6 @@ internal fn Calibrator.listen(edit self, start: Int, input: [Symbol], edit packe
 
   var at: Size = 0
   while at < input.size and @is_busy() {
-    invariant @has_room_in(packets)
     invariant identical(packets, old packets)
       or (@unsent > 0 and message.is_added(old packets, packets))
 

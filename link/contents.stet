@@ -77,18 +77,10 @@ pub proof fn packet_reads_back(line: [Symbol], to: Address, channel: Channel, pa
 
   header = [u8(to >> 8), u8.wrap(to), u8(Int(channel))][..]
   bytes = header + payload + crc.crc32c_of(0, header + payload).le_bytes()[..]
-  checksum_goes_on(header, payload)
   prove packet.framed(to, channel, payload)
     == [packet_start] + symbol.of_bytes(bytes) + [packet_end]
   prove parse(bytes) == Packet { to, channel, payload }
   bytes_are_added(line + [packet_start], bytes)
-}
-
-proof fn checksum_goes_on(first: [u8], second: [u8]) {
-  claim crc.crc32c_of(crc.crc32c_of(0, first), second) == crc.crc32c_of(0, first + second)
-
-  crc.register_after_split(~u32(0), 0x82f6_3b78, first + second, first.size, second.size)
-  crc.register_after_prefix(~u32(0), 0x82f6_3b78, first + second, first.size, first.size)
 }
 
 // A trigger can go anywhere but inside another, and changes no packet. Nor does one whose last four

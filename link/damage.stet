@@ -39,9 +39,7 @@ pub proof fn scattered_damage_invents_nothing(sent: [Symbol], got: [Symbol]) {
   if got.size > 0 { scattered_damage_invents_nothing(sent, got[..got.size - 1]) }
   if schedule.last_trigger(got) is not none {
     at = got.size - 5
-    prove is_trigger_at(sent, at)
     trigger.one_wrong_symbol_is_caught(frame_at(sent, at), frame_at(got, at))
-    prove schedule.last_trigger(got) == schedule.last_trigger(sent[..got.size])
   }
 }
 

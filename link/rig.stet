@@ -145,7 +145,6 @@ proof fn packets_arrive(from: Source, path: DelayLine, to: Head) {
 
   contents.later_symbols_only_add(to.reader.seen, coming)
   contents.darkness_changes_nothing(path.length, from.sent + from.waiting())
-  prove to.reader.seen + coming == darkness(path.length) + (from.sent + from.waiting())
   arrived = contents.packets_in(to.reader.seen)
   all = contents.packets_in(from.sent + from.waiting())
   sharing(arrived, all[arrived.size..], to.address(), to.reader.max_payload())

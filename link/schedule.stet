@@ -66,15 +66,8 @@ pub proof fn one_more_tick(line: [Symbol], next: Symbol, fired: [Shot]) {
 
   claim if is_kept(line, fired) { is_kept(line + [next], fired + shots_on(line.size, due)) }
 
-  prove every tick in 0..=line.size {
-    codes_on(fired + shots_on(line.size, due), tick)
-      == codes_on(fired, tick) + if tick == line.size { due } else { [] }
-  }
-
   prove every tick in 0..line.size {
     codes_on(announced(line + [next]), tick) == codes_on(announced(line), tick)
-  } by {
-    past_is_settled(line, [next], tick)
   }
 }
 

@@ -172,10 +172,11 @@ pub fn Source.transmit(edit self, edit output: [Symbol]) {
   spec line = @sent + frames
   @sent = proof_only(@sent + output)
   prove @sent + @triggers.waiting() == line + output[urgent..]
-  proof schedule.nothing_ends(line, output[urgent..])
+
+  // What follows the triggers has no part of one, and the idling after it adds no packet.
   proof damage.ordinary_keeps_framing(line, output[urgent..])
+  proof schedule.nothing_ends(line, output[urgent..])
   proof contents.nothing_to_skip(line, output[urgent..])
-  prove @sent + @triggers.waiting() + @packets.waiting() == line + bulk + output[bulk_end..]
   proof contents.later_symbols_only_add(line + bulk, output[bulk_end..])
 }
 
