@@ -65,12 +65,14 @@ pub fn Rig.new(
   path: Ticks,
   address: Address,
   max_pad: Ticks,
-  buffer_size: u32,
+  source_buffer: u32,
+  head_buffer: u32,
+  reach: Ticks,
 ) -> Rig {
   Rig {
-    source: Source(delay, buffer_size),
+    source: Source(delay, source_buffer, reach),
     path: DelayLine(path),
-    head: Head(address, max_pad, buffer_size),
+    head: Head(address, max_pad, head_buffer),
   }
 }
 

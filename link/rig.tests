@@ -14,7 +14,7 @@ test "calibration gives a head the right pad and no other, in any traffic" (
   pad: Small,
   steps: List<Step>,
 ) {
-  var rig = Rig(19 + path + pad, path, 7, pad, u32(50 * (steps.size + 1)))
+  var rig = Rig(19 + path + pad, path, 7, pad, u32(50 * (steps.size + 1)), 20, path)
   var way_back = DelayLine(path)
   rig.calibrate(7)
   for step in steps {
