@@ -42,6 +42,17 @@ test "a head that joins a running network fires on the same tick as the others" 
   }
 }
 
+test "a head fires with the others if it's calibrated by the time that a trigger is due" {
+  var network = Network(Source(1000))
+  for address in 1..=2 { _ = network.add_head(Head(u16(address)), 6) }
+  expect network.calibrate(1) is :calibrated(_)
+  shot = network.offer(9)
+  expect network.calibrate(2) is :calibrated(_) and network.source.now < shot.tick
+  network.run(1000)
+  expect network.take_activity(1) == Activity { fired: [shot] }
+  expect network.take_activity(2) == Activity { fired: [shot] }
+}
+
 test "heads that can't be calibrated never fire" {
   var network = calibrated_plant().network
   _ = network.add_head(Head(4), 82)
