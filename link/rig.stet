@@ -22,13 +22,13 @@ pub type Rig {
   // What `Source.trigger` has returned, with each code.
   promised: ProofOnly<List<Shot>> = proof_only([]),
 }
-  // A head with the right pad fires nothing that wasn't promised for that tick. It fires all that
-  // was, apart from the triggers that may have passed it before it took its pad.
+  // From the moment that a head has the right pad, it fires just what was promised for each tick.
+  // But if a shorter pad has already let a trigger fire early, that doesn't fire again.
   claim if @told.pad is some(pad) and 19 + @path.length + pad == @source.delay {
     every tick in @told.since..@source.now {
       fired = codes_on(@told.fired, tick - @told.since)
       due = codes_on(@promised, tick)
-      if tick >= @told.since + pad + 19 { fired == due } else { is_tail(fired, due) }
+      if tick - pad >= @told.settled { fired == due } else { fired.is_empty() }
     }
   }
 

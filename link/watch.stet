@@ -16,14 +16,23 @@ pub type Watch {
   pub readonly fired: ProofOnly<List<Shot>> = proof_only([]),
   pub readonly has_fired_uncalibrated: Bool = false,
   pub readonly packets: ProofOnly<List<List<u8>>> = proof_only([]),
+
+  // A trigger that would be due before this tick with no pad had its turn before the last change.
+  pub readonly settled: Int = 0,
 }
 
 pub fn Watch.new() -> Watch { Watch {} }
 
 fn Watch.note(edit self, tick: Int, event: Event) {
   match event {
-    :calibrated(pad) => (@pad, @since, @fired) = (pad, tick + 1, proof_only([]))
-    :calibration_lost => @pad = none
+    :calibrated(pad) => {
+      @settled = max(@settled, tick + 1 - min(pad, @pad else pad))
+      (@pad, @since, @fired) = (pad, tick + 1, proof_only([]))
+    }
+    :calibration_lost => {
+      if @pad is some(pad) { @settled = max(@settled, tick + 1 - pad) }
+      @pad = none
+    }
     :fired(_) if @pad is none => @has_fired_uncalibrated = true
     :fired(code) => @fired = proof_only(@fired + [Shot { tick: tick - @since, code }])
     :packet(payload) => @packets = proof_only(@packets + [payload])
