@@ -2,7 +2,7 @@
 
 ## Open questions
 - **Is it enough that a false trigger takes two wrong symbols?** If three bytes of a packet happen to be a trigger's, as 131, 3, 131 are, and damage turns the bytes on each side into a trigger's start and end, a head fires it. Those five symbols are just what a real trigger sends, so no head can tell. To close that takes a longer frame or escaped payloads, which changes the format and lowers the trigger rate or the throughput. I kept the format, and README.md gives the limit.
-- **Does a pad count as a trigger queue?** I took it that it doesn't. A pad is a delay line of raw symbols, like a spool of extra fiber, and costs a head two bytes a tick. The queues at the source and behind each pad hold four triggers. If a head may store nothing more than those four, the source would have to refuse all but four triggers in the time of the longest pad.
+- **Does a pad count as a trigger queue?** I took it that it doesn't. A pad is a delay line of raw symbols, like a spool of extra fiber, and costs a head four bytes a tick. The queues at the source and behind each pad hold four triggers. If a head may store nothing more than those four, the source would have to refuse all but four triggers in the time of the longest pad.
 - **Do diagnostics also travel back from the heads?** The spec says "to each cutting head", so packets go one way. The way back carries only the answers to calibration.
 - **Is a tick fine enough?** I took a tick to be the time of one symbol, on a clock that every device recovers from the fiber. Paths are whole ticks, and take as long in each direction.
 - **Should triggers leave room for packets?** They always go first, so a steady trigger every five ticks holds up all packets and calibrations until it stops.
@@ -18,7 +18,8 @@
 ## Other rules
 - Up to four triggers can be accepted on one tick. They fire on one tick, in the order that they were offered.
 - The source accepts triggers whether or not any head is calibrated.
-- A head that loses the light, or is given a different pad, drops the triggers that it was holding. Being given the same pad again drops none.
+- A head fires a trigger if it's calibrated when that's due, even if it wasn't when the trigger was accepted.
+- A head that loses the light drops the triggers that it was holding.
 - A head ignores a pad that wasn't measured by its last probe, or was measured before it last lost the light.
 - A head that's found to be too far, too near or on an asymmetric path is told to give up any pad that it had.
 - Packets aren't padded, and reach a head whether or not it's calibrated.

@@ -55,7 +55,7 @@ A `Repeater` goes between them, with `send_down`, `merge` and `send_up`. On real
 - Give every head its own address, and every device the symbol of every tick.
 - Pass `dark` for a tick with no light. That's how a head learns that its fiber may have changed, and it then holds its fire until it's calibrated again.
 - Turn the light off for a round trip before a new `Source` takes over, so that no old pad or echo survives.
-- Call `calibrate` again after `no_answer`, and from time to time to follow drift or find a head that went dark. It's safe while triggers are flowing.
+- Call `calibrate` again after `no_answer`, and from time to time to follow drift or find a head that went dark. It's safe while triggers are flowing, since those on their way move to the new pad. If a shorter pad moves any to a tick that's already past, the head reports `triggers_missed`.
 
 ## How it works
 | On the fiber | Symbols |
@@ -71,12 +71,12 @@ So choose a delay of at least 19 more than the longest path. The most is 65,535.
 
 ## What's proved
 link/rig.stet joins the real source and head by an undamaged path of any length. After any calls in any order, however the ticks are cut into slices:
-- A head whose pad is right for its path fires every accepted trigger once, on the tick that `trigger` returned, and fires nothing else. So all such heads fire together. It can only miss those that are due in the first 19 + pad ticks after it takes that pad. That calibration gives it the right pad is only tested.
+- From the moment that a head has the right pad for its path, it fires every accepted trigger that comes due, on the tick that `trigger` returned, and nothing else. So all such heads fire together. If it had too short a pad before, it leaves out those whose turn came under that one, so that none fires twice. That calibration gives it the right pad is only tested.
 - A head reports the packets that were sent to it and fit its buffer, unchanged and in order, and no others, wherever triggers cut in.
 
 Of a head, whatever symbols arrive:
-- It never fires before it reports `calibrated`, or after `calibration_lost`. A dark tick always ends its calibration.
-- While it's calibrated, it fires a trigger exactly when five symbols in a row have passed the check, after its pad and the rest of the trigger's 15 ticks. Its queue of four can't overflow.
+- It never fires before it reports `calibrated`, or after `calibration_lost`. A dark tick always ends its calibration, and nothing that came before one fires after it.
+- While it's calibrated, it fires a trigger exactly when five symbols in a row have passed the check, after its pad and the rest of the trigger's 15 ticks, unless a dark tick has come since or the trigger had its turn under an earlier pad. Its queue of four can't overflow.
 - It reports a packet exactly when one for it, with the triggers taken out, passes its CRC and fits.
 - It obeys an order to take a pad exactly when that has the serial number of its last probe, and fits. Decoding the order and noting the probe are only tested.
 
@@ -96,7 +96,7 @@ The proofs are about calls that return, and take about two minutes. The `ProofOn
 ## What's only tested
 - That calibration measures the true path and ends, among other traffic and stray answers, and that a fiber replaced at any tick of one never leaves a head with a wrong pad.
 - The simulation: its tree, its damage, and the merging of branches. Random trees and traffic are compared with a model, while calibrations run.
-- That rejected triggers and dropped packets are reported, and that events of different ticks come in order.
+- That rejected and missed triggers and dropped packets are reported, and that events of different ticks come in order.
 - That random noise doesn't alter or invent packets, and that no stream of symbols makes a device panic.
 
 Slices of the wrong sizes are caught at run time, by a panic.

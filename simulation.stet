@@ -188,6 +188,6 @@ fn Activity.record(edit self, tick: Int, event: Event) {
     :packet(payload) => @packets.push(payload.list())
     :trigger_rejected => @rejected_triggers += 1
     :packet_dropped(_) => @dropped_packets += 1
-    :calibrated(_) | :calibration_lost => {}
+    :calibrated(_) | :calibration_lost | :triggers_missed(_) => {}
   }
 }

@@ -8,7 +8,7 @@ pub type DelayLine { slots: List<Symbol>, pub readonly length: Size, oldest: Siz
 
 // A new line is dark until its first symbol has come through.
 pub fn DelayLine.new(length: Size) -> DelayLine {
-  claim result.held() == symbol.darkness(length) and result.max_length() == length
+  claim result.held() == symbol.darkness(length)
 
   DelayLine { slots: List.filled(length, dark), length, oldest: 0 }
 }
@@ -18,18 +18,6 @@ pub spec fn DelayLine.held(self) -> [Symbol] {
   claim result.size == @length
 
   @slots[@oldest..@length] + @slots[..@oldest]
-}
-
-pub fn DelayLine.max_length(self) -> Size { @slots.size }
-
-// Changes the length, and forgets the symbols that were on their way.
-pub fn DelayLine.reset(edit self, length: Size) {
-  require length <= @max_length()
-
-  claim @held() == symbol.darkness(length) and @max_length() == (old self).max_length()
-
-  @slots[..length].fill(dark)
-  (@length, @oldest) = (length, 0)
 }
 
 // Puts in the input, and visits as many symbols that come out, in pieces that may be empty.

@@ -2,23 +2,27 @@
 //
 //   fiber ──┬── pad ── timer ──▶ triggers
 //           └── reader ────────▶ packets, and the messages that set the pad
+//
+// A head that isn't calibrated keeps its pad at full length and ignores its timer. So once it's
+// told its pad, it still has every trigger that's yet to come due.
 
 import ./contents
-import ./delay_line { DelayLine }
 import ./message { Message }
 import ./packet { Address }
+import ./pad { Pad }
 import ./queue { Queue }
 import ./reader { Flaw, Found, Reader }
 import ./schedule { Shot }
 import ./symbol { Symbol, idle }
-import ./timer { Timer }
 import ./timing { Ticks, max_ticks }
 
 // `fired` has the trigger's code, and `calibrated` has the pad. A packet's payload is borrowed from
-// the head, so copy it to keep it.
+// the head, so copy it to keep it. `triggers_missed` counts those that a shorter pad has moved to a
+// tick that's already past.
 pub type Event =
   | fired(u8)
   | trigger_rejected
+  | triggers_missed(Int)
   | packet([u8])
   | packet_dropped(Flaw)
   | calibrated(Ticks)
@@ -29,6 +33,7 @@ Event is Shown {
     match self {
       :fired(code) => "fired {code}"
       :trigger_rejected => "trigger rejected"
+      :triggers_missed(count) => "missed {count}"
       :packet(payload) => "packet {payload.map(byte => Int(byte))}"
       :packet_dropped(flaw) => "packet dropped: {flaw}"
       :calibrated(pad) => "padded by {pad}"
@@ -41,46 +46,41 @@ pub type Head {
   // The tick of the next symbol to arrive, counted from 0.
   pub readonly now: Int = 0,
   pub readonly is_calibrated: Bool = false,
-  internal readonly pad: DelayLine,
-  timer: Timer = Timer(),
+  internal readonly pad: Pad,
   internal readonly reader: Reader,
   answers: Queue,
 
   // The serial number of the last probe, unless the light has gone out since.
   probed: u32? = none,
 
-  // The symbols that have arrived since it took its pad, and the shots that it has reported, with
-  // ticks counted from then.
-  internal readonly heard: ProofOnly<List<Symbol>> = proof_only([]),
+  // The first tick with this pad.
+  internal readonly since: ProofOnly<Int> = proof_only(0),
+
+  // The shots that it has reported since then, with the pad taken off their ticks.
   internal readonly fired: ProofOnly<List<Shot>> = proof_only([]),
 
   // The payload of every packet that it has reported.
   internal readonly delivered: ProofOnly<List<List<u8>>> = proof_only([]),
 }
   claim @reader.follows(@reader.seen)
-  claim every method {
-    if (old self).is_on_time() { @is_on_time() }
-  }
-
-// Whether it has fired just the triggers that have come out of its pad, each on its tick.
-internal spec fn Head.is_on_time(self) -> Bool {
-  if not @is_calibrated { return true }
-  @timer.seen + @pad.held() == symbol.darkness(@pad.length) + @heard
-    and @timer.fired == @timer.due
-    and @fired == @timer.fired
-}
+  claim @pad.heard.size == @now
+  claim if @is_calibrated { @fired == @pad.timer.fired } else { @pad.length == @pad.max_length() }
 
 // Whether it has reported just the packets that have arrived for it intact.
 internal spec fn Head.has_delivered(self) -> Bool {
   @delivered == contents.bulk_payloads(@reader.share_of(@reader.seen))
 }
 
-// Whether the light has stayed on for as long as it has been calibrated.
+// Whether it knows just the symbols since the last dark tick, and any pad came after that.
 internal spec fn Head.has_had_light(self) -> Bool {
-  not @is_calibrated or (symbol.ends_lit(@reader.seen) and not @heard.has(symbol.dark))
+  line = @reader.seen
+  @pad.heard == symbol.since_dark(line)
+    and if @is_calibrated {
+      symbol.ends_lit(line) and 0 <= @since <= line.size and not line[@since..].has(symbol.dark)
+    }
 }
 
-// `max_pad` costs two bytes for each tick, and a head never needs more than the source's delay.
+// `max_pad` costs four bytes for each tick, and a head never needs more than the source's delay.
 // `buffer_size` is the largest payload that it can receive, and is raised to fit a message.
 pub fn Head.new(
   address: Address,
@@ -91,7 +91,7 @@ pub fn Head.new(
   claim result.reader.max_payload() >= buffer_size and result.reader.max_payload() >= message.size
 
   Head {
-    pad: DelayLine(max_pad),
+    pad: Pad(max_pad),
     reader: Reader(address, max(buffer_size, message.size)),
     answers: Queue(message.framed_size),
   }
@@ -105,7 +105,6 @@ pub fn Head.run(edit self, input: [Symbol], edit output: [Symbol], report: fn(In
   require output.size == input.size
 
   claim @now == old @now + input.size and @reader.seen == old @reader.seen + input
-  claim @goes_on_from(old self, input)
   claim if (old self).has_delivered() { @has_delivered() }
   claim if (old self).has_had_light() { @has_had_light() }
 
@@ -114,57 +113,52 @@ pub fn Head.run(edit self, input: [Symbol], edit output: [Symbol], report: fn(In
   var at: Size = 0
   while at < input.size {
     invariant at <= input.size and @now == old @now + at
-    invariant @goes_on_from(old self, input[..at])
-    invariant if (old self).is_on_time() { @is_on_time() }
+    invariant @pad.heard.size == @now and (@is_calibrated or @pad.length == @pad.max_length())
     invariant @reader.seen == old @reader.seen + input[..at]
     invariant if (old self).has_delivered() { @has_delivered() }
     invariant if (old self).has_had_light() { @has_had_light() }
 
+    spec was_in_step = @pad.heard == symbol.since_dark(@reader.seen)
     (count, found) = @reader.scan(input[at..])
     @fire_triggers(input[at..at + count], report)
+    prove if was_in_step {
+      symbol.since_dark(@reader.seen)
+        == if found == :darkness { symbol.darkness(@now) } else { @pad.heard }
+    }
+
     answered = @answers.drain(edit output[at..at + count])
     output[at + answered..at + count].fill(idle)
     at += count
-    @now += count
     if found is some(finding) { @handle(finding, report) }
+    prove if was_in_step { @pad.heard == symbol.since_dark(@reader.seen) }
   }
 }
 
-// Whether `heard` has gained all of the input, or has just the part that came after a new pad.
-internal spec fn Head.goes_on_from(self, earlier: Head, input: [Symbol]) -> Bool {
-  not @is_calibrated
-    or (earlier.is_calibrated and @heard == earlier.heard + input)
-    or (@heard.size <= input.size and @heard == input[input.size - @heard.size..])
-}
-
 fn Head.fire_triggers(edit self, input: [Symbol], report: fn(Int, Event)) {
-  claim if @is_calibrated { @heard == old @heard + input }
+  claim @pad.heard == old @pad.heard + input and @now == old @now + input.size
 
-  if not @is_calibrated { return }
-  var start = @now
-  spec were_alike = @fired == @timer.fired and @heard.size == @timer.seen.size
-  @pad.pass(input, piece => {
-    prove if were_alike { @heard.size + start - @now == @timer.seen.size }
-    @timer.run(piece, (at, verdict) => {
-      match verdict {
-        :fired(code) => {
-          report(start + at, :fired(code))
-          @fired = schedule.with_shot(@fired, @heard, start + at - @now, code)
-        }
-        :rejected => report(start + at, :trigger_rejected)
+  (heard, length) = (@pad.heard, @pad.length)
+  @pad.run(input, (at, verdict) => {
+    if not @is_calibrated { return }
+    match verdict {
+      :fired(code) => {
+        report(@now + at, :fired(code))
+        @fired = schedule.with_shot(@fired, heard, at - length, code)
       }
-    })
-
-    prove if were_alike { @fired == @timer.fired }
-    start += piece.size
+      :rejected => report(@now + at, :trigger_rejected)
+    }
   })
 
-  prove @timer.seen + @pad.held() == old @timer.seen + (old @pad).held() + input
-  @heard = proof_only(@heard + input)
+  @now += input.size
 }
 
 fn Head.handle(edit self, found: Found, report: fn(Int, Event)) {
   claim if found is :darkness { not @is_calibrated and @probed is none }
+  claim if @is_calibrated {
+    @since == @now or (old @is_calibrated and @since == old @since)
+  }
+
+  claim @pad.heard == if found is :darkness { symbol.darkness(@now) } else { old @pad.heard }
 
   // No packet of the caller's, and no damage, costs a head its pad or the triggers in it.
   claim if found is :packet(:bulk) | :dropped(_) {
@@ -174,8 +168,9 @@ fn Head.handle(edit self, found: Found, report: fn(Int, Event)) {
   tick = @now - 1
   match found {
     :packet(:bulk) => {
-      report(tick, :packet(@reader.payload()))
-      @delivered = proof_only(@delivered + [@reader.payload()])
+      payload = @reader.payload()
+      report(tick, :packet(payload))
+      @delivered = proof_only(@delivered + [payload])
     }
     :dropped(flaw) => report(tick, :packet_dropped(flaw))
     :packet(:calibration) => {
@@ -187,6 +182,7 @@ fn Head.handle(edit self, found: Found, report: fn(Int, Event)) {
     :darkness => {
       @probed = none
       @clear_pad(event => report(tick, event))
+      @pad.clear()
     }
   }
 }
@@ -204,8 +200,11 @@ fn Head.obey(edit self, order: Message, report: fn(Event)) {
     @is_calibrated == old @is_calibrated and @pad.length == old @pad.length
   }
 
-  // Unless its pad changes, it keeps the triggers that are on their way.
-  claim if old @is_calibrated and @pad.length == old @pad.length { @heard == old @heard }
+  // No order costs it the triggers that are on their way.
+  claim @pad.heard == old @pad.heard
+  claim if @is_calibrated {
+    @since == if old @is_calibrated and @pad.length == old @pad.length { old @since } else { @now }
+  }
 
   answer: message.Kind = match order.kind {
     :probe => {
@@ -230,26 +229,23 @@ fn Head.obey(edit self, order: Message, report: fn(Event)) {
 }
 
 fn Head.set_pad(edit self, ticks: Ticks, report: fn(Event)) {
-  // A calibration that finds no change mustn't lose the triggers that are on their way.
   if @is_calibrated and @pad.length == ticks { return }
   report(:calibrated(ticks))
-  @pad.reset(ticks)
-  @timer = Timer()
-  (@heard, @fired) = (proof_only([]), proof_only([]))
-  @is_calibrated = true
+  missed = @pad.resize(ticks)
+  prove @pad.heard.size == @now
+  prove @pad.settled == max(
+    old @pad.settled,
+    @now - if @is_calibrated { min(ticks, old @pad.length) } else { ticks },
+  )
+  (@since, @fired) = (proof_only(@now), proof_only([]))
+  was_calibrated = replace(edit @is_calibrated, true)
+  if was_calibrated and missed > 0 { report(:triggers_missed(missed)) }
 }
 
 fn Head.clear_pad(edit self, report: fn(Event)) {
-  if @is_calibrated { report(:calibration_lost) }
+  if not @is_calibrated { return }
+  report(:calibration_lost)
+  _ = @pad.resize(@pad.max_length())
+  prove @pad.settled == max(old @pad.settled, @now - old @pad.length)
   @is_calibrated = false
-}
-
-internal proof fn fires_behind_its_pad(head: Head, tick: Int) {
-  require head.is_calibrated, head.is_on_time(), 0 <= tick < head.heard.size
-
-  claim schedule.codes_on(head.fired, tick)
-    == schedule.codes_on(schedule.announced(head.heard), tick - head.pad.length)
-
-  schedule.past_is_settled(head.timer.seen, head.pad.held(), tick)
-  schedule.darkness_postpones(head.pad.length, head.heard, tick - head.pad.length)
 }

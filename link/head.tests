@@ -35,8 +35,9 @@ test "losing the light cancels the triggers in the pad and the queue" {
   var head = padded_by(10)
   gap = each(0..24)
   expect head.feed(frame(9, 0) + quiet(gap) + [dark]).events == ["{5 + gap} calibration lost"]
-  line = said(:probe, 2) + said(:set_pad, 2, 10) + quiet(50)
-  expect head.feed(line).events == ["31 padded by 10"]
+  pad: u16 = each(10, 100)
+  line = said(:probe, 2) + said(:set_pad, 2, pad) + quiet(150)
+  expect head.feed(line).events == ["31 padded by {pad}"]
 }
 
 test "a pad that was measured before the light went out is ignored" {
@@ -64,10 +65,40 @@ test "confirming a pad keeps the triggers that are in it" {
   expect head.feed(line).events == ["119 fired 9"]
 }
 
-test "a new pad drops the triggers that were timed by the old one" {
-  var head = padded_by(each(20, 100))
-  line = frame(8, 0) + said(:probe, 2) + said(:set_pad, 2, 99) + frame(9, 0) + quiet(200)
-  expect head.feed(line).events == ["36 padded by 99", "{37 + 19 + 99} fired 9"]
+test "a new pad moves the triggers on their way, and each fires once or is reported" {
+  (was, now) = each((40, 60), (60, 40))
+  gap = each(0..=60)
+  var head = padded_by(u16(was))
+  order = said(:probe, 2) + said(:set_pad, 2, u16(now))
+  events = head.feed(frame(8, 0) + quiet(gap) + order + frame(9, 0) + quiet(100)).events
+
+  changed = 36 + gap
+  padded = "{changed} padded by {now}"
+  first: List<Text> = if 19 + was <= changed {
+    ["{19 + was} fired 8", padded]
+  } else if 19 + now <= changed {
+    [padded, "{changed} missed 1"]
+  } else {
+    [padded, "{19 + now} fired 8"]
+  }
+
+  expect events == first + ["{changed + 20 + now} fired 9"]
+}
+
+test "a first pad fires the triggers that are still to come, and passes over the others" {
+  pad: u16 = each(30, 100)
+  gap = each(0..=90)
+  var head = Head(7, max_pad: 100)
+  line = frame(8, 0) + quiet(gap) + said(:probe) + said(:set_pad, 1, pad) + quiet(100)
+  shot: List<Text> = if 19 + pad > 36 + gap { ["{19 + pad} fired 8"] } else { [] }
+  expect head.feed(line).events == ["{36 + gap} padded by {pad}"].list() + shot
+}
+
+test "a trigger doesn't fire again when a pad is cleared, and then a longer one is set" {
+  var head = padded_by(0)
+  orders = said(:clear_pad) + said(:probe, 2) + said(:set_pad, 2, 100)
+  expect head.feed(frame(8, 0) + orders + quiet(100)).events
+    == ["19 fired 8", "20 calibration lost", "52 padded by 100"]
 }
 
 test "a head stops firing if it's told to, or can't hold its new pad" {
@@ -127,4 +158,49 @@ test "a head acts the same on a whole stream as tick by tick" (pieces: List<(Pie
   }
 
   expect whole.feed(line) == steps
+}
+
+type Step = trigger(u8) | gap(Small) | set_pad(Small) | clear_pad | blink
+
+// The model has each waiting trigger's code, and the tick at which it would fire with no pad.
+test "however the pad changes, a trigger has one turn, and none after a dark tick" (
+  steps: List<Step>,
+) {
+  var head = Head(7, max_pad: 120), pad: Int? = none, waiting = List<(Int, u8)>()
+  for step in steps + List.filled(4, Step.gap(40)) {
+    line: List<Symbol> = match step {
+      :trigger(code) => frame(code, 0)
+      :gap(ticks) => quiet(ticks)
+      :set_pad(third) => said(:probe) + said(:set_pad, 1, 3 * third)
+      :clear_pad => said(:clear_pad)
+      :blink => [dark]
+    }
+
+    if step is :trigger(code) { waiting.push((19, code)) }
+    last = line.size - 1
+    var expected = List<Text>()
+    if pad is some(ticks) {
+      for (tick, code) in waiting {
+        if tick + ticks <= last { expected.push("{tick + ticks} fired {code}") }
+      }
+
+      waiting.remove_range(0, expected.size)
+    }
+
+    if step is :set_pad(third) and pad != 3 * Int(third) {
+      missed = waiting.count(((tick, _)) => tick + 3 * third <= last)
+      waiting.remove_range(0, missed)
+      expected.push("{last} padded by {3 * third}")
+      if pad is not none and missed > 0 { expected.push("{last} missed {missed}") }
+      pad = 3 * Int(third)
+    }
+
+    if step is :clear_pad | :blink and pad.take() is not none {
+      expected.push("{last} calibration lost")
+    }
+
+    if step is :blink { waiting.clear() }
+    expect head.feed(line).events == expected
+    waiting = waiting.map(((tick, code)) => (tick - line.size, code))
+  }
 }

@@ -52,6 +52,16 @@ pub fn Queue.drain(edit self, edit output: [Symbol]) -> Size {
   count
 }
 
+// Removes symbols from the front.
+pub fn Queue.discard(edit self, count: Size) {
+  require count <= @size()
+
+  claim @waiting() == (old self).waiting()[count..] and @capacity == old @capacity
+
+  @start += count
+  if @start == @end { (@start, @end) = (0, 0) }  // Using the same slots again spares the cache.
+}
+
 fn Queue.make_space(edit self, count: Size) {
   claim @waiting() == (old self).waiting() and @capacity == old @capacity
   claim if count <= @room() { @end + count <= @slots.size }

@@ -70,12 +70,18 @@ internal fn Reader.scan(edit self, symbols: [Symbol]) -> (Size, Found?) {
   // It never misses the light going out.
   claim if symbol.ends_lit(old @seen) { (result.1 == :darkness) == symbols[..result.0].has(dark) }
   claim if result.1 is some(:packet(_)) { symbol.ends_lit(@seen) }
+  claim if result.1 == :darkness {
+    not symbol.ends_lit(@seen)
+  } else {
+    symbol.since_dark(@seen) == symbol.since_dark(old @seen) + symbols[..result.0]
+  }
 
   var at: Size = 0
   while at < symbols.size {
     invariant at <= symbols.size and @seen == old @seen + symbols[..at] and @follows(@seen)
     invariant @has_found(none, old @seen)
     invariant if symbol.ends_lit(old @seen) { not symbols[..at].has(dark) }
+    invariant symbol.since_dark(@seen) == symbol.since_dark(old @seen) + symbols[..at]
 
     at += @take_run(symbols[at..])
     if at == symbols.size { break }
@@ -104,6 +110,7 @@ fn Reader.take_run(edit self, symbols: [Symbol]) -> Size {
 
   claim result <= symbols.size and @seen == old @seen + symbols[..result] and @follows(@seen)
   claim @has_found(none, old @seen)
+  claim symbol.since_dark(@seen) == symbol.since_dark(old @seen) + symbols[..result]
 
   taken = match @state {
     :unlit => symbol.count_leading(symbols, dark)
@@ -118,6 +125,7 @@ fn Reader.take_run(edit self, symbols: [Symbol]) -> Size {
   }
 
   proof if @state is not :inside { nothing_begins(self, symbols[..taken]) }
+  proof symbol.light_is_not_lost(@seen, symbols[..taken])
   @seen = proof_only(@seen + symbols[..taken])
   taken
 }

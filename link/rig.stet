@@ -5,6 +5,7 @@ import ./contents { Packet }
 import ./delay_line { DelayLine }
 import ./head { Head }
 import ./packet { Address }
+import ./pad { fires_after_its_length }
 import ./schedule { Shot, announced, codes_on }
 import ./source { Source }
 import ./symbol { Symbol, darkness, idle }
@@ -26,7 +27,7 @@ pub type Rig {
   // But if a shorter pad has already let a trigger fire early, that doesn't fire again.
   claim if @told.pad is some(pad) and 19 + @path.length + pad == @source.delay {
     every tick in @told.since..@source.now {
-      fired = codes_on(@told.fired, tick - @told.since)
+      fired = codes_on(@told.fired, tick - pad)
       due = codes_on(@promised, tick)
       if tick - pad >= @told.settled { fired == due } else { fired.is_empty() }
     }
@@ -40,20 +41,13 @@ pub type Rig {
   }
 
   // The rest say how the parts are joined.
-  claim @head.now == @source.now and @head.is_on_time() and @head.has_delivered()
-  claim @told.agrees_with(@head)
+  claim @head.now == @source.now and @head.has_delivered()
+  claim @head.has_had_light() and @told.agrees_with(@head)
   claim @promised == postponed(@source.accepted, @source.delay - 19)
   claim @head.reader.seen + @path.held() == darkness(@path.length) + @source.sent
-  claim if @head.is_calibrated {
-    is_tail(@head.heard + @path.held(), darkness(@path.length) + @source.sent)
-  }
 
 spec fn owed(from: Source, to: Head) -> [List<u8>] {
   contents.share(from.queued, to.address(), to.reader.max_payload()).map(sent => sent.payload)
-}
-
-spec fn is_tail<T: Exact + Equal>(part: [T], whole: [T]) -> Bool {
-  part.size <= whole.size and part == whole[whole.size - part.size..]
 }
 
 spec fn postponed(shots: [Shot], ticks: Int) -> [Shot] {
@@ -96,15 +90,11 @@ pub fn Rig.run(edit self, edit answers: [Symbol]) {
   @told.run(edit @head, arriving, edit answers)
 
   proof packets_arrive(@source, @path, @head)
-  prove if @head.is_calibrated {
-    is_tail(@head.heard + @path.held(), darkness(@path.length) + @source.sent)
-  }
-
   proof if @head.is_calibrated and 19 + @path.length + @head.pad.length == @source.delay {
     prove every tick in @told.since..@source.now {
-      fired = codes_on(@told.fired, tick - @told.since)
+      fired = codes_on(@told.fired, tick - @head.pad.length)
       due = codes_on(@promised, tick)
-      if tick >= @told.since + @head.pad.length + 19 { fired == due } else { is_tail(fired, due) }
+      if tick - @head.pad.length >= @told.settled { fired == due } else { fired.is_empty() }
     } by {
       promise_is_kept(@source, @path, @head, tick)
     }
@@ -112,23 +102,26 @@ pub fn Rig.run(edit self, edit answers: [Symbol]) {
 }
 
 proof fn promise_is_kept(from: Source, path: DelayLine, to: Head, tick: Int) {
-  spec line = darkness(path.length) + from.sent
-  spec since = from.now - to.heard.size
+  spec line = to.reader.seen
   spec pad = to.pad.length
 
-  require to.is_calibrated, to.is_on_time(), is_tail(to.heard + path.held(), line)
-  require 19 + path.length + pad == from.delay, since <= tick < from.now
+  require to.is_calibrated, to.has_had_light()
+  require line + path.held() == darkness(path.length) + from.sent
+  require 19 + path.length + pad == from.delay, tick < from.now
 
-  spec fired = codes_on(to.fired, tick - since)
   spec due = codes_on(postponed(from.accepted, from.delay - 19), tick)
-  claim is_tail(fired, due)
-  claim if tick >= since + pad + 19 { fired == due }
+  claim codes_on(to.fired, tick - pad) == if tick - pad >= to.pad.settled { due } else { [] }
+
+  // The head has forgotten nothing, since it was only dark before the first symbol came.
+  spec lit = min(path.length, line.size)
+  prove line[lit..] == from.sent[..line.size - lit]
+  symbol.light_is_not_lost([], line[..lit])
+  symbol.light_is_not_lost(line[..lit], line[lit..])
+  prove to.pad.heard == line
 
   // This follows the tick back from the head to the source.
-  head.fires_behind_its_pad(to, tick - since)
-  schedule.joining_late(line[..since], to.heard, tick - since - pad)
-  prove line[..since] + to.heard + path.held() == line
-  schedule.past_is_settled(line[..since] + to.heard, path.held(), tick - pad)
+  fires_after_its_length(to.pad, tick - pad)
+  schedule.past_is_settled(line, path.held(), tick - pad)
   schedule.darkness_postpones(path.length, from.sent, tick - pad - path.length)
   source.has_sent_what_is_due(from, tick - pad - path.length)
   postponing(from.accepted, from.delay - 19, tick - pad - path.length)

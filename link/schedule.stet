@@ -35,11 +35,11 @@ pub spec fn codes_on(shots: [Shot], tick: Int) -> [u8] {
 
 pub spec fn shots_on(tick: Int, codes: [u8]) -> [Shot] { codes.map(code => Shot { tick, code }) }
 
-// Whether each tick of the line has had just the shots that were announced for it.
-pub spec fn is_kept(line: [Symbol], fired: [Shot]) -> Bool {
+// Whether each tick of the line from `first` on has had just the shots that were announced for it.
+pub spec fn is_kept(line: [Symbol], first: Int, fired: [Shot]) -> Bool {
   opaque
-  (every shot in fired { 0 <= shot.tick < line.size })
-    and every tick in 0..line.size { codes_on(fired, tick) == codes_on(announced(line), tick) }
+  (every shot in fired { first <= shot.tick < line.size })
+    and every tick in first..line.size { codes_on(fired, tick) == codes_on(announced(line), tick) }
 }
 
 // Adds a shot, at an offset from the end of the line. A closure can't say `proof_only` itself.
@@ -61,12 +61,16 @@ pub proof fn past_is_settled(line: [Symbol], more: [Symbol], tick: Int) {
   if more.size > 0 { past_is_settled(line, more[..more.size - 1], tick) }
 }
 
-pub proof fn one_more_tick(line: [Symbol], next: Symbol, fired: [Shot]) {
+pub proof fn one_more_tick(line: [Symbol], next: Symbol, first: Int, fired: [Shot]) {
+  require first <= line.size
+
   spec due = codes_on(announced(line + [next]), line.size)
 
-  claim if is_kept(line, fired) { is_kept(line + [next], fired + shots_on(line.size, due)) }
+  claim if is_kept(line, first, fired) {
+    is_kept(line + [next], first, fired + shots_on(line.size, due))
+  }
 
-  prove every tick in 0..line.size {
+  prove every tick in first..line.size {
     codes_on(announced(line + [next]), tick) == codes_on(announced(line), tick)
   }
 }
@@ -104,12 +108,11 @@ proof fn nothing_is_whole(line: [Symbol]) {
 }
 
 // To miss the front of a stream is to miss just the frames that start in it.
-pub proof fn joining_late(front: [Symbol], rest: [Symbol], tick: Int) {
+proof fn joining_late(front: [Symbol], rest: [Symbol], tick: Int) {
   spec missed = codes_on(announced(front + rest[..min(rest.size, 4)]), front.size + tick)
 
   claim codes_on(announced(front + rest), front.size + tick)
     == missed + codes_on(announced(rest), tick)
-  claim if tick >= 19 { missed.is_empty() }
 
   if rest.size > 4 {
     joining_late(front, rest[..rest.size - 1], tick)

@@ -7,7 +7,7 @@ import ./message
 import ./packet { Address }
 import ./queue { Queue }
 import ./schedule { Shot, announced }
-import ./symbol { Symbol, idle }
+import ./symbol { Symbol, dark, idle }
 import ./timing { Delay, Ticks, max_ticks }
 import ./trigger { Trigger, frame_size, max_wait, queue_depth }
 
@@ -41,6 +41,10 @@ pub type Source {
   claim @sent.size == @now and announced(@sent + @triggers.waiting()) == @accepted
   claim damage.is_well_framed(@sent + @triggers.waiting())
   claim schedule.is_ordinary(@packets.waiting())
+
+  // It never puts out the light, which would cost the heads their calibration.
+  claim not @sent.has(dark) and not @triggers.waiting().has(dark)
+  claim not @packets.waiting().has(dark)
 
   // With the triggers taken out, the fiber gets each packet once, unchanged and in order.
   claim bulk_in(@sent + @triggers.waiting() + @packets.waiting()) == @queued

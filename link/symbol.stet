@@ -18,13 +18,31 @@ pub const dark: Symbol = 0x200
 
 pub fn is_byte(symbol: Symbol) -> Bool { symbol <= 0xff }
 
-pub spec fn darkness(ticks: Size) -> [Symbol] {
-  claim result.size == ticks and every next in result { next == dark }
+pub spec fn darkness(ticks: Int) -> [Symbol] {
+  claim result.size == max(ticks, 0) and every next in result { next == dark }
 
   range_list(0, ticks).map(_ => dark)
 }
 
 pub spec fn ends_lit(line: [Symbol]) -> Bool { line.last() is some(last) and last != dark }
+
+// The line with everything before its last dark tick blacked out.
+pub spec fn since_dark(line: [Symbol]) -> [Symbol] {
+  opaque
+
+  claim result.size == line.size
+
+  if not ends_lit(line) { return darkness(line.size) }
+  since_dark(line[..line.size - 1]) + [line[line.size - 1]]
+}
+
+pub proof fn light_is_not_lost(line: [Symbol], more: [Symbol]) {
+  require not more.has(dark) or (not ends_lit(line) and every next in more { next == dark })
+
+  claim since_dark(line + more) == since_dark(line) + more
+
+  if more.size > 0 { light_is_not_lost(line, more[..more.size - 1]) }
+}
 
 pub spec fn of_bytes(bytes: [u8]) -> [Symbol] { bytes.map(byte => Symbol(byte)) }
 

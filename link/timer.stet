@@ -13,9 +13,11 @@ pub type Timer {
   filled: Size = 0,
   queue: Shots = Shots {},
 
-  // Every symbol that it has taken, every shot that has come due, and every one that it has
-  // reported.
+  // Every symbol that it has taken.
   pub readonly seen: ProofOnly<List<Symbol>> = proof_only([]),
+
+  // From the tick `settled` on, every shot that has come due, and every one that it has reported.
+  pub readonly settled: ProofOnly<Int> = proof_only(0),
   pub readonly due: ProofOnly<List<Shot>> = proof_only([]),
   pub readonly fired: ProofOnly<List<Shot>> = proof_only([]),
 }
@@ -34,7 +36,7 @@ pub type Timer {
   }
 
   // Each trigger in those symbols has come due on its tick, and nothing else has.
-  claim schedule.is_kept(@seen, @due)
+  claim @settled <= @seen.size and schedule.is_kept(@seen, @settled, @due)
 
 // How many symbols have come of a frame that has started and isn't yet whole.
 spec fn open_size(line: [Symbol]) -> Int {
@@ -48,6 +50,24 @@ spec fn open_size(line: [Symbol]) -> Int {
 }
 
 pub fn Timer.new() -> Timer { Timer {} }
+
+// Starts the proofs' lists of shots again from a later tick.
+internal fn Timer.settle(edit self, tick: ProofOnly<Int>) {
+  proved require tick == @seen.size or (tick < @seen.size and announced(@seen).is_empty())
+
+  (@settled, @due, @fired) = (tick, proof_only([]), proof_only([]))
+}
+
+// Starts afresh, as if the symbols that it has seen and those that are `skipped` had all been dark.
+pub fn Timer.forget(edit self, skipped: [Symbol]) {
+  spec blank = symbol.darkness(old @seen.size + skipped.size)
+
+  claim @seen == blank and announced(@seen).is_empty()
+  claim @settled == old @settled and @due.is_empty() and @fired.is_empty()
+
+  proof nothing_starts([], blank)
+  self = Timer { seen: proof_only(blank), settled: @settled }
+}
 
 // Takes one symbol for each tick, and reports each verdict with the position of its tick's symbol.
 pub fn Timer.run(edit self, symbols: [Symbol], report: fn(Size, Verdict)) {
@@ -125,7 +145,7 @@ fn Timer.tick(edit self, next: Symbol) -> (Bool, Shots) {
   prove schedule.last_trigger(@seen)
     == if arrival is :passed(arrived) { some(arrived) } else { none }
   proof queue_keeps_up(old @seen, next, old @queue, held)
-  proof schedule.one_more_tick(old @seen, next, old @due)
+  proof schedule.one_more_tick(old @seen, next, @settled, old @due)
   (arrival is :failed, held)
 }
 

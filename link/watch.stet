@@ -11,14 +11,16 @@ pub type Watch {
   // The pad of the last `calibrated`, unless `calibration_lost` has come since.
   pub readonly pad: Ticks? = none,
 
-  // The first tick with that pad, from which the ticks in `fired` are counted.
+  // The first tick with that pad.
   pub readonly since: Int = 0,
+
+  // These two count ticks as they'd be with no pad. The shots before `settled` had their turn
+  // before the pad last changed, and `fired` has those that were reported since.
+  pub readonly settled: Int = 0,
   pub readonly fired: ProofOnly<List<Shot>> = proof_only([]),
+
   pub readonly has_fired_uncalibrated: Bool = false,
   pub readonly packets: ProofOnly<List<List<u8>>> = proof_only([]),
-
-  // A trigger that would be due before this tick with no pad had its turn before the last change.
-  pub readonly settled: Int = 0,
 }
 
 pub fn Watch.new() -> Watch { Watch {} }
@@ -33,15 +35,19 @@ fn Watch.note(edit self, tick: Int, event: Event) {
       if @pad is some(pad) { @settled = max(@settled, tick + 1 - pad) }
       @pad = none
     }
-    :fired(_) if @pad is none => @has_fired_uncalibrated = true
-    :fired(code) => @fired = proof_only(@fired + [Shot { tick: tick - @since, code }])
+    :fired(code) => if @pad is some(pad) {
+      @fired = proof_only(@fired + [Shot { tick: tick - pad, code }])
+    } else {
+      @has_fired_uncalibrated = true
+    }
     :packet(payload) => @packets = proof_only(@packets + [payload])
-    :trigger_rejected | :packet_dropped(_) => {}
+    :trigger_rejected | :triggers_missed(_) | :packet_dropped(_) => {}
   }
 }
 
 pub spec fn Watch.agrees_with(self, head: Head) -> Bool {
-  @shows(head.is_calibrated, head.pad.length, head.now - head.heard.size, head.fired)
+  @shows(head.is_calibrated, head.pad.length, head.since, head.fired)
+    and @settled == head.pad.settled
     and @packets == head.delivered
 }
 
@@ -56,13 +62,14 @@ pub fn Watch.run(edit self, edit head: Head, input: [Symbol], edit output: [Symb
   proved require @agrees_with(head)
 
   claim @agrees_with(head)
-  claim head.now == old head.now + input.size and head.goes_on_from(old head, input)
-  claim if (old head).is_on_time() { head.is_on_time() }
+  claim head.now == old head.now + input.size
   claim head.reader.seen == old head.reader.seen + input
   claim if (old head).has_delivered() { head.has_delivered() }
+  claim if (old head).has_had_light() { head.has_had_light() }
 
   head.run(input, edit output, (tick, event) => {
-    invariant @shows(head.is_calibrated, head.pad.length, head.now - head.heard.size, head.fired)
+    invariant @shows(head.is_calibrated, head.pad.length, head.since, head.fired)
+    invariant @settled == head.pad.settled
     invariant @packets == head.delivered
 
     @note(tick, event)
