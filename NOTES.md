@@ -2,6 +2,7 @@
 
 ## Open questions
 - **Is it enough that a false trigger takes two wrong symbols?** If three bytes of a packet happen to be a trigger's, as 131, 3, 131 are, and damage turns the bytes on each side into a trigger's start and end, a head fires it. Those five symbols are just what a real trigger sends, so no head can tell. To close that takes a longer frame or escaped payloads, which changes the format and lowers the trigger rate or the throughput. I kept the format, and README.md gives the limit.
+- **Can an attacker choose a payload?** I took it that they can't. With a payload that's built around the CRC, one flipped bit can cut a packet short, or make any head take a wrong pad. To close that takes a length at both ends of each packet, which changes the format.
 - **Does a pad count as a trigger queue?** I took it that it doesn't. A pad is a delay line of raw symbols, like a spool of extra fiber, and costs a head four bytes a tick. The queues at the source and behind each pad hold four triggers. If a head may store nothing more than those four, the source would have to refuse all but four triggers in the time of the longest pad.
 - **Do diagnostics also travel back from the heads?** The spec says "to each cutting head", so packets go one way. The way back carries only the answers to calibration.
 - **Is a tick fine enough?** I took a tick to be the time of one symbol, on a clock that every device recovers from the fiber. Paths are whole ticks, and take as long in each direction.

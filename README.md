@@ -106,7 +106,7 @@ Two wrong symbols within five ticks can make a head fire a trigger that was neve
 - If they're a trigger's start and end, four ticks apart, the three bytes of packet between them fire if they happen to pass the check. One in 4,096 does, such as 131, 3, 131.
 - If two or three of a real trigger's bytes are replaced at random, it passes about one time in 4,096, with another code or wait.
 
-A damaged packet passes its CRC about one time in 2^32. If a payload quotes a whole packet or calibration message, two wrong symbols can also give that a start and an end, and it's then read as a real one.
+A damaged packet passes its CRC about one time in 2^32. If a payload quotes a whole packet or calibration message, two wrong symbols can also give that a start and an end, and it's then read as a real one. One is enough if the payload was built around the CRC on purpose, and that can cut a packet short or give a head a wrong pad. So don't send bytes that an attacker chose.
 
 ## Speed
 bench/main.stet times 125 million ticks, which is one second of the link, on one core of an AMD EPYC.

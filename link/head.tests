@@ -124,6 +124,24 @@ test "damage is reported" {
     == ["4 trigger rejected", "14 packet dropped: damaged", "24 packet dropped: damaged"]
 }
 
+// README.md gives these two as limits. If a new format lifts one, change both.
+test "one flipped bit can cut short a payload that holds the checksum of its own front" {
+  var head = padded_by(10)
+  var line = framed(7, framed(7, [1, 2])[4..].map(next => u8.wrap(next)) + [3])
+  line[10] ^= 0x100
+  expect head.feed(line).events == ["10 packet [1, 2]"]
+}
+
+test "one flipped bit can expose an order in a payload that was built to share its checksum" {
+  // These bytes bring the CRC back to where it starts.
+  prefix: List<u8> = [0x10, 0xc6, 0x29, 0x88]
+  var head = padded_by(10)
+  var line = framed(8, prefix + said(:set_pad, 1, 50)[..11].map(next => u8.wrap(next)))
+  expect head.feed(line).events == []
+  line[8] ^= 0x100
+  expect head.feed(line).events == ["23 padded by 50"]
+}
+
 type Small = u16 where it <= 40
 
 type Piece =
