@@ -84,7 +84,7 @@ Of the source:
 - It refuses a trigger exactly when that would wait more than 15 ticks, so it holds four at most, and a refusal changes nothing. The next is accepted exactly if it's offered at `retry_at` or later.
 - It transmits the waiting triggers first, and then goes on with the packets from just where they stopped. Nothing in a packet passes for a trigger.
 - `calibrate` and `listen` leave the waiting triggers and packets as they were. They add at most one message behind them, which always has room.
-- Half of a measured round trip, its pad and 19 add up to the fixed delay. The measuring is only tested.
+- Half of a measured round trip, its pad and 19 add up to the fixed delay. The measuring, and sending that pad to the head, are only tested.
 
 Of the rest:
 - A trigger with up to seven flipped bits, or any one wrong symbol, fails its check. Wrong symbols that are five or more ticks apart can't invent or alter a trigger.

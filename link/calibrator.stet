@@ -30,7 +30,7 @@ pub type Outcome =
 type Stage = resting | probing | ordering(Outcome) | done(Outcome)
 
 pub type Calibrator {
-  delay: Delay,
+  pub readonly delay: Delay,
   reach: Ticks,
   reader: Reader,
   stage: Stage = :resting,

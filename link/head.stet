@@ -87,7 +87,9 @@ pub fn Head.new(
   max_pad: Ticks = max_ticks,
   buffer_size: u32 = packet.default_buffer_size,
 ) -> Head {
-  claim not result.is_calibrated and result.has_delivered()
+  claim result.address() == address and not result.is_calibrated and result.has_delivered()
+  claim result.has_had_light()
+  claim result.pad.max_length() == max_pad
   claim result.reader.max_payload() >= buffer_size and result.reader.max_payload() >= message.size
 
   Head {

@@ -40,6 +40,8 @@ pub fn Repeater.send_up(edit self, merged: [Symbol], edit output: [Symbol]) {
 pub simd fn Repeater.merge(edit merged: [Symbol], branch: [Symbol]) {
   require merged.size == branch.size
 
+  claim never allocates
+
   for at, next in branch {
     spoken = if merged[at] == idle { next } else { garbled }
     merged[at] = if (next == idle) | (next == dark) { merged[at] } else { spoken }

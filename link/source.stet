@@ -35,7 +35,7 @@ pub type Source {
   internal readonly queued: ProofOnly<List<Packet>> = proof_only([]),
 }
   claim @triggers.capacity == 4 * frame_size
-  claim @calibrator.has_room_in(@packets)
+  claim @calibrator.delay == @delay and @calibrator.has_room_in(@packets)
 
   // The fiber gets each accepted trigger once, and nothing else that could pass for one.
   claim @sent.size == @now and announced(@sent + @triggers.waiting()) == @accepted
@@ -87,6 +87,9 @@ pub fn Source.new(
   buffer_size: u32 = packet.default_buffer_size,
   reach: Ticks = max_ticks,
 ) -> Source {
+  claim result.delay == delay
+  claim result.packets.room() == buffer_size + packet.overhead + message.framed_size
+
   Source {
     delay,
     now: 0,
