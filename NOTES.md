@@ -5,7 +5,9 @@
 - **Can an attacker choose a payload?** I took it that they can't. With a payload that's built around the CRC, one flipped bit can cut a packet short, or make any head take a wrong pad. To close that takes a length at both ends of each packet, which changes the format.
 - **Does a pad count as a trigger queue?** I took it that it doesn't. A pad is a delay line of raw symbols, like a spool of extra fiber, and costs a head four bytes a tick. The queues at the source and behind each pad hold four triggers. If a head may store nothing more than those four, the source would have to refuse all but four triggers in the time of the longest pad.
 - **Do diagnostics also travel back from the heads?** The spec says "to each cutting head", so packets go one way. The way back carries only the answers to calibration.
-- **Is a tick fine enough?** I took a tick to be the time of one symbol, on a clock that every device recovers from the fiber. Paths are whole ticks, and take as long in each direction.
+- **Is a tick fine enough?** I took a tick to be the time of one symbol, on a clock that every device recovers from the fiber. Paths are whole ticks, and take as long in each direction. If one drifts, its head is out by that much until it's calibrated again.
+- **Should the source catch two heads with one address?** It doesn't. It reports `calibrated`, both take the nearer one's pad, and the other fires late. It could listen for a second echo, but then each calibration would take the whole reach. The simulation refuses such a head.
+- **Should a new source put out the light by itself?** That's left to the caller. If it isn't done, even when a simulation's `source` is replaced, the heads fire after the old source's delay. A source could start with a round trip of darkness, but would have to refuse triggers meanwhile.
 - **Should triggers leave room for packets?** They always go first, so a steady trigger every five ticks holds up all packets and calibrations until it stops.
 
 ## Rules that must always hold
@@ -26,4 +28,6 @@
 - Packets aren't padded, and reach a head whether or not it's calibrated.
 - Nothing is sent again. A dropped packet is reported at its head, unless the damage hid its start or its address, or the light went out.
 - Damage to a trigger's first symbol also costs the packet around it. Damage to the other four doesn't, unless it makes a packet's start.
+- `trigger_rejected` is a sign of damage, and not an exact count. A byte that's turned into a trigger's start gives two for one trigger.
+- The source only acts on an answer in `listen`. In the simulation that's at the end of a `run`, or every 2,048 ticks, so a calibration can take that long for each of its two exchanges.
 - A branch that sends back noise can make calibration of the others end in `no_answer`. It can't disturb triggers or packets.

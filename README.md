@@ -51,8 +51,9 @@ fn main() {
 // 228 fired 7
 ```
 
-A `Repeater` goes between them, with `send_down`, `merge` and `send_up`. On real fibers, the timing depends on you in four ways:
+A `Repeater` goes between them, with `send_down`, `merge` and `send_up`. On real fibers, the timing depends on you in five ways:
 - Give every head its own address, and every device the symbol of every tick.
+- Make each path take as long in both directions. Calibration only notices a difference that's an odd number of ticks, and any other puts the head out by half of it.
 - Pass `dark` for a tick with no light. That's how a head learns that its fiber may have changed, and it then holds its fire until it's calibrated again.
 - Turn the light off for a round trip before a new `Source` takes over, so that no old pad or echo survives.
 - Call `calibrate` again after `no_answer`, and from time to time to follow drift or find a head that went dark. It's safe while triggers are flowing, since those on their way move to the new pad. If a shorter pad moves any to a tick that's already past, the head reports `triggers_missed`.
