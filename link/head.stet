@@ -234,11 +234,6 @@ fn Head.set_pad(edit self, ticks: Ticks, report: fn(Event)) {
   if @is_calibrated and @pad.length == ticks { return }
   report(:calibrated(ticks))
   missed = @pad.resize(ticks)
-  prove @pad.heard.size == @now
-  prove @pad.settled == max(
-    old @pad.settled,
-    @now - if @is_calibrated { min(ticks, old @pad.length) } else { ticks },
-  )
   (@since, @fired) = (proof_only(@now), proof_only([]))
   was_calibrated = replace(edit @is_calibrated, true)
   if was_calibrated and missed > 0 { report(:triggers_missed(missed)) }

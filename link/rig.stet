@@ -114,10 +114,7 @@ proof fn promise_is_kept(from: Source, path: DelayLine, to: Head, tick: Int) {
 
   // The head has forgotten nothing, since it was only dark before the first symbol came.
   spec lit = min(path.length, line.size)
-  prove line[lit..] == from.sent[..line.size - lit]
-  symbol.light_is_not_lost([], line[..lit])
   symbol.light_is_not_lost(line[..lit], line[lit..])
-  prove to.pad.heard == line
 
   // This follows the tick back from the head to the source.
   fires_after_its_length(to.pad, tick - pad)

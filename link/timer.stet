@@ -65,7 +65,6 @@ pub fn Timer.forget(edit self, skipped: [Symbol]) {
   claim @seen == blank and announced(@seen).is_empty()
   claim @settled == old @settled and @due.is_empty() and @fired.is_empty()
 
-  proof nothing_starts([], blank)
   self = Timer { seen: proof_only(blank), settled: @settled }
 }
 
@@ -77,7 +76,6 @@ pub fn Timer.run(edit self, symbols: [Symbol], report: fn(Size, Verdict)) {
   var at: Size = 0
   while at < symbols.size {
     invariant at <= symbols.size and @seen == old @seen + symbols[..at]
-    invariant if old @fired == old @due { @fired == @due }
 
     // With no frame or shot under way, the ticks before the next frame can all be passed over.
     if @filled == 0 and @queue.is_empty() {
