@@ -92,7 +92,7 @@ Of the rest:
 - A repeater delays every symbol by just its latency, in each direction.
 - Offering, sending, transmitting, listening, passing symbols through a repeater and running a head allocate no memory.
 
-The proofs are about calls that return, and take about two minutes. The `ProofOnly` fields are there for them, and aren't in a build.
+The proofs are about calls that return, and take about three minutes. The `ProofOnly` fields are there for them, and aren't in a build.
 
 ## What's only tested
 - That calibration measures the true path and ends, among other traffic and stray answers, and that a fiber replaced at any tick of one never leaves a head with a wrong pad.

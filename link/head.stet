@@ -138,6 +138,8 @@ pub fn Head.run(edit self, input: [Symbol], edit output: [Symbol], report: fn(In
 
 fn Head.fire_triggers(edit self, input: [Symbol], report: fn(Int, Event)) {
   claim @pad.heard == old @pad.heard + input and @now == old @now + input.size
+  claim @pad.length == old @pad.length and @pad.max_length() == (old @pad).max_length()
+  claim identical(self, Head { ..old self, now: @now, pad: @pad, fired: @fired })
 
   (heard, length) = (@pad.heard, @pad.length)
   @pad.run(input, (at, verdict) => {
@@ -155,6 +157,13 @@ fn Head.fire_triggers(edit self, input: [Symbol], report: fn(Int, Event)) {
 }
 
 fn Head.handle(edit self, found: Found, report: fn(Int, Event)) {
+  claim identical(@reader, old @reader) and @now == old @now
+  claim if found is not :packet(:bulk) {
+    @delivered == old @delivered
+  } else if @reader.payload() returns payload {
+    @delivered == old @delivered + [payload]
+  }
+
   claim if found is :darkness { not @is_calibrated and @probed is none }
   claim if @is_calibrated {
     @since == @now or (old @is_calibrated and @since == old @since)

@@ -62,7 +62,7 @@ internal fn Reader.scan(edit self, symbols: [Symbol]) -> (Size, Found?) {
 
   claim min(1, symbols.size) <= result.0 <= symbols.size
   claim @seen == old @seen + symbols[..result.0] and @follows(@seen)
-  claim @max_payload() == (old self).max_payload()
+  claim @address == old @address and @max_payload() == (old self).max_payload()
 
   // It finds every intact packet that it can take, with the triggers taken out, and no other.
   claim @has_found(result.1, old @seen)

@@ -77,6 +77,9 @@ pub fn Timer.run(edit self, symbols: [Symbol], report: fn(Size, Verdict)) {
   while at < symbols.size {
     invariant at <= symbols.size and @seen == old @seen + symbols[..at]
 
+    // Whatever the closure does, no shot goes unreported.
+    invariant if old @fired == old @due { @fired == @due }
+
     // With no frame or shot under way, the ticks before the next frame can all be passed over.
     if @filled == 0 and @queue.is_empty() {
       at += @pass_over(symbols[at..])
