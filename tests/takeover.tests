@@ -1,0 +1,93 @@
+// A new source takes over, while the heads stay on and the caller does nothing else.
+
+import ../simulation { Activity, Firing, Network }
+import ../triglink { Branch, Head, Repeater, Source, idle }
+
+// The tree of README.md's first example. Head 1 is 6 ticks away, and head 2 is 214.
+fn fresh_tree(take source: Source) -> Network {
+  var network = Network(source)
+  hall = network.add_repeater(Repeater(4), 90)
+  _ = network.add_head(Head(1, 400, 100), 6)
+  _ = network.add_head(Head(2, 400, 100), 120, hall)
+  network
+}
+
+fn calibrated_tree() -> Network {
+  var network = fresh_tree(Source(250))
+  expect network.calibrate(1) == :calibrated(Branch { path: 6, pad: 225 })
+  expect network.calibrate(2) == :calibrated(Branch { path: 214, pad: 17 })
+  network
+}
+
+fn run_until(edit network: Network, tick: Int) { network.run(tick - network.source.now) }
+
+test "no head fires for a new source that hasn't calibrated it, even with the same delay" {
+  var network = calibrated_tree()
+  (delay, offered, due) = each((400, 20, 420), (250, 1000, 1250))
+  network.source = Source(delay)
+  network.run(offered)
+  expect network.source.trigger(7) == due
+  network.run(1000)
+  expect network.take_activity(1) == Activity {} and network.take_activity(2) == Activity {}
+}
+
+test "each head fires for a new source once that has calibrated it" {
+  var network = calibrated_tree()
+  network.source = Source(400)
+  expect network.calibrate(1) == :calibrated(Branch { path: 6, pad: 375 })
+  run_until(edit network, 200_000)
+  _ = network.source.trigger(7)
+  run_until(edit network, 201_000)
+  expect network.calibrate(2) == :calibrated(Branch { path: 214, pad: 167 })
+  run_until(edit network, 210_000)
+  _ = network.source.trigger(8)
+  network.run(1000)
+
+  (first, second) = (Firing { tick: 200_400, code: 7 }, Firing { tick: 210_400, code: 8 })
+  expect network.take_activity(1) == Activity { fired: [first, second] }
+  expect network.take_activity(2) == Activity { fired: [second] }
+}
+
+test "a half-sent packet is lost, and the new source's doesn't wait for a calibration" {
+  var network = calibrated_tree()
+  network.source.send(2, List.filled(100, u8(1)))
+  network.run(54)
+  network.source = Source(400)
+  network.source.calibrate(1)
+  network.source.send(2, "lens clean")
+  network.run(400)
+  expect network.take_activity(2).packets.map(payload => payload.utf8_lossy()) == ["lens clean"]
+}
+
+// A source and a head with no fiber between them.
+type Pair { source: Source, head: Head = Head(1), events: List<Text> = [] }
+
+fn Pair.tick(edit self) {
+  var down = [idle], up = [idle]
+  @source.transmit(edit down)
+  @head.run(down, edit up, (_, event) => @events.push("{event}"))
+  @source.listen(up)
+}
+
+fn Pair.calibrate(edit self) {
+  @source.calibrate(1)
+  while @source.outcome() is none { @tick() }
+}
+
+test "a head that's driven by hand reports a new source once, and holds its fire" {
+  var pair = Pair { source: Source(100) }
+  pair.calibrate()
+  pair.source = Source(150)
+  for now in 0..1000 {
+    if now < 30 {
+      _ = pair.source.trigger(7) catch _ {}
+    }
+
+    pair.tick()
+  }
+
+  expect pair.events == ["padded by 81", "calibration lost"]
+  pair.calibrate()
+  for _ in 0..200 { pair.tick() }
+  expect pair.events == ["padded by 81", "calibration lost", "padded by 131"]
+}
