@@ -1,5 +1,6 @@
 // This file is only here for its proofs. It joins the real source to a real head, and shows that
-// the head fires on the ticks that the source promised, after any calls in any order.
+// the head fires on the ticks that the source promised, after any calls in any order. A new source
+// may take over between any two of them.
 
 import ./contents { Packet }
 import ./delay_line { DelayLine }
@@ -20,34 +21,47 @@ pub type Rig {
   head: Head,
   told: Watch = Watch(),
 
-  // What `Source.trigger` has returned, with each code.
+  // What this source's `trigger` has returned, with each code.
   promised: ProofOnly<List<Shot>> = proof_only([]),
+
+  // The head's tick on which this source took over, and all that's ahead of its first symbol.
+  start: Int = 0,
+  earlier: ProofOnly<List<Symbol>>,
 }
-  // From the moment that a head has the right pad, it fires just what was promised for each tick.
-  // But if a shorter pad has already let a trigger fire early, that doesn't fire again.
-  claim if @told.pad is some(pad) and 19 + @path.length + pad == @source.delay {
-    every tick in @told.since..@source.now {
+  // Once a source's first symbol has arrived, the head has no pad from before that.
+  claim if @has_arrived() and @told.pad is not none { @told.since > @start + @path.length }
+
+  // From the moment that it then has the right pad, it fires just what this source promised for
+  // each tick. But if a shorter pad has already let a trigger fire early, that doesn't fire again.
+  claim if @has_arrived() and @told.pad is some(pad) and 19 + @path.length + pad == @source.delay {
+    every tick in @told.since..@head.now {
       fired = codes_on(@told.fired, tick - pad)
-      due = codes_on(@promised, tick)
+      due = codes_on(@promised, tick - @start)
       if tick - pad >= @told.settled { fired == due } else { fired.is_empty() }
     }
   }
 
   // The head gets the packets that were sent to it and fit, unchanged and in order, and no others.
   // Once no packet's end is still on its way, it has them all.
-  claim @told.packets.is_prefix_of(owed(@source, @head))
+  claim @told.packets.is_prefix_of(owed(@earlier, @source, @head))
   claim if not (@path.held() + @source.waiting()).has(symbol.packet_end) {
-    @told.packets == owed(@source, @head)
+    @told.packets == owed(@earlier, @source, @head)
   }
 
   // The rest say how the parts are joined.
-  claim @head.now == @source.now and @head.has_delivered()
+  claim @head.now == @start + @source.now and @head.has_delivered()
   claim @head.has_had_light() and @told.agrees_with(@head)
   claim @promised == postponed(@source.accepted, @source.delay - 19)
-  claim @head.reader.seen + @path.held() == darkness(@path.length) + @source.sent
+  claim @head.reader.seen + @path.held() == @earlier + @source.sent
+  claim @earlier.size == @start + @path.length
 
-spec fn owed(from: Source, to: Head) -> [List<u8>] {
-  contents.share(from.queued, to.address(), to.reader.max_payload()).map(sent => sent.payload)
+// Whether this source's first symbol has reached the head.
+spec fn Rig.has_arrived(self) -> Bool { @source.now > @path.length }
+
+// The payloads of the packets that earlier sources sent whole, and then of all of this one's.
+spec fn owed(earlier: [Symbol], from: Source, to: Head) -> [List<u8>] {
+  contents.bulk_payloads(to.reader.share_of(earlier))
+    + contents.share(from.queued, to.address(), to.reader.max_payload()).map(sent => sent.payload)
 }
 
 spec fn postponed(shots: [Shot], ticks: Int) -> [Shot] {
@@ -67,7 +81,17 @@ pub fn Rig.new(
     source: Source(delay, source_buffer, reach),
     path: DelayLine(path),
     head: Head(address, max_pad, head_buffer),
+    earlier: proof_only(darkness(path)),
   }
+}
+
+pub fn Rig.replace_source(edit self, delay: Delay, buffer: u32, reach: Ticks) {
+  // The old source's last packets may be lost, but none is cut short or made up.
+  claim owed(@earlier, @source, @head).is_prefix_of(owed(old @earlier, old @source, @head))
+
+  @earlier = proof_only(@earlier + @source.sent)
+  (@start, @promised) = (@head.now, proof_only([]))
+  @source = Source(delay, buffer, reach)
 }
 
 pub fn Rig.trigger(edit self, code: u8) {
@@ -89,51 +113,55 @@ pub fn Rig.run(edit self, edit answers: [Symbol]) {
   @path.carry(leaving, edit arriving)
   @told.run(edit @head, arriving, edit answers)
 
-  proof packets_arrive(@source, @path, @head)
-  proof if @head.is_calibrated and 19 + @path.length + @head.pad.length == @source.delay {
-    prove every tick in @told.since..@source.now {
-      fired = codes_on(@told.fired, tick - @head.pad.length)
-      due = codes_on(@promised, tick)
-      if tick - @head.pad.length >= @told.settled { fired == due } else { fired.is_empty() }
+  proof packets_arrive(@earlier, @source, @path, @head)
+  spec pad = @head.pad.length
+  proof if @head.now > @earlier.size
+      and @head.is_calibrated
+      and 19 + @path.length + pad == @source.delay {
+    prove every tick in @told.since..@head.now {
+      fired = codes_on(@told.fired, tick - pad)
+      due = codes_on(@promised, tick - @start)
+      if tick - pad >= @told.settled { fired == due } else { fired.is_empty() }
     } by {
-      promise_is_kept(@source, @path, @head, tick)
+      promise_is_kept(@earlier, @source, @path, @head, tick)
     }
   }
 }
 
-proof fn promise_is_kept(from: Source, path: DelayLine, to: Head, tick: Int) {
+proof fn promise_is_kept(earlier: [Symbol], from: Source, path: DelayLine, to: Head, tick: Int) {
   spec line = to.reader.seen
   spec pad = to.pad.length
+  spec start = earlier.size - path.length
 
   require to.is_calibrated, to.has_had_light()
-  require line + path.held() == darkness(path.length) + from.sent
-  require 19 + path.length + pad == from.delay, tick < from.now
+  require line + path.held() == earlier + from.sent, from.now > path.length
+  require 19 + path.length + pad == from.delay, tick - start < from.now
 
-  spec due = codes_on(postponed(from.accepted, from.delay - 19), tick)
+  spec due = codes_on(postponed(from.accepted, from.delay - 19), tick - start)
   claim codes_on(to.fired, tick - pad) == if tick - pad >= to.pad.settled { due } else { [] }
 
-  // The head has forgotten nothing, since it was only dark before the first symbol came.
-  spec lit = min(path.length, line.size)
-  symbol.light_is_not_lost(line[..lit], line[lit..])
+  // The head has forgotten all that came before this source's symbols, and none of those.
+  spec arrived = from.sent[..from.now - path.length]
+  prove to.pad.heard == darkness(earlier.size) + arrived
 
   // This follows the tick back from the head to the source.
   fires_after_its_length(to.pad, tick - pad)
-  schedule.past_is_settled(line, path.held(), tick - pad)
-  schedule.darkness_postpones(path.length, from.sent, tick - pad - path.length)
-  source.has_sent_what_is_due(from, tick - pad - path.length)
-  postponing(from.accepted, from.delay - 19, tick - pad - path.length)
+  schedule.past_is_settled(to.pad.heard, from.sent[arrived.size..], tick - pad)
+  schedule.darkness_postpones(earlier.size, from.sent, tick - pad - earlier.size)
+  source.has_sent_what_is_due(from, tick - pad - earlier.size)
+  postponing(from.accepted, from.delay - 19, tick - pad - earlier.size)
 }
 
 proof fn postponing(shots: [Shot], ticks: Int, tick: Int) {
   claim codes_on(postponed(shots, ticks), tick + ticks) == codes_on(shots, tick)
 }
 
-proof fn packets_arrive(from: Source, path: DelayLine, to: Head) {
-  require to.has_delivered(), to.reader.seen + path.held() == darkness(path.length) + from.sent
+proof fn packets_arrive(earlier: [Symbol], from: Source, path: DelayLine, to: Head) {
+  require to.has_delivered(), to.reader.seen + path.held() == earlier + from.sent
 
   spec coming = path.held() + from.waiting()
-  claim to.delivered.is_prefix_of(owed(from, to))
-  claim if not coming.has(symbol.packet_end) { to.delivered == owed(from, to) }
+  claim to.delivered.is_prefix_of(owed(earlier, from, to))
+  claim if not coming.has(symbol.packet_end) { to.delivered == owed(earlier, from, to) }
 
   contents.later_symbols_only_add(to.reader.seen, coming)
   contents.darkness_changes_nothing(path.length, from.sent + from.waiting())

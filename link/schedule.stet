@@ -91,7 +91,9 @@ pub proof fn frame_is_announced(line: [Symbol], sent: Trigger) {
   nothing_ends(line, trigger.encode(sent)[..4])
 }
 
-pub proof fn darkness_postpones(ticks: Size, line: [Symbol], tick: Int) {
+pub proof fn darkness_postpones(ticks: Int, line: [Symbol], tick: Int) {
+  require ticks >= 0
+
   claim codes_on(announced(symbol.darkness(ticks) + line), ticks + tick)
     == codes_on(announced(line), tick)
 
