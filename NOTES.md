@@ -7,19 +7,19 @@
 - **Do diagnostics also travel back from the heads?** The spec says "to each cutting head", so packets go one way. The way back carries only the answers to calibration.
 - **Is a tick fine enough?** I took a tick to be the time of one symbol, on a clock that every device recovers from the fiber. Paths are whole ticks, and take as long in each direction. If one drifts, its head is out by that much until it's calibrated again.
 - **Should the source catch two heads with one address?** It doesn't. It reports `calibrated`, both take the nearer one's pad, and the other fires late. It could listen for a second echo, but then each calibration would take the whole reach. The simulation refuses such a head.
-- **Should a new source put out the light by itself?** That's left to the caller. If it isn't done, even when a simulation's `source` is replaced, the heads fire after the old source's delay. A source could start with a round trip of darkness, but would have to refuse triggers meanwhile.
 - **Should triggers leave room for packets?** They always go first, so a steady trigger every five ticks holds up all packets and calibrations until it stops.
 
 ## Rules that must always hold
-1. Every accepted trigger fires once at every calibrated head that it reaches intact, exactly the fixed delay after it was accepted.
+1. From a source's first tick, every accepted trigger fires once, exactly the fixed delay after it was accepted, at every head that it reaches intact and that's calibrated when it's due.
 2. A trigger that's too dense to meet the fixed delay is refused at the source, and no other is.
 3. A trigger that fails its check never fires, and nothing in a packet can fire one, even with a wrong symbol in every five. Two in five can: see the first question.
 4. Inserting triggers never alters a packet's bytes.
 5. A head that isn't calibrated never fires.
 6. No trigger queue holds more than four triggers, or overflows.
+7. A head fires a source's triggers only with a pad that this same source measured and gave it.
 
 ## Other rules
-- Up to four triggers can be accepted on one tick. They fire on one tick, in the order that they were offered.
+- Once a source's 15 dark ticks are over, up to four triggers can be accepted on one tick. They fire on one tick, in the order that they were offered.
 - The source accepts triggers whether or not any head is calibrated.
 - A head fires a trigger if it's calibrated when that's due, even if it wasn't when the trigger was accepted.
 - A head that loses the light drops the triggers that it was holding.
@@ -30,4 +30,5 @@
 - Damage to a trigger's first symbol also costs the packet around it. Damage to the other four doesn't, unless it makes a packet's start.
 - `trigger_rejected` is a sign of damage, and not an exact count. A byte that's turned into a trigger's start gives two for one trigger.
 - The source only acts on an answer in `listen`. In the simulation that's at the end of a `run`, or every 2,048 ticks, so a calibration can take that long for each of its two exchanges.
+- Once a simulation's source is replaced, every tick is the new one's: that of an old trigger that still fires, and that of any `flip_bits` that hasn't happened yet.
 - A branch that sends back noise can make calibration of the others end in `no_answer`. It can't disturb triggers or packets.

@@ -55,8 +55,14 @@ A `Repeater` goes between them, with `send_down`, `merge` and `send_up`. On real
 - Give every head its own address, and every device the symbol of every tick.
 - Make each path take as long in both directions. Calibration only notices a difference that's an odd number of ticks, and any other puts the head out by half of it.
 - Pass `dark` for a tick with no light. That's how a head learns that its fiber may have changed, and it then holds its fire until it's calibrated again.
-- Turn the light off for a round trip before a new `Source` takes over, so that no old pad or echo survives.
+- Wait a round trip before a new `Source` calibrates, so that no old echo survives.
 - Call `calibrate` again after `no_answer`, and from time to time to follow drift or find a head that went dark. It's safe while triggers are flowing, since those on their way move to the new pad. If a shorter pad moves any to a tick that's already past, the head reports `triggers_missed`.
+
+## Restart the source
+A new `Source` can take over at any tick, with any delay, while the heads stay on. In the simulation, assign it to `network.source`.
+- It transmits `dark` for its first 15 ticks, so the fiber has to carry that like any other symbol. Its triggers and packets wait behind those ticks, and a trigger that would wait too long is refused with `TooDense`, as a second one on tick 0 is.
+- When the darkness reaches a calibrated head, that reports `calibration_lost` once. It then fires nothing until the new source has calibrated it.
+- A trigger of the old source's fires on its promised tick or not at all, so a far head may fire one that a near head drops. A packet that was half sent is never delivered.
 
 ## How it works
 | On the fiber | Symbols |
@@ -71,9 +77,10 @@ A trigger never waits for a packet, only for other triggers. One that would wait
 So choose a delay of at least 19 more than the longest path. The most is 65,535. The files in link/ begin with their formats, and NOTES.md has the smaller rules.
 
 ## What's proved
-link/rig.stet joins the real source and head by an undamaged path of any length. After any calls in any order, however the ticks are cut into slices:
-- From the moment that a head has the right pad for its path, it fires every accepted trigger that comes due, on the tick that `trigger` returned, and nothing else. So all such heads fire together. If it had too short a pad before, it leaves out those whose turn came under that one, so that none fires twice. That calibration gives it the right pad is only tested.
-- A head reports the packets that were sent to it and fit its buffer, unchanged and in order, and no others, wherever triggers cut in.
+link/rig.stet joins the real source and head by an undamaged path of any length. After any calls in any order, with a new source taking over at any points, and however the ticks are cut into slices:
+- Once a source's first symbol has reached a head, the head has no pad from before that.
+- From the moment that it then has the right pad for its path, it fires every trigger of that source's that comes due, on the tick that `trigger` returned, and nothing else. So all such heads fire together. If it had too short a pad before, it leaves out those whose turn came under that one, so that none fires twice. That calibration gives it the right pad is only tested.
+- A head reports the packets that were sent to it and fit its buffer, unchanged and in order, and no others, wherever triggers cut in. Of a source that was replaced, those are just the ones that had left it whole.
 
 Of a head, whatever symbols arrive:
 - It never fires before it reports `calibrated`, or after `calibration_lost`. A dark tick always ends its calibration, and nothing that came before one fires after it.
@@ -82,6 +89,7 @@ Of a head, whatever symbols arrive:
 - It obeys an order to take a pad exactly when that has the serial number of its last probe, and fits. Decoding the order and noting the probe are only tested.
 
 Of the source:
+- It's dark for its first 15 ticks, and never again.
 - It refuses a trigger exactly when that would wait more than 15 ticks, so it holds four at most, and a refusal changes nothing. The next is accepted exactly if it's offered at `retry_at` or later.
 - It transmits the waiting triggers first, and then goes on with the packets from just where they stopped. Nothing in a packet passes for a trigger.
 - `calibrate` and `listen` leave the waiting triggers and packets as they were. They add at most one message behind them, which always has room.

@@ -38,8 +38,8 @@ AddressTaken is Shown {
 }
 
 pub type Network {
-  // Offer triggers and packets to this. The network does its transmitting and listening. If you
-  // replace it, replace the fibers too, or the heads will keep the pads for its old delay.
+  // Offer triggers and packets to this. The network does its transmitting and listening. Replace
+  // it with a new one to simulate a restart, after which ticks are the new one's.
   pub source: Source,
   stations: List<Station> = [],
   heads: Map<Address, Endpoint> = Map(),

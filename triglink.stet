@@ -42,5 +42,6 @@ pub type Symbol = symbol.Symbol
 pub const idle: Symbol = symbol.idle
 
 // Give a device these for a tick with no light, and for one whose symbol couldn't be decoded.
+// A new source also sends `dark`, which has to reach the heads like any other symbol.
 pub const dark: Symbol = symbol.dark
 pub const garbled: Symbol = symbol.garbled

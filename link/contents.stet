@@ -127,18 +127,15 @@ pub proof fn later_symbols_only_add(line: [Symbol], more: [Symbol]) {
   if more.size > 0 { later_symbols_only_add(line, more[..more.size - 1]) }
 }
 
-pub proof fn darkness_changes_nothing(ticks: Size, line: [Symbol]) {
-  decreases ticks + line.size
+// No packet spans a dark tick.
+pub proof fn darkness_divides(front: [Symbol], rest: [Symbol]) {
+  require rest.first() == dark
 
-  spec late = symbol.darkness(ticks) + line
-  claim packets_in(late) == packets_in(line)
-  claim open_bytes(late) == open_bytes(line) and to_skip(late) == to_skip(line)
+  spec line = front + rest
+  claim packets_in(line) == packets_in(front) + packets_in(rest)
+  claim open_bytes(line) == open_bytes(rest) and to_skip(line) == to_skip(rest)
 
-  if line.size > 0 {
-    darkness_changes_nothing(ticks, line[..line.size - 1])
-  } else {
-    if ticks > 0 { darkness_changes_nothing(ticks - 1, line) }
-  }
+  if rest.size > 1 { darkness_divides(front, rest[..rest.size - 1]) }
 }
 
 pub proof fn nothing_to_skip(line: [Symbol], more: [Symbol]) {

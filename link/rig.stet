@@ -77,6 +77,7 @@ pub fn Rig.new(
   head_buffer: u32,
   reach: Ticks,
 ) -> Rig {
+  proof contents.later_symbols_only_add([], darkness(path))
   Rig {
     source: Source(delay, source_buffer, reach),
     path: DelayLine(path),
@@ -89,9 +90,12 @@ pub fn Rig.replace_source(edit self, delay: Delay, buffer: u32, reach: Ticks) {
   // The old source's last packets may be lost, but none is cut short or made up.
   claim owed(@earlier, @source, @head).is_prefix_of(owed(old @earlier, old @source, @head))
 
+  proof packets_arrive(@earlier, @source, @head, @earlier + @source.sent, @source.waiting())
   @earlier = proof_only(@earlier + @source.sent)
   (@start, @promised) = (@head.now, proof_only([]))
   @source = Source(delay, buffer, reach)
+  spec coming = @path.held() + @source.waiting()
+  proof packets_arrive(@earlier, @source, @head, @head.reader.seen, coming)
 }
 
 pub fn Rig.trigger(edit self, code: u8) {
@@ -113,7 +117,9 @@ pub fn Rig.run(edit self, edit answers: [Symbol]) {
   @path.carry(leaving, edit arriving)
   @told.run(edit @head, arriving, edit answers)
 
-  proof packets_arrive(@earlier, @source, @path, @head)
+  spec coming = @path.held() + @source.waiting()
+  proof packets_arrive(@earlier, @source, @head, @head.reader.seen, coming)
+  prove if @head.now > @earlier.size { @head.reader.seen[@earlier.size] == symbol.dark }
   spec pad = @head.pad.length
   proof if @head.now > @earlier.size
       and @head.is_calibrated
@@ -142,6 +148,8 @@ proof fn promise_is_kept(earlier: [Symbol], from: Source, path: DelayLine, to: H
 
   // The head has forgotten all that came before this source's symbols, and none of those.
   spec arrived = from.sent[..from.now - path.length]
+  spec lit = earlier.size + min(arrived.size, 15)
+  symbol.light_is_not_lost(line[..lit], line[lit..])
   prove to.pad.heard == darkness(earlier.size) + arrived
 
   // This follows the tick back from the head to the source.
@@ -156,24 +164,37 @@ proof fn postponing(shots: [Shot], ticks: Int, tick: Int) {
   claim codes_on(postponed(shots, ticks), tick + ticks) == codes_on(shots, tick)
 }
 
-proof fn packets_arrive(earlier: [Symbol], from: Source, path: DelayLine, to: Head) {
-  require to.has_delivered(), to.reader.seen + path.held() == earlier + from.sent
+proof fn packets_arrive(
+  earlier: [Symbol],
+  from: Source,
+  to: Head,
+  line: [Symbol],
+  coming: [Symbol],
+) {
+  require line + coming == earlier + from.sent + from.waiting()
 
-  spec coming = path.held() + from.waiting()
-  claim to.delivered.is_prefix_of(owed(earlier, from, to))
-  claim if not coming.has(symbol.packet_end) { to.delivered == owed(earlier, from, to) }
+  spec delivered = contents.bulk_payloads(to.reader.share_of(line))
+  claim delivered.is_prefix_of(owed(earlier, from, to))
+  claim if not coming.has(symbol.packet_end) { delivered == owed(earlier, from, to) }
 
-  contents.later_symbols_only_add(to.reader.seen, coming)
-  contents.darkness_changes_nothing(path.length, from.sent + from.waiting())
-  arrived = contents.packets_in(to.reader.seen)
-  all = contents.packets_in(from.sent + from.waiting())
+  contents.darkness_divides(earlier, from.sent + from.waiting())
+  all = contents.packets_in(line + coming)
+  own = contents.packets_in(from.sent + from.waiting())
+  prove all == contents.packets_in(earlier) + own
+  sharing(contents.packets_in(earlier), own, to.address(), to.reader.max_payload())
+  prove owed(earlier, from, to) == contents.bulk_payloads(to.reader.share_of(line + coming))
+
+  contents.later_symbols_only_add(line, coming)
+  arrived = contents.packets_in(line)
   sharing(arrived, all[arrived.size..], to.address(), to.reader.max_payload())
   prove all == arrived + all[arrived.size..]
 }
 
 proof fn sharing(first: [Packet], rest: [Packet], address: Int, max_payload: Int) {
-  claim contents.share((first + rest).filter(each => each.channel is :bulk), address, max_payload)
-      .map(sent => sent.payload)
-    == contents.bulk_payloads(contents.share(first, address, max_payload))
-      + contents.bulk_payloads(contents.share(rest, address, max_payload))
+  spec later = contents.bulk_payloads(contents.share(rest, address, max_payload))
+  spec bulk = rest.filter(each => each.channel is :bulk)
+
+  claim later == contents.share(bulk, address, max_payload).map(sent => sent.payload)
+  claim contents.bulk_payloads(contents.share(first + rest, address, max_payload))
+    == contents.bulk_payloads(contents.share(first, address, max_payload)) + later
 }

@@ -11,6 +11,10 @@ import ./symbol { Symbol, dark, idle }
 import ./timing { Delay, Ticks, max_ticks }
 import ./trigger { Trigger, frame_size, max_wait, queue_depth }
 
+// A source is dark for its first ticks, which makes every head drop what an earlier source left it.
+// This is as long as that can be with a trigger still accepted on the first tick.
+pub const dark_ticks = max_wait
+
 pub type Source {
   // The ticks from accepting a trigger to firing it.
   pub readonly delay: Delay,
@@ -20,6 +24,8 @@ pub type Source {
 
   // The tick of the next symbol to come back.
   heard: Int,
+
+  // The opening darkness starts out in here, so that triggers wait for it as for each other.
   triggers: Queue,
 
   // This keeps room for one calibration message, which `send` can't take.
@@ -42,8 +48,8 @@ pub type Source {
   claim damage.is_well_framed(@sent + @triggers.waiting())
   claim schedule.is_ordinary(@packets.waiting())
 
-  // It never puts out the light, which would cost the heads their calibration.
-  claim not @sent.has(dark) and not @triggers.waiting().has(dark)
+  // It never puts out the light again, which would cost the heads their calibration.
+  claim symbol.is_dark_until(@sent + @triggers.waiting(), 15)
   claim not @packets.waiting().has(dark)
 
   // With the triggers taken out, the fiber gets each packet once, unchanged and in order.
@@ -82,6 +88,9 @@ Busy is Shown {
 // `buffer_size` is the room, in bytes, for packets that wait for the fiber. One packet can fill it,
 // and it costs four times as much memory. `reach` is the longest path from which a calibration
 // waits for an answer.
+//
+// A new source can take over from another at any tick. It transmits `dark` for its first 15 ticks,
+// and the heads then hold their fire until it has calibrated them.
 pub fn Source.new(
   delay: Delay,
   buffer_size: u32 = packet.default_buffer_size,
@@ -89,12 +98,17 @@ pub fn Source.new(
 ) -> Source {
   claim result.delay == delay
   claim result.packets.room() == buffer_size + packet.overhead + message.framed_size
+  claim result.triggers.waiting() == symbol.darkness(15)
 
+  var triggers = Queue(queue_depth * frame_size)
+  triggers.push([dark; dark_ticks])
+  proof schedule.nothing_ends([], triggers.waiting())
+  proof contents.later_symbols_only_add([], triggers.waiting())
   Source {
     delay,
     now: 0,
     heard: 0,
-    triggers: Queue(queue_depth * frame_size),
+    triggers,
     packets: Queue(Int(buffer_size) + packet.overhead + message.framed_size),
     calibrator: Calibrator(delay, reach),
   }

@@ -7,29 +7,50 @@ fn Source.next(edit self, ticks: Size) -> List<Symbol> {
   output
 }
 
-test "each trigger is tagged with how long it waited" {
+// A source with a delay of 100, at its tick 1,000.
+fn started(buffer_size: u32 = 200, reach: Ticks = 200) -> Source {
+  var source = Source(100, buffer_size, reach)
+  _ = source.next(1000)
+  source.listen(quiet(1000))
+  source
+}
+
+test "a new source is dark for 15 ticks, and its first triggers and packets wait for that" {
   var source = Source(100)
+  source.send(7, "a")
   expect source.trigger(1) == 100
+  expect source.trigger(2) fails TooDense { retry_at: 5 }
+  var line = source.next(4)
+  expect source.trigger(3) fails TooDense { retry_at: 5 }
+  line += source.next(1)
+  expect source.trigger(4) == 105
+  line += source.next(31)
+  expect line == List.filled(15, dark) + frame(1, 15) + frame(4, 15) + wire.framed(7, "a") + [idle]
+}
+
+test "each trigger is tagged with how long it waited" {
+  var source = started()
+  expect source.trigger(1) == 1100
   var line = source.next(2)
-  expect source.trigger(2) == 102
+  expect source.trigger(2) == 1102
   line += source.next(9)
   expect line == frame(1, 0) + frame(2, 3) + [idle]
 }
 
 test "a trigger that would wait 16 ticks is refused, and one that would wait 15 isn't" {
-  var source = Source(100)
-  for code in 1..=4 { expect source.trigger(u8(code)) == 100 }
-  expect source.trigger(5) fails TooDense { retry_at: 5 }
+  var source = started()
+  for code in 1..=4 { expect source.trigger(u8(code)) == 1100 }
+  expect source.trigger(5) fails TooDense { retry_at: 1005 }
   var line = source.next(4)
-  expect source.trigger(6) fails TooDense { retry_at: 5 }
+  expect source.trigger(6) fails TooDense { retry_at: 1005 }
   line += source.next(1)
-  expect source.trigger(7) == 105
+  expect source.trigger(7) == 1105
   line += source.next(21)
   expect line == frame(1, 0) + frame(2, 5) + frame(3, 10) + frame(4, 15) + frame(7, 15) + [idle]
 }
 
 test "a trigger every five ticks never waits" {
-  var source = Source(100)
+  var source = started()
   for code in 0..=255 {
     _ = source.trigger(u8(code))
     expect source.next(5) == frame(u8(code), 0)
@@ -37,13 +58,13 @@ test "a trigger every five ticks never waits" {
 }
 
 test "a packet's format" {
-  var source = Source(100)
+  var source = started()
   source.send(0x0102, "hi")
   expect source.next(12) == [0x1fb, 1, 2, 0, 'h', 'i', 0x08, 0x94, 0xf8, 0xc6, 0x1fd, idle]
 }
 
 test "a trigger goes between any two symbols of a packet, which then resumes" {
-  var source = Source(100), undisturbed = Source(100)
+  var source = started(), undisturbed = started()
   source.send(7, "nozzle")
   undisturbed.send(7, "nozzle")
   at = each(0..=15)
@@ -53,7 +74,7 @@ test "a trigger goes between any two symbols of a packet, which then resumes" {
 }
 
 test "a packet is refused until there's room for it" {
-  var source = Source(100, buffer_size: 12)
+  var source = started(buffer_size: 12)
   expect source.send(7, "thirteen long") fails :larger_than_buffer
   source.send(7, "twelve bytes")
   _ = source.next(9)
@@ -69,7 +90,7 @@ fn Source.exchange(edit self, expected: [Symbol], round_trip: Size, answer: [Sym
 }
 
 test "a path is half the round trip, and its pad is the rest of the delay" {
-  var source = Source(100)
+  var source = started()
   (path, pad) = each((0, 81), (30, 51), (81, 0))
   source.calibrate(7)
   source.exchange(said(:probe), 2 * path, said(:echo))
@@ -80,7 +101,7 @@ test "a path is half the round trip, and its pad is the rest of the delay" {
 }
 
 test "a head that can't fire on time is told to clear its pad" {
-  var source = Source(100)
+  var source = started()
   (round_trip, outcome) = each((164, Outcome.too_far(82)), (61, Outcome.asymmetric))
   source.calibrate(7)
   source.exchange(said(:probe), round_trip, said(:echo))
@@ -89,7 +110,7 @@ test "a head that can't fire on time is told to clear its pad" {
 }
 
 test "an echo from beyond the reach is no answer" {
-  var source = Source(100, reach: 30)
+  var source = started(reach: 30)
   round_trip = each(60, 61)
   source.calibrate(7)
   source.exchange(said(:probe), round_trip, said(:echo))
@@ -97,7 +118,7 @@ test "an echo from beyond the reach is no answer" {
 }
 
 test "a late echo or a reflected probe isn't taken for the echo" {
-  var source = Source(100, reach: 30)
+  var source = started(reach: 30)
   source.calibrate(7)
   source.exchange(said(:probe, 1), 60, quiet(16))
   source.calibrate(7)
@@ -107,7 +128,7 @@ test "a late echo or a reflected probe isn't taken for the echo" {
 }
 
 test "an answer that comes before its message has left is ignored" {
-  var source = Source(100)
+  var source = started()
   source.send(7, List.filled(each(8, 100), u8(0)))
   source.calibrate(7)
   _ = source.next(32)
@@ -122,7 +143,7 @@ test "an answer that comes before its message has left is ignored" {
 }
 
 test "an echo that began before its probe had ended is ignored" {
-  var source = Source(100)
+  var source = started()
   source.calibrate(7)
   _ = source.next(31)
   source.listen(quiet(15) + said(:echo))
@@ -130,7 +151,7 @@ test "an echo that began before its probe had ended is ignored" {
 }
 
 test "a packet of the caller's that reads like an echo is ignored" {
-  var source = Source(100)
+  var source = started()
   source.calibrate(7)
   source.exchange(said(:probe), 60, wire.framed(7, message.encode(message.Message {
     kind: :echo,
@@ -141,7 +162,7 @@ test "a packet of the caller's that reads like an echo is ignored" {
 }
 
 test "a second echo isn't measured, or taken to confirm an order" {
-  var source = Source(100)
+  var source = started()
   (round_trip, order) = each((60, said(:set_pad, 1, 51)), (164, said(:clear_pad)))
   source.calibrate(7)
   source.exchange(said(:probe), round_trip, said(:echo))
@@ -150,7 +171,7 @@ test "a second echo isn't measured, or taken to confirm an order" {
 }
 
 test "an echo from the edge of the reach is waited for, wherever the input is cut" {
-  var source = Source(100, reach: 30)
+  var source = started(reach: 30)
   source.calibrate(7)
   back = quiet(76) + said(:echo)
   for block in back.chunks(each(1..=92)) {
@@ -162,7 +183,7 @@ test "an echo from the edge of the reach is waited for, wherever the input is cu
 }
 
 test "a full buffer still has room for a probe" {
-  var source = Source(100, buffer_size: 1)
+  var source = started(buffer_size: 1)
   source.send(7, "a")
   source.calibrate(7)
   expect source.next(26) == wire.framed(7, "a") + said(:probe)

@@ -13,7 +13,7 @@ pub const trigger_end: Symbol = 0x1f7    // K23.7
 // Stands for a symbol that couldn't be decoded.
 pub const garbled: Symbol = 0x1fe  // K30.7
 
-// Stands for a tick in which the transceiver saw no light.
+// Stands for a tick in which the transceiver sends or sees no light.
 pub const dark: Symbol = 0x200
 
 pub fn is_byte(symbol: Symbol) -> Bool { symbol <= 0xff }
@@ -22,6 +22,11 @@ pub spec fn darkness(ticks: Int) -> [Symbol] {
   claim result.size == max(ticks, 0) and every next in result { next == dark }
 
   range_list(0, ticks).map(_ => dark)
+}
+
+// Whether the line begins with so many dark ticks, and has no others.
+pub spec fn is_dark_until(line: [Symbol], ticks: Int) -> Bool {
+  0 <= ticks <= line.size and every at in 0..line.size { (line[at] == dark) == (at < ticks) }
 }
 
 pub spec fn ends_lit(line: [Symbol]) -> Bool { line.last() is some(last) and last != dark }

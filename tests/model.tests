@@ -40,8 +40,8 @@ fn outcome_for(path: Int) -> Outcome {
 }
 
 // The model knows nothing of symbols or queues: a trigger takes the fiber for five ticks, and can
-// wait 15 for it.
-type Model { free_at: Int = 0, fired: List<Firing> = [] }
+// wait 15 for it. A new source keeps the fiber to itself for 15.
+type Model { free_at: Int = 15, fired: List<Firing> = [] }
 
 fn Model.offer(edit self, edit source: Source, code: u8) {
   now = source.now
