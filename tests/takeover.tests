@@ -59,6 +59,29 @@ test "a half-sent packet is lost, and the new source's doesn't wait for a calibr
   expect network.take_activity(2).packets.map(payload => payload.utf8_lossy()) == ["lens clean"]
 }
 
+test "a source that takes over at any tick of a calibration measures the true path" {
+  var network = fresh_tree(Source(250, reach: 214))
+  network.source.calibrate(2)
+  while network.source.outcome() is none {
+    network.run(1)
+    var restarted = copy network
+    restarted.source = Source(400, reach: 214)
+    expect restarted.calibrate(2) == :calibrated(Branch { path: 214, pad: 167 })
+  }
+}
+
+test "a head fires on time for a source that took over while its echo was on the way" {
+  var network = fresh_tree(Source(250))
+  network.run(each(0, 200_000))
+  network.source.calibrate(2)
+  network.run(100)
+  network.source = Source(400)
+  expect network.calibrate(2) == :calibrated(Branch { path: 214, pad: 167 })
+  tick = network.source.trigger(7)
+  network.run(1000)
+  expect network.take_activity(2) == Activity { fired: [Firing { tick, code: 7 }] }
+}
+
 // A source and a head with no fiber between them.
 type Pair { source: Source, head: Head = Head(1), events: List<Text> = [] }
 
