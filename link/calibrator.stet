@@ -31,7 +31,7 @@ type Stage = resting | probing | ordering(Outcome) | done(Outcome)
 
 pub type Calibrator {
   pub readonly delay: Delay,
-  reach: Ticks,
+  pub readonly reach: Ticks,
   reader: Reader,
   stage: Stage = :resting,
 

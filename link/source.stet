@@ -96,7 +96,7 @@ pub fn Source.new(
   buffer_size: u32 = packet.default_buffer_size,
   reach: Ticks = max_ticks,
 ) -> Source {
-  claim result.delay == delay
+  claim result.delay == delay and result.calibrator.reach == reach
   claim result.packets.room() == buffer_size + packet.overhead + message.framed_size
   claim result.triggers.waiting() == symbol.darkness(15)
 
@@ -210,6 +210,12 @@ pub fn Source.listen(edit self, input: [Symbol]) {
   claim identical(@triggers, old @triggers) and @now == old @now
   claim identical(@packets, old @packets) or message.is_added(old @packets, @packets)
   claim never allocates
+
+  // A head within reach may answer an earlier source until tick 2 * reach + 15. Whatever comes back
+  // by then, or in an answer that has begun by then, it gives no pad and ends no calibration.
+  claim if @now <= 2 * @calibrator.reach + 31 {
+    identical(@packets, old @packets) and @outcome() is none
+  }
 
   @calibrator.listen(@heard, input, edit @packets)
   proof message_is_not_bulk(@sent + @triggers.waiting(), old @packets, @packets)

@@ -2,7 +2,7 @@
 
 import random { Rng }
 import ../simulation { Activity, Direction, Firing, Network, Node }
-import ../triglink { Branch, Busy, Head, Outcome, Repeater, Source, TooDense }
+import ../triglink { Branch, Busy, Delay, Head, Outcome, Repeater, Source, TooDense }
 
 const delay = 200
 const head_count = 5
@@ -31,9 +31,9 @@ fn random_tree(edit rng: Rng) -> Tree {
   Tree { network, paths, nodes }
 }
 
-fn outcome_for(path: Int) -> Outcome {
-  if path + 19 <= delay {
-    :calibrated(Branch { path, pad: delay - 19 - path })
+fn outcome_for(path: Int, fixed_delay: Int = delay) -> Outcome {
+  if path + 19 <= fixed_delay {
+    :calibrated(Branch { path, pad: fixed_delay - 19 - path })
   } else {
     :too_far(path)
   }
@@ -41,7 +41,7 @@ fn outcome_for(path: Int) -> Outcome {
 
 // The model knows nothing of symbols or queues: a trigger takes the fiber for five ticks, and can
 // wait 15 for it. A new source keeps the fiber to itself for 15.
-type Model { free_at: Int = 15, fired: List<Firing> = [] }
+type Model { delay: Delay = delay, free_at: Int = 15, fired: List<Firing> = [] }
 
 fn Model.offer(edit self, edit source: Source, code: u8) {
   now = source.now
@@ -50,9 +50,9 @@ fn Model.offer(edit self, edit source: Source, code: u8) {
     return
   }
 
-  expect @free_at - now <= 15 and fires_at == now + delay
+  expect @free_at - now <= 15 and fires_at == now + @delay
   @free_at = max(@free_at, now) + 5
-  @fired.push(Firing { tick: now + delay, code })
+  @fired.push(Firing { tick: now + @delay, code })
 }
 
 test "triggers, packets and calibrations share the fiber without disturbing each other" (
@@ -113,6 +113,73 @@ test "noise can lose a trigger or a packet, but can't alter or invent one" (seed
     expect is_subsequence(activity.fired, model.fired)
     expect is_subsequence(activity.packets, sent[address])
   }
+}
+
+// What one head may do, what it has to and what it did, with ticks counted from the first source's.
+type Record {
+  allowed: Activity = Activity {},
+  required: Activity = Activity {},
+  actual: Activity = Activity {},
+}
+
+test "a source inherits no pad, answer or half-sent packet from those before it" (seed: u32) {
+  var rng = random.new(seed), tree = random_tree(edit rng), start = 0
+  var records = List.filled(head_count, Record {})
+  for turn in 1..=12 {
+    // Some are replaced before a head has heard of them, and the last lets everything arrive.
+    ticks = if turn == 12 { 2000 } else { rng.below([20, 300, 1500, 4000][rng.below(4)]) }
+    run_new_source(edit tree, edit rng, start, ticks, edit records)
+    start += tree.network.source.now
+  }
+
+  for record in records {
+    expect is_subsequence(record.actual.fired, record.allowed.fired)
+    expect is_subsequence(record.required.fired, record.actual.fired)
+    expect is_subsequence(record.actual.packets, record.allowed.packets)
+    expect is_subsequence(record.required.packets, record.actual.packets)
+  }
+}
+
+// Every source calibrates the heads in the same order, so that old answers look like new ones.
+fn run_new_source(edit tree: Tree, edit rng: Rng, start: Int, ticks: Int, edit records: [Record]) {
+  reach = tree.paths.max() else panic("a tree has heads")
+  var model = Model { delay: 100 + rng.below(120) }, ended_at = List<Int>()
+  edit network = tree.network
+  network.source = Source(model.delay, 600, reach)
+  network.source.calibrate(0)
+  while network.source.now < ticks {
+    if rng.chance(0.5) { model.offer(edit network.source, u8(rng.below(256))) }
+    (to, payload) = (rng.below(head_count), rng.bytes(rng.below(60)))
+    if rng.chance(0.1) and is_taken(edit network.source, to, payload) {
+      records[to].allowed.packets.push(payload)
+
+      // That's long enough for a full buffer to leave.
+      if network.source.now + 1000 < ticks { records[to].required.packets.push(payload) }
+    }
+
+    network.run(rng.below(30))
+    if ended_at.size < head_count and network.source.outcome() is some(outcome) {
+      expect outcome == outcome_for(tree.paths[ended_at.size], model.delay)
+      ended_at.push(network.source.now)
+      if ended_at.size < head_count { network.source.calibrate(u16(ended_at.size)) }
+    }
+  }
+
+  for address, path in tree.paths {
+    edit record = records[address]
+    activity = network.take_activity(u16(address))
+    record.actual.fired += later(activity.fired, start)
+    record.actual.packets += activity.packets
+    if address > ended_at.size or path + 19 > model.delay { continue }
+    record.allowed.fired += later(model.fired, start)
+    since = ended_at.get(address) else continue
+    due = model.fired.filter(firing => since <= firing.tick < network.source.now)
+    record.required.fired += later(due, start)
+  }
+}
+
+fn later(fired: [Firing], ticks: Int) -> List<Firing> {
+  fired.map(firing => Firing { ..firing, tick: firing.tick + ticks })
 }
 
 fn is_subsequence<T: Equal>(part: [T], whole: [T]) -> Bool {
