@@ -16,7 +16,7 @@
 4. Inserting triggers never alters a packet's bytes.
 5. A head that isn't calibrated never fires.
 6. No trigger queue holds more than four triggers, or overflows.
-7. A head fires a source's triggers only with a pad that this same source measured and gave it.
+7. A head fires a source's triggers only with a pad that this same source measured and gave it. No answer to an earlier source, from within the new one's reach, affects its calibrations.
 
 ## Other rules
 - Once a source's 15 dark ticks are over, up to four triggers can be accepted on one tick. They fire on one tick, in the order that they were offered.
@@ -29,6 +29,7 @@
 - Nothing is sent again. A dropped packet is reported at its head, unless the damage hid its start or its address, or the light went out.
 - Damage to a trigger's first symbol also costs the packet around it. Damage to the other four doesn't, unless it makes a packet's start.
 - `trigger_rejected` is a sign of damage, and not an exact count. A byte that's turned into a trigger's start gives two for one trigger.
+- A calibration that a new source is holding back counts as under way: `outcome` is none, and another `calibrate` fails with `Busy`. Its probe goes behind the packets that are waiting when the hold ends.
 - The source only acts on an answer in `listen`. In the simulation that's at the end of a `run`, or every 2,048 ticks, so a calibration can take that long for each of its two exchanges.
 - Once a simulation's source is replaced, every tick is the new one's: that of an old trigger that still fires, and that of any `flip_bits` that hasn't happened yet.
 - A branch that sends back noise can make calibration of the others end in `no_answer`. It can't disturb triggers or packets.

@@ -38,7 +38,7 @@ The devices use no ports or clocks. Each turns slices of symbols into other slic
 import laser/triglink { Head, Source, idle }
 
 fn main() {
-  var source = Source(100), head = Head(1), down = [idle; 64], up = [idle; 64]
+  var source = Source(100, reach: 10), head = Head(1), down = [idle; 64], up = [idle; 64]
   source.calibrate(1)
   for block in 0..4 {
     if block == 2 and source.outcome() is some(:calibrated(_)) { _ = source.trigger(7) }
@@ -51,11 +51,10 @@ fn main() {
 // 228 fired 7
 ```
 
-A `Repeater` goes between them, with `send_down`, `merge` and `send_up`. On real fibers, the timing depends on you in five ways:
+A `Repeater` goes between them, with `send_down`, `merge` and `send_up`. On real fibers, the timing depends on you in four ways:
 - Give every head its own address, and every device the symbol of every tick.
 - Make each path take as long in both directions. Calibration only notices a difference that's an odd number of ticks, and any other puts the head out by half of it.
-- Pass `dark` for a tick with no light. That's how a head learns that its fiber may have changed, and it then holds its fire until it's calibrated again.
-- Wait a round trip before a new `Source` calibrates, so that no old echo survives.
+- Pass `dark` for a tick with no light. That's how a head learns that its fiber or its source may have changed, and it then holds its fire until it's calibrated again.
 - Call `calibrate` again after `no_answer`, and from time to time to follow drift or find a head that went dark. It's safe while triggers are flowing, since those on their way move to the new pad. If a shorter pad moves any to a tick that's already past, the head reports `triggers_missed`.
 
 ## Restart the source
@@ -63,6 +62,11 @@ A new `Source` can take over at any tick, with any delay, while the heads stay o
 - It transmits `dark` for its first 15 ticks, so the fiber has to carry that like any other symbol. Its triggers and packets wait behind those ticks, and a trigger that would wait too long is refused with `TooDense`, as a second one on tick 0 is.
 - When the darkness reaches a calibrated head, that reports `calibration_lost` once. It then fires nothing until the new source has calibrated it.
 - A trigger of the old source's fires on its promised tick or not at all, so a far head may fire one that a near head drops. A packet that was half sent is never delivered.
+- It holds calibrations back for its first `2 * reach` ticks, until the answers to earlier sources are out of the way. Triggers and packets don't wait for that. `reach` is the longest path that it can calibrate, and is 65,535 unless you give it, as in `Source(250, reach: 300)`. That default holds for 131,070 ticks, or about 1 ms.
+
+A source can't tell whether it's the first, so every one starts this way.
+
+Give it a `reach` that covers every head on the tree. An old answer from farther away can come back after the hold. It may then end a calibration in `no_answer`, or be taken for the new source's echo, so that the far head is given too long a pad and fires late, even if the outcome is `no_answer`.
 
 ## How it works
 | On the fiber | Symbols |
@@ -93,6 +97,7 @@ Of the source:
 - It refuses a trigger exactly when that would wait more than 15 ticks, so it holds four at most, and a refusal changes nothing. The next is accepted exactly if it's offered at `retry_at` or later.
 - It transmits the waiting triggers first, and then goes on with the packets from just where they stopped. Nothing in a packet passes for a trigger.
 - `calibrate` and `listen` leave the waiting triggers and packets as they were. They add at most one message behind them, which always has room.
+- It queues no probe before tick `2 * reach`, and one that it held joins the packets on just that tick. It acts on no answer that ends before tick `2 * reach + 31`. That the answers to earlier sources from within reach are out of the way in time is only tested.
 - Half of a measured round trip, its pad and 19 add up to the fixed delay. The measuring, and sending that pad to the head, are only tested.
 
 Of the rest:
@@ -105,6 +110,7 @@ The proofs are about calls that return, and take about three minutes. The `Proof
 ## What's only tested
 - That calibration measures the true path and ends, among other traffic and stray answers, and that a fiber replaced at any tick of one never leaves a head with a wrong pad.
 - The simulation: its tree, its damage, and the merging of branches. Random trees and traffic are compared with a model, while calibrations run.
+- That an old source's triggers fire on time or not at all while a new one's darkness is on its way, and that calibration is right after restarts at random ticks.
 - That rejected and missed triggers and dropped packets are reported, and that events of different ticks come in order.
 - That random noise doesn't alter or invent packets, and that no stream of symbols makes a device panic.
 

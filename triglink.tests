@@ -1,5 +1,5 @@
 test "a source and a head work back to back, one tick at a time" {
-  var root = Source(overhead + 6), leaf = Head(1), events = List<Text>()
+  var root = Source(overhead + 6, reach: 0), leaf = Head(1), events = List<Text>()
   root.calibrate(1)
   for now in 0..140 {
     if now == 100 { root.send(1, [1, 2, 3]) }

@@ -6,7 +6,7 @@ import triglink/simulation { Network }
 const heads: [Address] = [1, 2, 3]
 
 fn main() {
-  var network = Network(Source(250))
+  var network = Network(Source(250, reach: 256))
   hall = network.add_repeater(Repeater(4), 90)
   near = network.add_head(Head(1), 6)
   _ = network.add_head(Head(2), 12, hall)

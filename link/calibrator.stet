@@ -1,5 +1,8 @@
 // The source's side of calibration. It times a probe and its echo to find a head's path, and then
 // tells the head what pad to use. Heads share the way back, so it deals with one at a time.
+//
+// An answer to an earlier source can look just like one to this source, or garble it. So no probe
+// leaves until a round trip at its reach has passed since the source's start.
 
 import ./message { Kind, Message }
 import ./packet { Address }
@@ -26,8 +29,9 @@ pub type Outcome =
   // The head is absent or out of reach, or a message was lost. It may or may not be calibrated.
   | no_answer
 
-// While `ordering`, the outcome stands if the head confirms it.
-type Stage = resting | probing | ordering(Outcome) | done(Outcome)
+// While `holding`, the probe is yet to be queued. While `ordering`, the outcome stands if the head
+// confirms it.
+type Stage = resting | holding | probing | ordering(Outcome) | done(Outcome)
 
 pub type Calibrator {
   pub readonly delay: Delay,
@@ -50,28 +54,60 @@ pub type Calibrator {
 // Whether the packet queue will have room for the next message by the time that there is one.
 pub spec fn Calibrator.has_room_in(self, packets: Queue) -> Bool {
   packets.room() + @unsent >= message.framed_size
-    and (@is_busy() or @unsent == 0)
+    and (@expects_answer() or @unsent == 0)
     and packets.capacity >= message.framed_size
+}
+
+// Whether it has kept clear of the ticks in which an earlier source may be answered.
+pub spec fn Calibrator.has_held_back(self, now: Int) -> Bool {
+  match @stage {
+    :resting | :holding => true
+    :probing | :ordering(_) =>
+      (if @unsent > 0 { now + @unsent - 1 } else { @sent_at }) >= 2 * @reach + 15
+    :done(_) => now > 2 * @reach + 31
+  }
+}
+
+// The symbols of the probe that it's holding, if that may leave by this tick.
+pub spec fn Calibrator.probe_due_by(self, tick: Int) -> [Symbol] {
+  if @stage is not :holding or tick < 2 * @reach { return [] }
+  probe = Message { kind: :probe, serial: @serial }
+  packet.framed(@reader.address, :calibration, message.encode(probe))
 }
 
 pub fn Calibrator.new(delay: Delay, reach: Ticks) -> Calibrator {
   Calibrator { delay, reach, reader: Reader(0, message.size) }
 }
 
-pub fn Calibrator.is_busy(self) -> Bool { @stage is :probing | :ordering(_) }
+pub fn Calibrator.is_busy(self) -> Bool { @stage is :holding or @expects_answer() }
+
+fn Calibrator.expects_answer(self) -> Bool { @stage is :probing | :ordering(_) }
+
+// Returns how many more ticks the probe has to be held, or none if it isn't holding one.
+pub fn Calibrator.hold_left(self, now: Int) -> Int? {
+  if @stage is :holding { max(2 * @reach - now, 0) } else { none }
+}
 
 pub fn Calibrator.outcome(self) -> Outcome? {
   if @stage is :done(outcome) { outcome } else { none }
 }
 
-internal fn Calibrator.start(edit self, head: Address, edit packets: Queue) {
+pub fn Calibrator.start(edit self, head: Address) {
   require not @is_busy()
-  proved require @has_room_in(packets)
-
-  claim @has_room_in(packets) and message.is_added(old packets, packets)
 
   @reader = Reader(head, message.size)
   @serial = @serial +% 1
+  @stage = :holding
+}
+
+internal fn Calibrator.probe_if_due(edit self, now: Int, edit packets: Queue) {
+  proved require @has_room_in(packets) and @has_held_back(now)
+
+  claim @has_room_in(packets) and @has_held_back(now)
+  claim identical(packets, old packets) or message.is_added(old packets, packets)
+  claim packets.waiting() == (old packets).waiting() + (old self).probe_due_by(now)
+
+  if @hold_left(now) != 0 { return }
   @stage = :probing
   @send(:probe, 0, edit packets)
 }
@@ -84,13 +120,16 @@ pub fn Calibrator.note_sent(edit self, start: Int, count: Size) {
 
 // Takes the symbols that came back, the first of them on the tick `start`.
 internal fn Calibrator.listen(edit self, start: Int, input: [Symbol], edit packets: Queue) {
-  proved require @has_room_in(packets)
+  proved require @has_room_in(packets) and @has_held_back(start + input.size)
 
-  claim @has_room_in(packets)
+  claim @has_room_in(packets) and @has_held_back(start + input.size)
   claim identical(packets, old packets) or message.is_added(old packets, packets)
+  claim if start + input.size <= 2 * @reach + 31 { identical(packets, old packets) }
 
   var at: Size = 0
-  while at < input.size and @is_busy() {
+  while at < input.size and @expects_answer() {
+    invariant @has_held_back(start + input.size)
+    invariant if start + input.size <= 2 * @reach + 31 { identical(packets, old packets) }
     invariant identical(packets, old packets)
       or (@unsent > 0 and message.is_added(old packets, packets))
 
@@ -102,7 +141,7 @@ internal fn Calibrator.listen(edit self, start: Int, input: [Symbol], edit packe
   }
 
   is_overdue = @unsent == 0 and @round_trip(start + input.size) > 2 * @reach
-  if @is_busy() and is_overdue { @stage = :done(:no_answer) }
+  if @expects_answer() and is_overdue { @stage = :done(:no_answer) }
 }
 
 // The ticks spent on the path, there and back, if the answer's last symbol comes on this tick. A
@@ -110,10 +149,11 @@ internal fn Calibrator.listen(edit self, start: Int, input: [Symbol], edit packe
 fn Calibrator.round_trip(self, tick: Int) -> Int { tick - @sent_at - message.framed_size }
 
 fn Calibrator.hear(edit self, answer: Message, tick: Int, edit packets: Queue) {
-  proved require @has_room_in(packets)
+  proved require @has_room_in(packets) and (@unsent > 0 or @sent_at >= 2 * @reach + 15)
 
-  // Nothing can answer a message that hasn't left, and another calibration's answers don't count.
-  claim if old @unsent > 0 or answer.serial != old @serial {
+  // Nothing can answer a message that hasn't left, and the answers of another calibration or an
+  // earlier source don't count.
+  claim if old @unsent > 0 or answer.serial != old @serial or tick < 2 * @reach + 31 {
     identical(self, old self) and identical(packets, old packets)
   }
 

@@ -13,7 +13,7 @@ import ./trigger { Trigger, frame_size, max_wait, queue_depth }
 
 // A source is dark for its first ticks, which makes every head drop what an earlier source left it.
 // This is as long as that can be with a trigger still accepted on the first tick.
-pub const dark_ticks = max_wait
+const dark_ticks = max_wait
 
 pub type Source {
   // The ticks from accepting a trigger to firing it.
@@ -42,6 +42,7 @@ pub type Source {
 }
   claim @triggers.capacity == 4 * frame_size
   claim @calibrator.delay == @delay and @calibrator.has_room_in(@packets)
+  claim @calibrator.has_held_back(@now)
 
   // The fiber gets each accepted trigger once, and nothing else that could pass for one.
   claim @sent.size == @now and announced(@sent + @triggers.waiting()) == @accepted
@@ -90,7 +91,8 @@ Busy is Shown {
 // waits for an answer.
 //
 // A new source can take over from another at any tick. It transmits `dark` for its first 15 ticks,
-// and the heads then hold their fire until it has calibrated them.
+// and the heads then hold their fire until it has calibrated them. Calibrations are held back for
+// its first 2 * `reach` ticks, so a reach that just covers the tree makes for a quicker start.
 pub fn Source.new(
   delay: Delay,
   buffer_size: u32 = packet.default_buffer_size,
@@ -176,13 +178,37 @@ pub fn Source.transmit(edit self, edit output: [Symbol]) {
   spec bulk = (old @packets).waiting()
   spec frames_end = min(frames.size, output.size)
   spec bulk_end = min(frames.size + bulk.size, output.size)
+  spec probe = (old @calibrator).probe_due_by(old @now + output.size)
+  spec probe_start = max(bulk_end, min(2 * old @calibrator.reach - old @now, output.size))
+  spec probe_end = min(probe_start + probe.size, output.size)
 
-  // Triggers leave first, and then the packets go on from just where they had stopped.
+  // Triggers leave first, and then the packets go on from just where they had stopped. A probe that
+  // was held back joins them on its tick, however the ticks are cut into slices.
+  claim output[..frames_end] + @triggers.waiting() == frames
+  claim output[frames_end..bulk_end] + output[probe_start..probe_end] + @packets.waiting()
+    == bulk + probe
+  claim every at in bulk_end..output.size { output[at] == idle or probe_start <= at < probe_end }
+  claim @now == old @now + output.size and @sent == old @sent + output
+  claim never allocates
+
+  hold = @calibrator.hold_left(@now) else return @drain(edit output)
+  held = min(hold, output.size)
+  @drain(edit output[..held])
+  @probe_if_due()
+  @drain(edit output[held..])
+}
+
+// Transmits what's in the queues, and then idles.
+fn Source.drain(edit self, edit output: [Symbol]) {
+  spec frames = (old @triggers).waiting()
+  spec bulk = (old @packets).waiting()
+  spec frames_end = min(frames.size, output.size)
+  spec bulk_end = min(frames.size + bulk.size, output.size)
+
   claim output[..frames_end] + @triggers.waiting() == frames
   claim output[frames_end..bulk_end] + @packets.waiting() == bulk
   claim every at in bulk_end..output.size { output[at] == idle }
   claim @now == old @now + output.size and @sent == old @sent + output
-  claim never allocates
 
   urgent = @triggers.drain(edit output)
   ordinary = @packets.drain(edit output[urgent..])
@@ -211,8 +237,8 @@ pub fn Source.listen(edit self, input: [Symbol]) {
   claim identical(@packets, old @packets) or message.is_added(old @packets, @packets)
   claim never allocates
 
-  // A head within reach may answer an earlier source until tick 2 * reach + 15. Whatever comes back
-  // by then, or in an answer that has begun by then, it gives no pad and ends no calibration.
+  // A head within reach may answer an earlier source until tick 2 * reach + 15. Until a whole
+  // message can have followed that, it gives no pad and ends no calibration, whatever comes back.
   claim if @now <= 2 * @calibrator.reach + 31 {
     identical(@packets, old @packets) and @outcome() is none
   }
@@ -222,14 +248,30 @@ pub fn Source.listen(edit self, input: [Symbol]) {
   @heard = @now
 }
 
-// Starts to measure and pad one head's branch. Triggers and packets can go on meanwhile.
+// Starts to measure and pad one head's branch. Triggers and packets can go on meanwhile, and don't
+// wait for a calibration that's held back because the source is new.
 pub fn Source.calibrate(edit self, head: Address) fails Busy {
   claim fails == (old @calibrator).is_busy()
-  claim if fails { identical(self, old self) } else { message.is_added(old @packets, @packets) }
+  claim if fails {
+    identical(self, old self)
+  } else if @now >= 2 * @calibrator.reach {
+    message.is_added(old @packets, @packets)
+  } else {
+    identical(@packets, old @packets)
+      and not @calibrator.probe_due_by(2 * @calibrator.reach).is_empty()
+  }
+
   claim identical(@triggers, old @triggers) and @now == old @now
 
   if @calibrator.is_busy() { fail Busy {} }
-  @calibrator.start(head, edit @packets)
+  @calibrator.start(head)
+  @probe_if_due()
+}
+
+fn Source.probe_if_due(edit self) {
+  claim @packets.waiting() == (old @packets).waiting() + (old @calibrator).probe_due_by(@now)
+
+  @calibrator.probe_if_due(@now, edit @packets)
   proof message_is_not_bulk(@sent + @triggers.waiting(), old @packets, @packets)
 }
 

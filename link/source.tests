@@ -89,6 +89,31 @@ fn Source.exchange(edit self, expected: [Symbol], round_trip: Size, answer: [Sym
   @listen(quiet(16 + round_trip) + answer.list())
 }
 
+test "a new source holds a probe for a round trip at its reach, and nothing else" {
+  var source = Source(100, reach: 30), line = List<Symbol>()
+  source.calibrate(7)
+  expect source.calibrate(8) fails Busy {}
+  source.send(7, "a")
+  _ = source.trigger(9)
+
+  // This is the latest that an earlier source's probe can be answered.
+  back = quiet(60) + said(:echo) + quiet(24)
+  for block in back.chunks(each(1..=100)) {
+    line += source.next(block.size)
+    source.listen(block)
+  }
+
+  expect line[15..] == frame(9, 15) + wire.framed(7, "a") + quiet(30) + said(:probe) + quiet(24)
+  expect source.next(16) == quiet(16) and source.outcome() is none
+}
+
+test "a probe that was held goes behind the packets that have filled the buffer since" {
+  var source = Source(100, buffer_size: 1, reach: each(1..=12))
+  source.calibrate(7)
+  source.send(7, "a")
+  expect source.next(41)[15..] == wire.framed(7, "a") + said(:probe)
+}
+
 test "a path is half the round trip, and its pad is the rest of the delay" {
   var source = started()
   (path, pad) = each((0, 81), (30, 51), (81, 0))

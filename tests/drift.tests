@@ -3,7 +3,7 @@
 import ../triglink { Branch, Head, Source, Symbol, dark }
 
 test "a head that's calibrated again after drift fires the triggers that it was holding" {
-  var source = Source(1000), head = Head(1), down = List<Symbol>(), up = List<Symbol>()
+  var source = Source(1000, reach: 20), head = Head(1), down = List<Symbol>(), up = List<Symbol>()
   var promised = List<Int>(), fired = List<Int>()
   drifted = each(9, 10, 11)
   for now in 0..2000 {

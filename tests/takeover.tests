@@ -82,6 +82,19 @@ test "a head fires on time for a source that took over while its echo was on the
   expect network.take_activity(2) == Activity { fired: [Firing { tick, code: 7 }] }
 }
 
+// README.md gives this as a limit. If it's lifted, change both.
+test "an old echo from beyond the new source's reach can pass for its own" {
+  var network = fresh_tree(Source(250, reach: 214))
+  network.run(1000)
+  network.source.calibrate(2)
+  network.run(16)
+  network.source = Source(400, reach: 200)
+  expect network.calibrate(2) == :no_answer
+  tick = network.source.trigger(7)
+  network.run(1000)
+  expect network.take_activity(2) == Activity { fired: [Firing { tick: tick + 208, code: 7 }] }
+}
+
 // A source and a head with no fiber between them.
 type Pair { source: Source, head: Head = Head(1), events: List<Text> = [] }
 
