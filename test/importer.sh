@@ -1,5 +1,5 @@
 #!/bin/sh
-# Releases README.md's first example as a user's own program, and runs it.
+# Releases each of README.md's examples as a user's own program, and runs it.
 #
 # A `proved require` on a `pub` function would have every user's release prove this package again,
 # which takes minutes. So such functions are `internal`, and this checks that nothing is proved.
@@ -9,17 +9,33 @@ project=$(mktemp -d)
 trap 'rm -rf "$project"' EXIT
 cd "$project"
 
+write_example() {
+  awk -v wanted="$1" '/^```$/ { inside = 0 } inside { print } /^```stet$/ { inside = ++seen == wanted }' \
+    "$package/README.md" >src/main.stet
+}
+
+# Standard input has what the example should print.
+check_example() {
+  write_example "$1"
+  stet release </dev/null >report 2>&1 || { cat report; exit 1; }
+  if grep '^Proved' report; then exit 1; fi
+  out/main </dev/null >printed
+  diff - printed
+}
+
 mkdir src
 cp "$package/package.stet" .
-awk '/^```$/ { exit } inside { print } /^```stet$/ { inside = 1 }' "$package/README.md" >src/main.stet
+write_example 1
 stet add "$package" laser/triglink
-stet release >report 2>&1 || { cat report; exit 1; }
-if grep '^Proved' report; then exit 1; fi
 
-out/main >printed
-diff - printed <<END
+check_example 1 <<END
 calibrated(Branch { path: 6, pad: 225 })
 calibrated(Branch { path: 214, pad: 17 })
 true true
 lens clean
+END
+
+check_example 2 <<END
+79 padded by 81
+228 fired 7
 END
