@@ -1,7 +1,7 @@
 # triglink
 A fiber link layer that slips triggers between the bytes of ordinary packets, and fires them at every head after the same fixed delay. It measures each head's path through a tree of repeaters, and pads the shorter branches.
 
-Time is counted in ticks, and a fiber carries one symbol a tick. At 125 million symbols a second, a tick is 8 ns, or about 1.6 m of fiber.
+Time is counted in ticks, and a fiber carries one symbol a tick. At 125 million symbols a second, a tick is 8 ns, or about 1.6 m of fiber. Ticks are whole, and so are paths and pads. If a path drifts, its head is out by that much until it's calibrated again.
 
 ## Start with the simulation
 Add the package with `stet add DIR laser/triglink`, where DIR is this folder.
@@ -52,7 +52,7 @@ fn main() {
 ```
 
 A `Repeater` goes between them, with `send_down`, `merge` and `send_up`. On real fibers, the timing depends on you in four ways:
-- Give every head its own address, and every device the symbol of every tick.
+- Give every head its own address, and every device the symbol of every tick. Two heads with one address can be reported as `calibrated`, and the farther one then fires late.
 - Make each path take as long in both directions. Calibration only notices a difference that's an odd number of ticks, and any other puts the head out by half of it.
 - Pass `dark` for a tick with no light. That's how a head learns that its fiber or its source may have changed, and it then holds its fire until it's calibrated again.
 - Call `calibrate` again after `no_answer`, and from time to time to follow drift or find a head that went dark. It's safe while triggers are flowing, since those on their way move to the new pad. If a shorter pad moves any to a tick that's already past, the head reports `triggers_missed`.
@@ -78,7 +78,11 @@ A trigger never waits for a packet, only for other triggers. One that would wait
 
     delay = wait + 4 + path + pad + (15 - wait)
 
-So choose a delay of at least 19 more than the longest path. The most is 65,535. The files in link/ begin with their formats, and NOTES.md has the smaller rules.
+So choose a delay of at least 19 more than the longest path. The most is 65,535. The queues at the source and in each head hold four triggers. A pad isn't one of them: it's a delay line of raw symbols, like a spool of fiber, and costs four bytes for each tick of the head's `max_pad`.
+
+Triggers always go first, so a steady one every five ticks holds up all packets and calibration until it stops. Your packets only go from the source to the heads, and the way back carries just the answers to calibration.
+
+The files in link/ begin with their formats, and NOTES.md has the smaller rules.
 
 ## What's proved
 link/rig.stet joins the real source and head by an undamaged path of any length. After any calls in any order, with a new source taking over at any points, and however the ticks are cut into slices:
