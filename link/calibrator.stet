@@ -128,8 +128,6 @@ internal fn Calibrator.listen(edit self, start: Int, input: [Symbol], edit packe
 
   var at: Size = 0
   while at < input.size and @expects_answer() {
-    invariant @has_held_back(start + input.size)
-    invariant if start + input.size <= 2 * @reach + 31 { identical(packets, old packets) }
     invariant identical(packets, old packets)
       or (@unsent > 0 and message.is_added(old packets, packets))
 

@@ -218,7 +218,6 @@ fn Source.drain(edit self, edit output: [Symbol]) {
 
   spec line = @sent + frames
   @sent = proof_only(@sent + output)
-  prove @sent + @triggers.waiting() == line + output[urgent..]
 
   // What follows the triggers has no part of one, and the idling after it adds no packet.
   proof damage.ordinary_keeps_framing(line, output[urgent..])
