@@ -125,9 +125,12 @@ internal fn Calibrator.listen(edit self, start: Int, input: [Symbol], edit packe
   claim @has_room_in(packets) and @has_held_back(start + input.size)
   claim identical(packets, old packets) or message.is_added(old packets, packets)
   claim if start + input.size <= 2 * @reach + 31 { identical(packets, old packets) }
+  claim if not (old self).expects_answer() { identical(self, old self) }
 
   var at: Size = 0
   while at < input.size and @expects_answer() {
+    // The prover can do without the first of these, but then it takes a long search.
+    invariant if not (old self).expects_answer() { identical(self, old self) }
     invariant identical(packets, old packets)
       or (@unsent > 0 and message.is_added(old packets, packets))
 

@@ -42,7 +42,15 @@ pub type Source {
 }
   claim @triggers.capacity == 4 * frame_size
   claim @calibrator.delay == @delay and @calibrator.has_room_in(@packets)
+
+  // No probe leaves before its tick, and no call loses one that's waiting for it.
   claim @calibrator.has_held_back(@now)
+  claim every pub method { @calibrator.reach == old @calibrator.reach }
+  claim every pub method {
+    if (old @calibrator).hold_left(@now) is some(left) and left > 0 {
+      identical(@calibrator, old @calibrator)
+    }
+  }
 
   // The fiber gets each accepted trigger once, and nothing else that could pass for one.
   claim @sent.size == @now and announced(@sent + @triggers.waiting()) == @accepted
