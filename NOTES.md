@@ -1,7 +1,11 @@
 # Notes
 
 ## Open questions
-There are none. The owner has settled these, and README.md gives the limits that follow:
+- Should a tally's dropped packets leave out the source's own messages? A head can't tell what a damaged packet was, so for now they're counted, just as they're reported.
+- Should a head's restart count as a lost calibration? The head never knows of it, so for now it doesn't, and it only shows as triggers that were due and didn't fire.
+- Should a visit give way to a caller who keeps the fiber full of packets? For now its messages queue with them, as a calibration's do. They take no room, but each takes 16 ticks of the fiber, so a full buffer empties that much later.
+
+The owner has settled these, and README.md gives the limits that follow:
 - It's enough that a false trigger takes two wrong symbols, and payloads aren't an attacker's. The formats of triggers and packets stay as they are.
 - A pad isn't a trigger queue.
 - Ticks are whole. Paths that are equal both ways, and an address of its own for each head, are the installer's duty.
@@ -17,6 +21,11 @@ There are none. The owner has settled these, and README.md gives the limits that
 5. A head that isn't calibrated never fires.
 6. No trigger queue holds more than four triggers, or overflows.
 7. A head fires a source's triggers only with a pad that this same source measured and gave it. No answer to an earlier source, from within the new one's reach, affects its calibrations.
+8. A tally never counts what didn't happen. On a steady path that's equal both ways, with no restart of the head, it's exact for its span.
+9. A lost answer loses no count and doubles none, and no count wraps. After a head's restart, its tally lacks only what the head hadn't yet passed on.
+10. Watching never changes which triggers are accepted, and never costs a packet, room for a packet, or a firing at a calibrated head whose path is unchanged.
+11. The caller's calibration is never refused because of a visit. The outcome that the caller reads is only ever its own, and only visits change records.
+12. Once the list is given, watching allocates no memory.
 
 ## Other rules
 - Once a source's 15 dark ticks are over, up to four triggers can be accepted on one tick. They fire on one tick, in the order that they were offered.
@@ -33,3 +42,10 @@ There are none. The owner has settled these, and README.md gives the limits that
 - The source only acts on an answer in `listen`. In the simulation that's at the end of a `run`, or every 2,048 ticks, so a calibration can take that long for each of its two exchanges.
 - Once a simulation's source is replaced, every tick is the new one's: that of an old trigger that still fires, and that of any `flip_bits` that hasn't happened yet.
 - A branch that sends back noise can make calibration of the others end in `no_answer`. It can't disturb triggers or packets.
+- A calibration that's waiting for a visit to end counts as under way too. It waits for all of that visit's tries, and for no other visit.
+- A visit ends in `listen`, and its record changes then, all at once. The rest is counted from there, and the next round begins in the first `listen` after it's over.
+- A visit's last try decides how it ends. Only on that try does an asymmetric path cost the head its pad.
+- A try whose two round trips differ counts as unanswered, since its path has just changed.
+- A visit that ends in `no_answer` still brings the tally up to date if the head's counts got through on any try. An echo alone gives no tally.
+- If a new list leaves out the head that's being visited, the visit ends with the exchange that's under way. It leaves no record, even if the head is listed again by then.
+- A simulated fiber grows or shrinks at the end where symbols come out. If the symbols that it loses include darkness, one dark tick is kept, or a head could miss a change of source and break rule 7.
