@@ -3,6 +3,7 @@
 pub module
 
 import ./link/fiber { Fiber }
+import ./link/head { restarted }
 import ./triglink { Address, Busy, Event, Head, Outcome, Repeater, Source, Symbol, Ticks, idle }
 
 // How many ticks a device runs before the next has its turn. It changes no trigger's timing, but
@@ -99,6 +100,18 @@ pub fn Network.cut_fiber(edit self, node: Node) { @stations[node.index].fiber.cu
 // The new fiber starts out dark, so the heads behind it lose their calibration.
 pub fn Network.replace_fiber(edit self, node: Node, length: Length) {
   @stations[node.index].fiber = Fiber(length)
+}
+
+// Makes the node's fiber longer or shorter without darkness, so the heads behind it keep their
+// pads. In each direction, idle symbols come out next, or those that were about to are lost.
+pub fn Network.resize_fiber(edit self, node: Node, length: Length) {
+  @stations[node.index].fiber.resize(length)
+}
+
+// The head forgets all but its settings. Its activity is the simulation's, and is kept.
+pub fn Network.restart_head(edit self, head: Address) {
+  edit endpoint = @heads.get(head) else panic("no head has that address")
+  endpoint.head = restarted(endpoint.head)
 }
 
 // Damages the symbol that will come out of the node's fiber on one of the source's ticks.

@@ -168,3 +168,48 @@ test "a fiber that's replaced at any tick of a calibration never causes a mistim
     expect network.take_activity(3).fired == if moment == 0 { [shot] } else { [] }
   }
 }
+
+test "heads behind a fiber that changes its length are out by that much until they're calibrated" {
+  var plant = calibrated_plant()
+  edit network = plant.network
+  change = each(-29, -1, 0, 1, 37)
+  network.resize_fiber(plant.hall, 30 + change)
+  drifted = network.offer(1)
+  network.run(200)
+  expect network.calibrate(2) == :calibrated(Branch { path: 44 + change, pad: 37 - change })
+  mended = network.offer(2)
+  network.run(200)
+  expect network.take_activity(1) == Activity { fired: [drifted, mended] }
+  expect network.take_activity(2)
+    == Activity { fired: [Firing { ..drifted, tick: drifted.tick + change }, mended] }
+}
+
+test "a fiber that shrinks can't hide a new source's darkness" {
+  var plant = calibrated_plant()
+  edit network = plant.network
+  network.source = Source(200)
+  network.run(each(0..=40))
+  network.resize_fiber(plant.hall, 1)
+  _ = network.offer(1)
+  network.run(400)
+  expect network.take_activity(2) == Activity {}
+}
+
+test "a head that's restarted keeps its settings, and holds its fire until it's calibrated" {
+  var network = calibrated_plant().network
+  before = network.offer(1)
+  network.run(200)
+  _ = network.offer(2)
+  network.run(50)
+  network.restart_head(1)
+  for size in [100, 101] { network.source.send(1, List.filled(size, u8(0))) }
+  network.run(400)
+  expect network.calibrate(1) == :calibrated(Branch { path: 5, pad: 76 })
+  after = network.offer(3)
+  network.run(200)
+  expect network.take_activity(1)
+    == Activity { fired: [before, after], packets: [List.filled(100, u8(0))], dropped_packets: 1 }
+
+  network.source = Source(125, reach: 300)
+  expect network.calibrate(1) == :too_near(Branch { path: 5, pad: 101 })
+}

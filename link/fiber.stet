@@ -1,7 +1,7 @@
 // A simulated fiber, which takes the same time in each direction, and can be damaged or cut.
 
 import ./delay_line { DelayLine }
-import ./symbol { Symbol, dark }
+import ./symbol { Symbol, dark, idle }
 import ./timing { max_ticks }
 
 // A fiber's length in ticks. At 125 million symbols a second, a tick is about 1.6 meters.
@@ -18,10 +18,27 @@ pub fn Fiber.new(length: Length) -> Fiber {
 
 pub fn Fiber.cut(edit self) { (@down.is_cut, @up.is_cut) = (true, true) }
 
+pub fn Fiber.resize(edit self, length: Length) {
+  @down.resize(length)
+  @up.resize(length)
+}
+
 // One direction of a fiber. `damage` is keyed by the tick on which a symbol comes out.
 pub type Strand { line: DelayLine, is_cut: Bool = false, damage: Map<Int, Flips> = Map() }
 
 pub fn Strand.flip(edit self, tick: Int, flips: Flips) { @damage.get_or_insert(tick, 0) ^= flips }
+
+// Loses the symbols that were about to come out, or puts idle ones ahead of them.
+fn Strand.resize(edit self, length: Length) {
+  var held = List.filled(max(length - @line.length, 0), idle)
+  @line.pass(List.filled(@line.length, idle), piece => held.extend(piece))
+  lost = held.size - length
+
+  // A head that missed all of a new source's darkness would fire with the old one's pad.
+  if held[..lost].has(dark) { held[lost] = dark }
+  @line = DelayLine(length)
+  @line.pass(held[lost..], _ => {})
+}
 
 // `start` is the tick of the first symbol.
 pub fn Strand.carry(edit self, start: Int, input: [Symbol], edit output: [Symbol]) {

@@ -15,3 +15,14 @@ test "a cut fiber is dark at both ends" {
   fiber.up.carry(0, [1, 2], edit up)
   expect down == [dark, dark] and up == [dark, dark]
 }
+
+test "a fiber that changes its length adds idle symbols or loses some, in both directions" {
+  (length, expected) = each((5, [idle, idle, 1, 2, 3]), (3, [1, 2, 3, 4, 5]), (1, [3, 4, 5, 6, 7]))
+  var fiber = Fiber(3), down = [Symbol(0); 5], up = [Symbol(0); 5]
+  fiber.down.carry(0, [9, 9, 1, 2, 3], edit down)
+  fiber.up.carry(0, [9, 9, 1, 2, 3], edit up)
+  fiber.resize(length)
+  fiber.down.carry(5, [4, 5, 6, 7, 8], edit down)
+  fiber.up.carry(5, [4, 5, 6, 7, 8], edit up)
+  expect down == expected and up == expected
+}

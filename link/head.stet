@@ -99,6 +99,11 @@ pub fn Head.new(
   }
 }
 
+// Returns the head as it is when its power comes back, with nothing but its settings.
+pub fn restarted(head: Head) -> Head {
+  Head(head.address(), head.pad.max_length(), u32(head.reader.max_payload()))
+}
+
 pub fn Head.address(self) -> Address { @reader.address }
 
 // Takes the symbols that arrived in the next ticks, and writes those that the head sends back in

@@ -30,7 +30,7 @@ pub type Reader {
 }
   claim @filled <= @buffer.size and @buffer.size >= header_size + checksum_size
 
-pub spec fn Reader.max_payload(self) -> Int { @buffer.size - header_size - checksum_size }
+pub fn Reader.max_payload(self) -> Int { @buffer.size - header_size - checksum_size }
 
 // Whether it has the bytes of the packet that's under way in the line, if that could be its own.
 pub spec fn Reader.follows(self, line: [Symbol]) -> Bool {
