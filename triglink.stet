@@ -12,6 +12,7 @@ import ./link/head
 import ./link/packet
 import ./link/reader
 import ./link/repeater
+import ./link/rounds
 import ./link/source
 import ./link/symbol
 import ./link/timing
@@ -22,6 +23,10 @@ pub type NoRoom = source.NoRoom
 pub type Busy = source.Busy
 pub type Outcome = calibrator.Outcome
 pub type Branch = calibrator.Branch
+
+pub type Record = rounds.Record
+pub type Visit = rounds.Visit
+pub type RepeatedAddress = rounds.RepeatedAddress
 
 pub type Repeater = repeater.Repeater
 

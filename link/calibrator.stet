@@ -29,6 +29,10 @@ pub type Outcome =
   // The head is absent or out of reach, or a message was lost. It may or may not be calibrated.
   | no_answer
 
+// What a calibration is for: the caller's own, or a try of a visit, which says whether it's the
+// last. One that's `abandoned` gives no more orders.
+pub type Errand = calibration | visit(Bool) | abandoned
+
 // While `holding`, the probe is yet to be queued. While `ordering`, the outcome stands if the head
 // confirms it.
 type Stage = resting | holding | probing | ordering(Outcome) | done(Outcome)
@@ -95,7 +99,7 @@ pub fn Calibrator.outcome(self) -> Outcome? {
 pub fn Calibrator.start(edit self, head: Address) {
   require not @is_busy()
 
-  @reader = Reader(head, message.size)
+  @reader.reset(head)
   @serial = @serial +% 1
   @stage = :holding
 }
@@ -119,7 +123,13 @@ pub fn Calibrator.note_sent(edit self, start: Int, count: Size) {
 }
 
 // Takes the symbols that came back, the first of them on the tick `start`.
-internal fn Calibrator.listen(edit self, start: Int, input: [Symbol], edit packets: Queue) {
+internal fn Calibrator.listen(
+  edit self,
+  start: Int,
+  input: [Symbol],
+  errand: Errand,
+  edit packets: Queue,
+) {
   proved require @has_room_in(packets) and @has_held_back(start + input.size)
 
   claim @has_room_in(packets) and @has_held_back(start + input.size)
@@ -137,7 +147,7 @@ internal fn Calibrator.listen(edit self, start: Int, input: [Symbol], edit packe
     (count, found) = @reader.scan(input[at..])
     at += count
     if found is some(:packet(:calibration)) and message.decode(@reader.payload()) is some(answer) {
-      @hear(answer, start + at - 1, edit packets)
+      @hear(answer, start + at - 1, errand, edit packets)
     }
   }
 
@@ -149,7 +159,7 @@ internal fn Calibrator.listen(edit self, start: Int, input: [Symbol], edit packe
 // head begins its answer on the tick after a message ends.
 fn Calibrator.round_trip(self, tick: Int) -> Int { tick - @sent_at - message.framed_size }
 
-fn Calibrator.hear(edit self, answer: Message, tick: Int, edit packets: Queue) {
+fn Calibrator.hear(edit self, answer: Message, tick: Int, errand: Errand, edit packets: Queue) {
   proved require @has_room_in(packets) and (@unsent > 0 or @sent_at >= 2 * @reach + 15)
 
   // Nothing can answer a message that hasn't left, and the answers of another calibration or an
@@ -164,7 +174,11 @@ fn Calibrator.hear(edit self, answer: Message, tick: Int, edit packets: Queue) {
   round_trip = @round_trip(tick)
   if answer.serial != @serial or @unsent > 0 or not 0 <= round_trip <= 2 * @reach { return }
   match (@stage, answer.kind) {
-    (:probing, :echo) => @order(judge(round_trip, @delay), edit packets)
+    (:probing, :echo) => match (errand, judge(round_trip, @delay)) {
+      (:abandoned, _) => @stage = :done(:no_answer)
+      (:visit(false), :asymmetric) => @stage = :done(:asymmetric)
+      (_, outcome) => @order(outcome, edit packets)
+    }
     (:ordering(:calibrated(branch)), :pad_is_set) => @stage = :done(:calibrated(branch))
     (:ordering(:calibrated(branch)), :pad_is_clear) => @stage = :done(:too_near(branch))
     (:ordering(refusal), :pad_is_clear) => @stage = :done(refusal)

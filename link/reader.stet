@@ -55,6 +55,13 @@ pub fn Reader.new(address: Address, max_payload: u32) -> Reader {
   Reader { address, buffer: List.filled(header_size + Int(max_payload) + checksum_size, u8(0)) }
 }
 
+// Starts afresh for another address, in the memory that it has.
+pub fn Reader.reset(edit self, address: Address) {
+  claim @address == address and @max_payload() == (old self).max_payload() and @follows(@seen)
+
+  (@address, @filled, @state, @seen) = (address, 0, :unlit, proof_only([]))
+}
+
 // Reads up to and including the first symbol that finds something, or else all of them. Returns how
 // many it read, and what it found.
 internal fn Reader.scan(edit self, symbols: [Symbol]) -> (Size, Found?) {

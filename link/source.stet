@@ -6,6 +6,7 @@ import ./damage
 import ./message
 import ./packet { Address }
 import ./queue { Queue }
+import ./rounds { Record, RepeatedAddress, Rounds }
 import ./schedule { Shot, announced }
 import ./symbol { Symbol, dark, idle }
 import ./timing { Delay, Ticks, max_ticks }
@@ -30,7 +31,11 @@ pub type Source {
 
   // This keeps room for one calibration message, which `send` can't take.
   packets: Queue,
+
+  // The caller's calibrations and the visits take turns with this.
   calibrator: Calibrator,
+  request: Request = :never_made,
+  rounds: Rounds = Rounds(),
 
   // Every symbol that it has transmitted, and every trigger that it has accepted, with the tick at
   // which a head with no path and no pad would fire it.
@@ -65,6 +70,9 @@ pub type Source {
   claim bulk_in(@sent + @triggers.waiting() + @packets.waiting()) == @queued
   claim contents.to_skip(@sent + @triggers.waiting()) == 0
 
+// The caller's latest calibration. It's `waiting` for the end of a visit.
+type Request = never_made | waiting(Address) | running | ended(Outcome)
+
 internal spec fn Source.waiting(self) -> [Symbol] { @triggers.waiting() + @packets.waiting() }
 
 // A trigger was refused, and will never fire. The first that's offered at `retry_at` or later will
@@ -87,7 +95,7 @@ NoRoom is Shown {
   }
 }
 
-// Another head is still being calibrated.
+// The caller's last calibration hasn't ended.
 pub data Busy {}
 
 Busy is Shown {
@@ -250,17 +258,27 @@ pub fn Source.listen(edit self, input: [Symbol]) {
     identical(@packets, old @packets) and @outcome() is none
   }
 
-  @calibrator.listen(@heard, input, edit @packets)
+  @calibrator.listen(@heard, input, @rounds.errand(), edit @packets)
   proof message_is_not_bulk(@sent + @triggers.waiting(), old @packets, @packets)
   @heard = @now
+
+  outcome = @calibrator.outcome() else return
+  if @request is :running { @request = :ended(outcome) } else { @rounds.end_try(outcome, @now) }
+  if next_turn(edit @request, edit @rounds, @now) is some(head) {
+    @calibrator.start(head)
+    @probe_if_due()
+  }
 }
 
 // Starts to measure and pad one head's branch. Triggers and packets can go on meanwhile, and don't
-// wait for a calibration that's held back because the source is new.
+// wait for a calibration that's held back because the source is new. If a visit is under way, it
+// starts when that ends.
 pub fn Source.calibrate(edit self, head: Address) fails Busy {
-  claim fails == (old @calibrator).is_busy()
+  claim fails == (old @request is :waiting(_) | :running)
   claim if fails {
     identical(self, old self)
+  } else if (old @rounds).is_visiting() {
+    identical(self, Source { ..old self, request: :waiting(head) })
   } else if @now >= 2 * @calibrator.reach {
     message.is_added(old @packets, @packets)
   } else {
@@ -270,9 +288,36 @@ pub fn Source.calibrate(edit self, head: Address) fails Busy {
 
   claim identical(@triggers, old @triggers) and @now == old @now
 
-  if @calibrator.is_busy() { fail Busy {} }
+  if @request is :waiting(_) | :running { fail Busy {} }
+  if @rounds.is_visiting() {
+    @request = :waiting(head)
+    return
+  }
+
+  @request = :running
   @calibrator.start(head)
   @probe_if_due()
+}
+
+// Gives the source the heads to watch, in place of any earlier list. It visits them in order, rests
+// for so many ticks, and begins again. Heads that stay in the list keep their records.
+pub fn Source.watch(edit self, heads: [Address], rest: Size) fails RepeatedAddress {
+  @rounds.replace_list(heads, rest)
+  if not @calibrator.is_busy() and @rounds.begin_try(@now) is some(head) {
+    @calibrator.start(head)
+    @probe_if_due()
+  }
+}
+
+// Returns the head that the calibrator turns to, now that it's free. The caller can't be waiting
+// when its own calibration has just ended, so neither it nor the visits can shut the other out.
+fn next_turn(edit request: Request, edit rounds: Rounds, now: Int) -> Address? {
+  if request is :waiting(head) and not rounds.is_visiting() {
+    request = :running
+    return head
+  }
+
+  rounds.begin_try(now)
 }
 
 fn Source.probe_if_due(edit self) {
@@ -282,8 +327,16 @@ fn Source.probe_if_due(edit self) {
   proof message_is_not_bulk(@sent + @triggers.waiting(), old @packets, @packets)
 }
 
-// Returns how the latest calibration ended, or none if it hasn't.
-pub fn Source.outcome(self) -> Outcome? { @calibrator.outcome() }
+// Returns how the caller's latest calibration ended, or none if it hasn't.
+pub fn Source.outcome(self) -> Outcome? {
+  if @request is :ended(outcome) { outcome } else { none }
+}
+
+// Returns what the visits have found of a head, or none if it isn't listed.
+pub fn Source.record(self, head: Address) -> Record? { @rounds.records.get(head) }
+
+// Whether every listed head's latest visit ended as calibrated, which is true of an empty list.
+pub fn Source.all_calibrated(self) -> Bool { @rounds.all_calibrated() }
 
 internal proof fn has_sent_what_is_due(source: Source, tick: Int) {
   require tick < source.now
