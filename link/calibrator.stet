@@ -92,6 +92,9 @@ pub fn Calibrator.hold_left(self, now: Int) -> Int? {
   if @stage is :holding { max(2 * @reach - now, 0) } else { none }
 }
 
+// Returns how many symbols of its latest message are still in the packet queue.
+pub fn Calibrator.symbols_queued(self) -> Size { min(@unsent, message.framed_size) }
+
 pub fn Calibrator.outcome(self) -> Outcome? {
   if @stage is :done(outcome) { outcome } else { none }
 }

@@ -167,7 +167,7 @@ pub fn Source.trigger(edit self, code: u8) -> Int fails TooDense {
 
 // Queues a packet for one head, behind those that were sent before it.
 pub fn Source.send(edit self, to: Address, payload: [u8]) fails NoRoom {
-  claim fails == (payload.size + packet.overhead + message.framed_size > (old @packets).room())
+  claim fails == (payload.size + packet.overhead + message.framed_size > (old self).room())
   claim if fails { identical(self, old self) }
   claim if succeeds {
     @packets.waiting() == (old @packets).waiting() + packet.framed(to, :bulk, payload)
@@ -182,10 +182,15 @@ pub fn Source.send(edit self, to: Address, payload: [u8]) fails NoRoom {
 
   needed = payload.size + packet.overhead + message.framed_size
   if needed > @packets.capacity { fail :larger_than_buffer }
-  if needed > @packets.room() { fail :full }
+  if needed > @room() { fail :full }
   proof contents.packet_reads_back(@sent + @waiting(), to, :bulk, payload)
   packet.write(edit @packets, to, :bulk, payload)
   @queued = proof_only(@queued + [Packet { to, channel: :bulk, payload }])
+}
+
+// A visit's message is in the room that's kept for one, so it takes none of the caller's.
+fn Source.room(self) -> Int {
+  @packets.room() + if @rounds.is_visiting() { @calibrator.symbols_queued() } else { 0 }
 }
 
 // Writes the symbols of the next ticks, one for each place in the output.

@@ -1,7 +1,6 @@
 // The order, tries and timing of visits, with a source and a head that are driven tick by tick.
 
 import ../link/fiber { Fiber, Length }
-import ../link/message
 import ../triglink { Address, Branch, Busy, Head, Outcome, RepeatedAddress, Source, Symbol, idle }
 
 // `probed` has the address of each probe that has left, and `events` what the head has reported.
@@ -189,4 +188,19 @@ test "the caller's calibration changes no record, and a list that's given during
   record = bench.source.record(1)
   bench.fiber.cut()
   expect bench.calibrate(1) == :no_answer and bench.source.record(1) == record
+}
+
+test "on any tick of a visit, the caller has all of its room for packets, and no more" {
+  var visited = Bench { source: Source(100, buffer_size: 12, reach: 30) }
+  visited.source.watch([1], 0)
+  for _ in 0..300 {
+    visited.run(1)
+    var bench = copy visited
+    bench.source.send(1, "a")
+    expect bench.source.send(1, "bcd") fails :full
+    bench.source.send(1, "bc")
+    expect bench.calibrate(1) == steady
+    expect bench.events.filter(event => event != "padded by 71")
+      == ["packet [97]", "packet [98, 99]"]
+  }
 }
