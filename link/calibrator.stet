@@ -209,15 +209,15 @@ fn Calibrator.order(edit self, outcome: Outcome, edit packets: Queue) {
 
   @stage = :ordering(outcome)
   if outcome is :calibrated(branch) {
-    @send(:set_pad, branch.pad, edit packets)
+    @send(:set_pad, u16(branch.pad), edit packets)
   } else {
     @send(:clear_pad, 0, edit packets)
   }
 }
 
-fn Calibrator.send(edit self, kind: Kind, pad: Ticks, edit packets: Queue) {
+fn Calibrator.send(edit self, kind: Kind, value: u16, edit packets: Queue) {
   proved require packets.room() >= message.framed_size
 
-  message.write(edit packets, @reader.address, Message { kind, serial: @serial, pad: u16(pad) })
+  message.write(edit packets, @reader.address, Message { kind, serial: @serial, value })
   @unsent = packets.size()
 }

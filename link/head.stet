@@ -12,6 +12,7 @@ import ./packet { Address }
 import ./pad { Pad }
 import ./queue { Queue }
 import ./reader { Flaw, Found, Reader }
+import ./reading { Counts, Reading }
 import ./schedule { Shot }
 import ./symbol { Symbol, idle }
 import ./timing { Ticks, max_ticks }
@@ -52,6 +53,10 @@ pub type Head {
 
   // The serial number of the last probe, unless the light has gone out since.
   probed: u32? = none,
+
+  // What a source reads on a visit. Darkness clears neither.
+  internal readonly counts: Counts = Counts {},
+  life: u16? = none,
 
   // The first tick with this pad.
   internal readonly since: ProofOnly<Int> = proof_only(0),
@@ -95,7 +100,7 @@ pub fn Head.new(
   Head {
     pad: Pad(max_pad),
     reader: Reader(address, max(buffer_size, message.size)),
-    answers: Queue(message.framed_size),
+    answers: Queue(reading.framed_size),
   }
 }
 
@@ -144,7 +149,7 @@ pub fn Head.run(edit self, input: [Symbol], edit output: [Symbol], report: fn(In
 fn Head.fire_triggers(edit self, input: [Symbol], report: fn(Int, Event)) {
   claim @pad.heard == old @pad.heard + input and @now == old @now + input.size
   claim @pad.length == old @pad.length and @pad.max_length() == (old @pad).max_length()
-  claim identical(self, Head { ..old self, now: @now, pad: @pad, fired: @fired })
+  claim identical(self, Head { ..old self, now: @now, pad: @pad, fired: @fired, counts: @counts })
 
   (heard, length) = (@pad.heard, @pad.length)
   @pad.run(input, (at, verdict) => {
@@ -152,9 +157,13 @@ fn Head.fire_triggers(edit self, input: [Symbol], report: fn(Int, Event)) {
     match verdict {
       :fired(code) => {
         report(@now + at, :fired(code))
+        @counts.fired += 1
         @fired = schedule.with_shot(@fired, heard, at - length, code)
       }
-      :rejected => report(@now + at, :trigger_rejected)
+      :rejected => {
+        report(@now + at, :trigger_rejected)
+        @counts.rejected_triggers += 1
+      }
     }
   })
 
@@ -178,7 +187,7 @@ fn Head.handle(edit self, found: Found, report: fn(Int, Event)) {
 
   // No packet of the caller's, and no damage, costs a head its pad or the triggers in it.
   claim if found is :packet(:bulk) | :dropped(_) {
-    identical(self, Head { ..old self, delivered: @delivered })
+    identical(self, Head { ..old self, delivered: @delivered, counts: @counts })
   }
 
   tick = @now - 1
@@ -188,9 +197,11 @@ fn Head.handle(edit self, found: Found, report: fn(Int, Event)) {
       report(tick, :packet(payload))
       @delivered = proof_only(@delivered + [payload])
     }
-    :dropped(flaw) => report(tick, :packet_dropped(flaw))
+    :dropped(flaw) => @drop_packet(flaw, event => report(tick, event))
     :packet(:calibration) => {
-      order = message.decode(@reader.payload()) else return report(tick, :packet_dropped(:damaged))
+      order = message.decode(@reader.payload())
+        else return @drop_packet(:damaged, event => report(tick, event))
+
       @obey(order, event => report(tick, event))
     }
 
@@ -199,17 +210,25 @@ fn Head.handle(edit self, found: Found, report: fn(Int, Event)) {
       @probed = none
       @clear_pad(event => report(tick, event))
       @pad.clear()
+
+      // A new source only waits long enough for a message to get out of its way, and not a reading.
+      if @answers.size() >= message.framed_size { @answers.discard(@answers.size()) }
     }
   }
 }
 
+fn Head.drop_packet(edit self, flaw: Flaw, report: fn(Event)) {
+  report(:packet_dropped(flaw))
+  @counts.dropped_packets += 1
+}
+
 fn Head.obey(edit self, order: Message, report: fn(Event)) {
   spec is_fresh = order.kind is :set_pad and old @probed == order.serial
-  spec fits = order.pad <= (old @pad).max_length()
+  spec fits = order.value <= (old @pad).max_length()
 
   // It takes a pad exactly when that was measured by the last probe, and fits.
   claim if is_fresh and fits {
-    @is_calibrated and @pad.length == order.pad
+    @is_calibrated and @pad.length == order.value
   } else if is_fresh or order.kind is :clear_pad {
     not @is_calibrated
   } else {
@@ -230,18 +249,32 @@ fn Head.obey(edit self, order: Message, report: fn(Event)) {
 
     // This pad was measured before the light went out.
     :set_pad if @probed != order.serial => return
-    :set_pad if order.pad <= @pad.max_length() => {
-      @set_pad(order.pad, report)
+    :set_pad if order.value <= @pad.max_length() => {
+      @set_pad(order.value, report)
       :pad_is_set
     }
     :set_pad | :clear_pad => {
       @clear_pad(report)
       :pad_is_clear
     }
+    :read_counts => return @read_out(order)
     :echo | :pad_is_set | :pad_is_clear => return
   }
 
+  // Answers are timed, so one can't wait for the rest of a reading.
+  @answers.discard(@answers.size())
   message.write(edit @answers, @reader.address, Message { kind: answer, serial: order.serial })
+}
+
+fn Head.read_out(edit self, order: Message) {
+  life = @life else order.value
+  @life = life
+  @answers.discard(@answers.size())
+  reading.write(edit @answers, @reader.address, Reading {
+    serial: order.serial,
+    life,
+    counts: @counts,
+  })
 }
 
 fn Head.set_pad(edit self, ticks: Ticks, report: fn(Event)) {
@@ -256,6 +289,7 @@ fn Head.set_pad(edit self, ticks: Ticks, report: fn(Event)) {
 fn Head.clear_pad(edit self, report: fn(Event)) {
   if not @is_calibrated { return }
   report(:calibration_lost)
+  @counts.lost_calibrations += 1
   _ = @pad.resize(@pad.max_length())
   prove @pad.settled == max(old @pad.settled, @now - old @pad.length)
   @is_calibrated = false

@@ -1,5 +1,5 @@
 import ./symbol { dark }
-import ./wire { frame, framed, inserted, quiet, said }
+import ./wire { frame, framed, inserted, quiet, read_out, said }
 
 data Run { events: List<Text>, output: List<Symbol> }
 
@@ -122,6 +122,44 @@ test "damage is reported" {
   line[9] ^= 1
   expect head.feed(line).events
     == ["4 trigger rejected", "14 packet dropped: damaged", "24 packet dropped: damaged"]
+}
+
+test "a head passes on the totals of what it has reported, however often it's asked" {
+  var head = padded_by(0), damaged = frame(9, 0)
+  damaged[1] ^= 1
+  line = [frame(9, 0), damaged, frame(9, 0), damaged, framed(7, [1], :calibration)].join([])
+  _ = head.feed(line + line + framed(7, List.filled(51, u8(0))) + frame(9, 0) + quiet(20) + [dark])
+
+  // It isn't calibrated now, so it neither fires nor rejects.
+  _ = head.feed(frame(9, 0) + damaged + quiet(200) + [dark])
+  counts = Counts { fired: 5, rejected_triggers: 4, dropped_packets: 3, lost_calibrations: 1 }
+  for serial in [u32(2), 3] {
+    expect head.feed(said(:read_counts, serial) + quiet(47))
+      == Run { events: [], output: quiet(16) + read_out(serial, 0, counts) }
+  }
+}
+
+test "a head's life keeps the first number that it's offered, until it restarts" {
+  var head = Head(7)
+  expect head.feed(said(:read_counts, 1, 5) + quiet(47) + [dark]).output[16..63] == read_out(1, 5)
+  expect head.feed(said(:read_counts, 2, 6) + quiet(47)).output[16..] == read_out(2, 5)
+  head = restarted(head)
+  expect head.feed(said(:read_counts, 3, 6) + quiet(47)).output[16..] == read_out(3, 6)
+}
+
+test "a reading never holds up the next answer" {
+  var head = Head(7)
+  gap = each(0..=32)
+  (order, answer) = each((said(:probe, 2), said(:echo, 2)), (said(:read_counts, 2), read_out(2, 0)))
+  output = head.feed(said(:read_counts) + quiet(gap) + order + quiet(answer.size)).output
+  expect output[32 + gap..] == answer
+}
+
+test "a head is silent 16 ticks after the light goes out, even in the middle of a reading" {
+  var head = Head(7)
+  gap = each(0..=47)
+  expect head.feed(said(:read_counts) + quiet(gap) + [dark] + quiet(62)).output[32 + gap..]
+    == quiet(47)
 }
 
 // README.md gives these two as limits. If a new format lifts one, change both.

@@ -3,6 +3,7 @@
 import ./message { Kind, Message }
 import ./packet { Address, Channel }
 import ./queue { Queue }
+import ./reading { Counts, Reading }
 import ./symbol { Symbol }
 import ./trigger { Trigger, Wait }
 
@@ -15,8 +16,13 @@ pub fn framed(to: Address, payload: [u8], channel: Channel = :bulk) -> List<Symb
 }
 
 // A calibration message to or from head 7.
-pub fn said(kind: Kind, serial: u32 = 1, pad: u16 = 0) -> List<Symbol> {
-  framed(7, message.encode(Message { kind, serial, pad }), :calibration)
+pub fn said(kind: Kind, serial: u32 = 1, value: u16 = 0) -> List<Symbol> {
+  framed(7, message.encode(Message { kind, serial, value }), :calibration)
+}
+
+// Head 7's answer to read_counts.
+pub fn read_out(serial: u32, life: u16, counts: Counts = Counts {}) -> List<Symbol> {
+  framed(7, reading.encode(Reading { serial, life, counts }), :calibration)
 }
 
 pub fn quiet(ticks: Size) -> List<Symbol> { List.filled(ticks, symbol.idle) }
