@@ -3,6 +3,7 @@
 import ./calibrator { Calibrator, Outcome }
 import ./contents { Packet, bulk_in }
 import ./damage
+import ./ledger { Ledger }
 import ./message
 import ./packet { Address }
 import ./queue { Queue }
@@ -36,6 +37,9 @@ pub type Source {
   calibrator: Calibrator,
   request: Request = :never_made,
   rounds: Rounds = Rounds(),
+
+  // This is kept even with no list, since a first tally can take in triggers that are on their way.
+  ledger: Ledger,
 
   // Every symbol that it has transmitted, and every trigger that it has accepted, with the tick at
   // which a head with no path and no pad would fire it.
@@ -129,6 +133,7 @@ pub fn Source.new(
     triggers,
     packets: Queue(Int(buffer_size) + packet.overhead + message.framed_size),
     calibrator: Calibrator(delay, reach),
+    ledger: Ledger(delay),
   }
 }
 
@@ -161,6 +166,7 @@ pub fn Source.trigger(edit self, code: u8) -> Int fails TooDense {
   proof contents.trigger_changes_nothing(@sent + ahead, frame, @packets.waiting())
   proof contents.trigger_changes_nothing(@sent + ahead, frame, [])
   @triggers.push(frame)
+  @ledger.add(@now, @now + @delay)
   @accepted = proof_only(@accepted + [Shot { tick: @now + 19, code }])
   @now + @delay
 }

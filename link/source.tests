@@ -213,3 +213,24 @@ test "a full buffer still has room for a probe" {
   source.calibrate(7)
   expect source.next(26) == wire.framed(7, "a") + said(:probe)
 }
+
+test "the ledger has room for the densest triggers, and counts them for any tick to come" {
+  delay = each(19, 20, 21, 22, 23, 24, 25, 100)
+  var source = Source(delay), promised = List<Int>()
+  pause = each(0, 7, 20, 150)
+  for burst in 1..=8 {
+    for _ in 0..burst * delay / 2 {
+      for _ in 0..4 {
+        promised.push(source.trigger(1) catch _ { break })
+      }
+
+      for tick in [source.now, source.now + delay / 2, source.now + delay + 1] {
+        expect source.ledger.due_before(tick) == promised.count(due => due < tick)
+      }
+
+      _ = source.next(1)
+    }
+
+    _ = source.next(pause)
+  }
+}
