@@ -15,6 +15,7 @@ import ./link/repeater
 import ./link/rounds
 import ./link/source
 import ./link/symbol
+import ./link/tally
 import ./link/timing
 
 pub type Source = source.Source
@@ -26,6 +27,7 @@ pub type Branch = calibrator.Branch
 
 pub type Record = rounds.Record
 pub type Visit = rounds.Visit
+pub type Tally = tally.Tally
 pub type RepeatedAddress = rounds.RepeatedAddress
 
 pub type Repeater = repeater.Repeater

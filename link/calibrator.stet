@@ -1,14 +1,20 @@
 // The source's side of calibration. It times a probe and its echo to find a head's path, and then
 // tells the head what pad to use. Heads share the way back, so it deals with one at a time.
 //
+// On a visit, it reads the head's counts between the two. It knows the path by then, and so the
+// tick on which the head reads them out.
+//
 // An answer to an earlier source can look just like one to this source, or garble it. So no probe
 // leaves until a round trip at its reach has passed since the source's start.
 
+import ./ledger { Ledger }
 import ./message { Kind, Message }
 import ./packet { Address }
 import ./queue { Queue }
 import ./reader { Reader }
+import ./reading { Reading }
 import ./symbol { Symbol }
+import ./tally { Sample }
 import ./timing { Delay, Ticks }
 
 // The ticks that a symbol takes to reach a head, and those that the head has to add.
@@ -29,13 +35,16 @@ pub type Outcome =
   // The head is absent or out of reach, or a message was lost. It may or may not be calibrated.
   | no_answer
 
-// What a calibration is for: the caller's own, or a try of a visit, which says whether it's the
-// last. One that's `abandoned` gives no more orders.
-pub type Errand = calibration | visit(Bool) | abandoned
+// What a calibration is for: the caller's own, or a try of a visit. One that's `abandoned` sends
+// nothing more.
+pub type Errand = calibration | visit(Attempt) | abandoned
 
-// While `holding`, the probe is yet to be queued. While `ordering`, the outcome stands if the head
-// confirms it.
-type Stage = resting | holding | probing | ordering(Outcome) | done(Outcome)
+// `life` is the number that the head takes if it has none.
+pub data Attempt { is_last: Bool, life: u16 }
+
+// While `holding`, the probe is yet to be queued. `counting` has the probe's round trip. While
+// `ordering`, the outcome stands if the head confirms it.
+type Stage = resting | holding | probing | counting(Size) | ordering(Outcome) | done(Outcome)
 
 pub type Calibrator {
   pub readonly delay: Delay,
@@ -52,6 +61,11 @@ pub type Calibrator {
   // The tick on which that message's last symbol left. Timing from there means that neither the
   // packets ahead of a probe nor the triggers inside it are counted as fiber.
   sent_at: Int = 0,
+
+  // How many triggers were due when the head read out its counts, and both of those once they're
+  // in.
+  due: Int = 0,
+  pub readonly sample: Sample? = none,
 }
   claim @reader.follows(@reader.seen)
 
@@ -66,7 +80,7 @@ pub spec fn Calibrator.has_room_in(self, packets: Queue) -> Bool {
 pub spec fn Calibrator.has_held_back(self, now: Int) -> Bool {
   match @stage {
     :resting | :holding => true
-    :probing | :ordering(_) =>
+    :probing | :counting(_) | :ordering(_) =>
       (if @unsent > 0 { now + @unsent - 1 } else { @sent_at }) >= 2 * @reach + 15
     :done(_) => now > 2 * @reach + 31
   }
@@ -80,12 +94,12 @@ pub spec fn Calibrator.probe_due_by(self, tick: Int) -> [Symbol] {
 }
 
 pub fn Calibrator.new(delay: Delay, reach: Ticks) -> Calibrator {
-  Calibrator { delay, reach, reader: Reader(0, message.size) }
+  Calibrator { delay, reach, reader: Reader(0, reading.size) }
 }
 
 pub fn Calibrator.is_busy(self) -> Bool { @stage is :holding or @expects_answer() }
 
-fn Calibrator.expects_answer(self) -> Bool { @stage is :probing | :ordering(_) }
+fn Calibrator.expects_answer(self) -> Bool { @stage is :probing | :counting(_) | :ordering(_) }
 
 // Returns how many more ticks the probe has to be held, or none if it isn't holding one.
 pub fn Calibrator.hold_left(self, now: Int) -> Int? {
@@ -104,7 +118,7 @@ pub fn Calibrator.start(edit self, head: Address) {
 
   @reader.reset(head)
   @serial = @serial +% 1
-  @stage = :holding
+  (@stage, @sample) = (:holding, none)
 }
 
 internal fn Calibrator.probe_if_due(edit self, now: Int, edit packets: Queue) {
@@ -124,6 +138,17 @@ pub fn Calibrator.note_sent(edit self, start: Int, count: Size) {
   if 0 < @unsent <= count { @sent_at = start + @unsent - 1 }
   @unsent -= min(@unsent, count)
 }
+
+// Notes that the ticks from `start` up to `end` have been transmitted. The ledger is asked now,
+// since it may have forgotten them by the time that the reading is heard.
+pub fn Calibrator.note_due(edit self, ledger: Ledger, start: Int, end: Int) {
+  if @stage is :counting(round_trip) and @unsent == 0 and start < @sample_tick(round_trip) <= end {
+    @due = ledger.due_before(@sample_tick(round_trip))
+  }
+}
+
+// The first tick that a reading leaves out. The head takes it as the request's last symbol arrives.
+fn Calibrator.sample_tick(self, round_trip: Size) -> Int { @sent_at + round_trip / 2 + 1 }
 
 // Takes the symbols that came back, the first of them on the tick `start`.
 internal fn Calibrator.listen(
@@ -149,8 +174,11 @@ internal fn Calibrator.listen(
 
     (count, found) = @reader.scan(input[at..])
     at += count
-    if found is some(:packet(:calibration)) and message.decode(@reader.payload()) is some(answer) {
+    if found is not some(:packet(:calibration)) { continue }
+    if message.decode(@reader.payload()) is some(answer) {
       @hear(answer, start + at - 1, errand, edit packets)
+    } else if reading.decode(@reader.payload()) is some(answer) {
+      @hear_reading(answer, start + at - 1, errand, edit packets)
     }
   }
 
@@ -160,7 +188,14 @@ internal fn Calibrator.listen(
 
 // The ticks spent on the path, there and back, if the answer's last symbol comes on this tick. A
 // head begins its answer on the tick after a message ends.
-fn Calibrator.round_trip(self, tick: Int) -> Int { tick - @sent_at - message.framed_size }
+fn Calibrator.round_trip(self, tick: Int) -> Int {
+  tick - @sent_at - if @stage is :counting(_) { reading.framed_size } else { message.framed_size }
+}
+
+// Whether an answer that ends on this tick can be to the latest message.
+fn Calibrator.is_awaited(self, serial: u32, tick: Int) -> Bool {
+  serial == @serial and @unsent == 0 and 0 <= @round_trip(tick) <= 2 * @reach
+}
 
 fn Calibrator.hear(edit self, answer: Message, tick: Int, errand: Errand, edit packets: Queue) {
   proved require @has_room_in(packets) and (@unsent > 0 or @sent_at >= 2 * @reach + 15)
@@ -174,18 +209,60 @@ fn Calibrator.hear(edit self, answer: Message, tick: Int, errand: Errand, edit p
   claim @has_room_in(packets)
   claim identical(packets, old packets) or (@unsent > 0 and message.is_added(old packets, packets))
 
+  if not @is_awaited(answer.serial, tick) { return }
   round_trip = @round_trip(tick)
-  if answer.serial != @serial or @unsent > 0 or not 0 <= round_trip <= 2 * @reach { return }
   match (@stage, answer.kind) {
-    (:probing, :echo) => match (errand, judge(round_trip, @delay)) {
-      (:abandoned, _) => @stage = :done(:no_answer)
-      (:visit(false), :asymmetric) => @stage = :done(:asymmetric)
-      (_, outcome) => @order(outcome, edit packets)
+    (:probing, :echo) => match errand {
+      :calibration => @order(judge(round_trip, @delay), edit packets)
+      :visit(attempt) => {
+        @stage = :counting(round_trip)
+        @send(:read_counts, attempt.life, edit packets)
+      }
+      :abandoned => @stage = :done(:no_answer)
     }
     (:ordering(:calibrated(branch)), :pad_is_set) => @stage = :done(:calibrated(branch))
     (:ordering(:calibrated(branch)), :pad_is_clear) => @stage = :done(:too_near(branch))
     (:ordering(refusal), :pad_is_clear) => @stage = :done(refusal)
     else => {}
+  }
+}
+
+fn Calibrator.hear_reading(
+  edit self,
+  answer: Reading,
+  tick: Int,
+  errand: Errand,
+  edit packets: Queue,
+) {
+  proved require @has_room_in(packets) and (@unsent > 0 or @sent_at >= 2 * @reach + 15)
+
+  claim if old @unsent > 0 or answer.serial != old @serial or tick < 2 * @reach + 31 {
+    identical(self, old self) and identical(packets, old packets)
+  }
+
+  claim @has_room_in(packets)
+  claim identical(packets, old packets) or (@unsent > 0 and message.is_added(old packets, packets))
+
+  :counting(round_trip) = @stage else return
+  if not @is_awaited(answer.serial, tick) { return }
+
+  // If the path has changed since the probe, both the sample's tick and the pad would be wrong.
+  if errand is :visit(attempt) and @round_trip(tick) == round_trip {
+    @sample = Sample {
+      tick: @sample_tick(round_trip),
+      due: @due,
+      life: answer.life,
+      counts: answer.counts,
+    }
+
+    outcome = judge(round_trip, @delay)
+    if outcome is :asymmetric and not attempt.is_last {
+      @stage = :done(outcome)
+    } else {
+      @order(outcome, edit packets)
+    }
+  } else {
+    @stage = :done(:no_answer)
   }
 }
 

@@ -1,14 +1,16 @@
 // The heads that a source watches: which one to visit next, and what its visits have found. Each
 // try of a visit is one run of the calibrator.
 
-import ./calibrator { Errand, Outcome }
+import ./calibrator { Attempt, Errand, Outcome }
 import ./packet { Address }
+import ./tally { Account, Sample, Tally }
 
 // How a visit ended, and on which of the source's ticks.
 pub data Visit { outcome: Outcome, ended_at: Int }
 
-// What's known of a listed head. `visit` is the latest that has ended.
-pub data Record { visit: Visit? = none }
+// What's known of a listed head. `visit` is the latest that has ended, and there's a `tally`
+// once the head has answered one.
+pub data Record { visit: Visit?, tally: Tally? }
 
 // A list was refused, since it has this address twice.
 pub data RepeatedAddress { address: Address }
@@ -19,7 +21,7 @@ RepeatedAddress is Shown {
 
 pub type Rounds {
   // These are in the order of the list.
-  pub readonly records: Map<Address, Record> = Map(),
+  pub readonly entries: Map<Address, Entry> = Map(),
   rest: Size = 0,
 
   // How many of this round's visits have begun, and when the last of any round ended.
@@ -28,23 +30,26 @@ pub type Rounds {
   current: Progress? = none,
 }
 
-// The visit that's under way. It's abandoned if a new list leaves its head out.
-type Progress { head: Address, tries_left: Int, is_abandoned: Bool = false }
+pub data Entry { visit: Visit? = none, account: Account? = none }
+
+// The visit that's under way, with the account that it will leave. It's abandoned if a new list
+// leaves its head out.
+type Progress { head: Address, tries_left: Int, account: Account?, is_abandoned: Bool = false }
 
 pub fn Rounds.new() -> Rounds { Rounds {} }
 
 pub fn Rounds.replace_list(edit self, heads: [Address], rest: Size) fails RepeatedAddress {
-  var records = Map<Address, Record>()
+  var entries = Map<Address, Entry>()
   for address in heads {
-    if records.has(address) { fail RepeatedAddress { address } }
-    records[address] = @records.get(address) else Record {}
+    if entries.has(address) { fail RepeatedAddress { address } }
+    entries[address] = @entries.get(address) else Entry {}
   }
 
-  if edit @current is some(progress) and not records.has(progress.head) {
+  if edit @current is some(progress) and not entries.has(progress.head) {
     progress.is_abandoned = true
   }
 
-  (@records, @rest, @begun) = (records, rest, 0)
+  (@entries, @rest, @begun) = (entries, rest, 0)
 }
 
 pub fn Rounds.is_visiting(self) -> Bool { @current is not none }
@@ -52,30 +57,39 @@ pub fn Rounds.is_visiting(self) -> Bool { @current is not none }
 // What the calibrator is working for. Between visits, that can only be the caller.
 pub fn Rounds.errand(self) -> Errand {
   progress = @current else return :calibration
-  if progress.is_abandoned { :abandoned } else { :visit(progress.tries_left == 1) }
+  if progress.is_abandoned { return :abandoned }
+  life = progress.account.map(account => account.next_life()) else 0
+  :visit(Attempt { is_last: progress.tries_left == 1, life })
 }
 
 // Returns the head to try now, and begins a visit if one is due.
 pub fn Rounds.begin_try(edit self, now: Int) -> Address? {
   if @current is some(progress) { return progress.head }
-  if @begun == @records.size {
-    if @records.is_empty() or now - @idle_since < @rest { return none }
+  if @begun == @entries.size {
+    if @entries.is_empty() or now - @idle_since < @rest { return none }
     @begun = 0
   }
 
-  head = @records.key_at(@begun)
-  has_failed = @records.value_at(@begun).visit is some(last) and is_worth_retrying(last.outcome)
-  @current = Progress { head, tries_left: if has_failed { 1 } else { 3 } }
+  (head, entry) = (@entries.key_at(@begun), @entries.value_at(@begun))
+  has_failed = entry.visit is some(last) and is_worth_retrying(last.outcome)
+  @current = Progress { head, tries_left: if has_failed { 1 } else { 3 }, account: entry.account }
   @begun += 1
   head
 }
 
-pub fn Rounds.end_try(edit self, outcome: Outcome, now: Int) {
+pub fn Rounds.end_try(edit self, outcome: Outcome, sample: Sample?, now: Int) {
   edit progress = @current else return
   progress.tries_left -= 1
+  if sample is some(taken) {
+    progress.account = tally.with_sample(progress.account, taken)
+  }
+
   if not progress.is_abandoned {
     if is_worth_retrying(outcome) and progress.tries_left > 0 { return }
-    @records[progress.head].visit = Visit { outcome, ended_at: now }
+    @entries[progress.head] = Entry {
+      visit: Visit { outcome, ended_at: now },
+      account: progress.account,
+    }
   }
 
   (@current, @idle_since) = (none, now)
@@ -84,6 +98,11 @@ pub fn Rounds.end_try(edit self, outcome: Outcome, now: Int) {
 // A lost message or a path that's changing can cause these two, and be gone by the next try.
 fn is_worth_retrying(outcome: Outcome) -> Bool { outcome is :no_answer | :asymmetric }
 
+pub fn Rounds.record(self, head: Address) -> Record? {
+  entry = try @entries.get(head)
+  Record { visit: entry.visit, tally: entry.account.map(account => account.tally()) }
+}
+
 pub fn Rounds.all_calibrated(self) -> Bool {
-  @records.all((_, record) => record.visit?.outcome is some(:calibrated(_)))
+  @entries.all((_, entry) => entry.visit?.outcome is some(:calibrated(_)))
 }

@@ -241,6 +241,7 @@ fn Source.drain(edit self, edit output: [Symbol]) {
   ordinary = @packets.drain(edit output[urgent..])
   output[urgent + ordinary..].fill(idle)
   @calibrator.note_sent(@now + urgent, ordinary)
+  @calibrator.note_due(@ledger, @now, @now + output.size)
   @now += output.size
 
   spec line = @sent + frames
@@ -274,7 +275,12 @@ pub fn Source.listen(edit self, input: [Symbol]) {
   @heard = @now
 
   outcome = @calibrator.outcome() else return
-  if @request is :running { @request = :ended(outcome) } else { @rounds.end_try(outcome, @now) }
+  if @request is :running {
+    @request = :ended(outcome)
+  } else {
+    @rounds.end_try(outcome, @calibrator.sample, @now)
+  }
+
   if next_turn(edit @request, edit @rounds, @now) is some(head) {
     @calibrator.start(head)
     @probe_if_due()
@@ -344,7 +350,7 @@ pub fn Source.outcome(self) -> Outcome? {
 }
 
 // Returns what the visits have found of a head, or none if it isn't listed.
-pub fn Source.record(self, head: Address) -> Record? { @rounds.records.get(head) }
+pub fn Source.record(self, head: Address) -> Record? { @rounds.record(head) }
 
 // Whether every listed head's latest visit ended as calibrated, which is true of an empty list.
 pub fn Source.all_calibrated(self) -> Bool { @rounds.all_calibrated() }

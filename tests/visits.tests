@@ -1,7 +1,9 @@
 // The order, tries and timing of visits, with a source and a head that are driven tick by tick.
 
 import ../link/fiber { Fiber, Length }
-import ../triglink { Address, Branch, Busy, Head, Outcome, RepeatedAddress, Source, Symbol, idle }
+import ../triglink {
+  Address, Branch, Busy, Head, Outcome, Record, RepeatedAddress, Source, Symbol, Tally, idle,
+}
 
 // `probed` has the address of each probe that has left, and `events` what the head has reported.
 type Bench {
@@ -45,6 +47,8 @@ fn Bench.calibrate(edit self, head: Address) -> Outcome {
   }
 }
 
+fn Bench.tally(self) -> Tally { @source.record(1)?.tally else panic("the head has answered") }
+
 // Makes the way back a tick longer than the way there.
 fn Bench.skew(edit self) { @fiber.up = Fiber(11).up }
 
@@ -54,7 +58,7 @@ test "heads are visited in order, and one that's absent gets three tries and the
   var bench = Bench {}
   expect bench.source.all_calibrated()
   bench.source.watch([9, 1, 8], 500)
-  expect bench.source.record(1) is some(record) and record.visit is none
+  expect bench.source.record(1) == Record { visit: none, tally: none }
   expect bench.source.record(2) is none
   for _ in 0..3 { expect bench.visit(8) == :no_answer }
   expect bench.probed == [9, 9, 9, 1, 8, 8, 8, 9, 1, 8, 9, 1, 8]
@@ -202,5 +206,73 @@ test "on any tick of a visit, the caller has all of its room for packets, and no
     expect bench.calibrate(1) == steady
     expect bench.events.filter(event => event != "padded by 71")
       == ["packet [97]", "packet [98, 99]"]
+  }
+}
+
+test "a span starts before the first pad, and takes in triggers from before the list was given" {
+  var bench = Bench { source: Source(1000, reach: 30), head: Head(1, 1000, 100) }
+  bench.run(100)
+  _ = bench.source.trigger(1)
+  bench.source.watch([1], 2000)
+  while not bench.head.is_calibrated { bench.run(1) }
+  padded_at = bench.source.now - 1
+  expect bench.source.record(1) == Record { visit: none, tally: none }
+  _ = bench.visit(1)
+  start = bench.tally().start
+  expect 100 < start < padded_at and bench.tally() == Tally { start, end: start }
+
+  second_began = bench.source.now + 2000
+  _ = bench.visit(1)
+  end = bench.tally().end
+  expect second_began < end < bench.source.now
+  expect bench.tally() == Tally { start, end, due: 1, fired: 1 }
+}
+
+test "a head that can't be calibrated has a tally too" {
+  var bench = Bench { source: Source(each(20, 100, 130), reach: 30) }
+  if bench.source.delay == 100 { bench.skew() }
+  bench.source.watch([1], 500)
+  expect bench.visit(1) is :too_far(_) | :asymmetric | :too_near(_)
+  _ = bench.source.trigger(1)
+  _ = bench.visit(1)
+  expect bench.tally().due == 1 and bench.tally().fired == 0
+}
+
+test "a visit that fails after its reading still counts, and one that has none gives no pad" {
+  var bench = Bench {}
+  bench.source.watch([1], 500)
+  is_read = each(true, false)
+  while bench.source.record(1)?.visit is none {
+    // This damages the answer to each set_pad, or to each read_counts.
+    if bench.sent.last_items(5) == [0x1fb, 0, 1, 1, if is_read { 1 } else { 6 }] {
+      bench.fiber.up.flip(bench.source.now + 36, 1)
+    }
+
+    bench.run(1)
+  }
+
+  expect bench.source.record(1)?.visit?.outcome == :no_answer and bench.probed == [1, 1, 1]
+  expect (bench.source.record(1)?.tally is not none) == is_read
+  expect bench.head.is_calibrated == is_read
+  _ = bench.source.trigger(1)
+  expect bench.visit(1) == steady and bench.tally().fired == Int(is_read)
+}
+
+test "a restart loses only what the head hadn't passed on, whichever answer is lost after it" {
+  var bench = Bench {}
+  bench.source.watch([1], 600)
+  for _ in 0..2 {
+    expect bench.visit(1) == steady
+    _ = bench.source.trigger(1)
+  }
+
+  bench.run(101)
+  bench.head = Head(1, 100, 100)
+  expect bench.calibrate(1) == steady
+  for _ in 0..3 { _ = bench.source.trigger(1) }
+  bench.fiber.up.flip(bench.source.now + 10 * each(0..70), 1)
+  for _ in 0..2 {
+    expect bench.visit(1) == steady
+    expect bench.tally().due == 5 and bench.tally().fired == 4
   }
 }
