@@ -57,6 +57,7 @@ fn Model.offer(edit self, edit source: Source, code: u8) {
 
 test "triggers, packets and calibrations share the fiber without disturbing each other" (
   seed: u32,
+  is_watched: Bool,
 ) {
   var rng = random.new(seed), tree = random_tree(edit rng), model = Model {}
   edit network = tree.network
@@ -69,6 +70,10 @@ test "triggers, packets and calibrations share the fiber without disturbing each
     if rng.chance(0.1) {
       (to, payload) = (rng.below(head_count), rng.bytes(rng.below(301)))
       if is_taken(edit network.source, to, payload) { sent[to].push(payload) }
+    }
+
+    if is_watched and rng.chance(0.03) {
+      network.source.watch(random_list(edit rng, head_count + 1), rng.below(300))
     }
 
     if network.source.outcome() is some(outcome) {
@@ -85,6 +90,13 @@ test "triggers, packets and calibrations share the fiber without disturbing each
     fired = if path + 19 <= delay { model.fired } else { [] }
     expect network.take_activity(u16(address)) == Activity { fired, packets: sent[address] }
   }
+}
+
+// Some of the addresses below the limit, in any order.
+pub fn random_list(edit rng: Rng, limit: Size) -> List<u16> {
+  var addresses = List.filled_by(limit, address => u16(address))
+  rng.shuffle(edit addresses)
+  addresses.first_items(rng.below(limit + 2)).list()
 }
 
 fn is_taken(edit source: Source, to: Int, payload: [u8]) -> Bool {
