@@ -270,15 +270,16 @@ pub fn Source.listen(edit self, input: [Symbol]) {
     identical(@packets, old @packets) and @outcome() is none
   }
 
-  @calibrator.listen(@heard, input, @rounds.errand(), edit @packets)
-  proof message_is_not_bulk(@sent + @triggers.waiting(), old @packets, @packets)
-  @heard = @now
-
-  outcome = @calibrator.outcome() else return
-  if @request is :running {
-    @request = :ended(outcome)
-  } else {
-    @rounds.end_try(outcome, @calibrator.sample, @now)
+  start = replace(edit @heard, @now)
+  if @calibrator.is_busy() {
+    @calibrator.listen(start, input, @rounds.errand(), edit @packets)
+    proof message_is_not_bulk(@sent + @triggers.waiting(), old @packets, @packets)
+    outcome = @calibrator.outcome() else return
+    if @request is :running {
+      @request = :ended(outcome)
+    } else {
+      @rounds.end_try(outcome, @calibrator.sample, @now)
+    }
   }
 
   if next_turn(edit @request, edit @rounds, @now) is some(head) {
