@@ -55,14 +55,66 @@ A `Repeater` goes between them, with `send_down`, `merge` and `send_up`. On real
 - Give every head its own address, and every device the symbol of every tick. Two heads with one address can be reported as `calibrated`, and the farther one then fires late.
 - Make each path take as long in both directions. Calibration only notices a difference that's an odd number of ticks, and any other puts the head out by half of it.
 - Pass `dark` for a tick with no light. That's how a head learns that its fiber or its source may have changed, and it then holds its fire until it's calibrated again.
-- Call `calibrate` again after `no_answer`, and from time to time to follow drift or find a head that went dark. It's safe while triggers are flowing, since those on their way move to the new pad. If a shorter pad moves any to a tick that's already past, the head reports `triggers_missed`.
+- Have the source watch its heads, as below. Or call `calibrate` again after `no_answer`, and from time to time to follow drift or find a head that went dark. It's safe while triggers are flowing, since those on their way move to the new pad. If a shorter pad moves any to a tick that's already past, the head reports `triggers_missed`.
+
+## Watch the heads
+Give the source a list of heads, and it visits them in order, rests, and begins again. A visit calibrates the head and brings its tally up to date. That all happens in `transmit` and `listen`, so it's the same if you drive the devices yourself.
+
+```stet
+import laser/triglink { Head, Source }
+import laser/triglink/simulation { Network }
+
+fn main() {
+  var network = Network(Source(250, reach: 300))
+  _ = network.add_head(Head(1), 6)
+  fiber = network.add_head(Head(2), 120)
+  network.source.watch([1, 2], rest: 1000)
+  network.run(50_000)
+
+  pulse(edit network)  // true calibrated(Branch { path: 120, pad: 111 }): fired 1 of 1, lost 0
+  network.cut_fiber(fiber)
+  pulse(edit network)  // false no_answer: fired 1 of 1, lost 0
+  network.replace_fiber(fiber, 100)
+  network.run(50_000)
+  pulse(edit network)  // true calibrated(Branch { path: 100, pad: 131 }): fired 2 of 3, lost 1
+}
+
+// Offers a trigger, and later prints whether all is well, and head 2's record.
+fn pulse(edit network: Network) {
+  _ = network.source.trigger(7)
+  network.run(50_000)
+  record = network.source.record(2) else return
+  if record.visit is some(visit) and record.tally is some(tally) {
+    counts = "fired {tally.fired} of {tally.due}, lost {tally.lost_calibrations}"
+    Console.print("{network.source.all_calibrated()} {visit.outcome}: {counts}")
+  }
+}
+```
+
+- **The list** can be replaced at any time. One that repeats an address fails with `RepeatedAddress`, and changes nothing. Heads that stay keep their records, and one that's left out is forgotten and keeps its pad. A new list starts at its first head once any visit under way has ended, so don't give one more often than a round takes.
+- **A visit** makes three tries before it ends in `no_answer`, or ends as `asymmetric` and takes the pad away. After either, that head gets one try until it's better.
+- **Your own `calibrate`** takes turns with the visits, and is never `Busy` because of one. `outcome` is only ever yours, and only visits change records. Visits take none of your room for packets.
+- **A record** has the `outcome` of the head's latest visit, and the tick that it `ended_at`. `all_calibrated` says whether every listed head's was `calibrated`.
+- **A tally** covers the source's ticks from `start` up to `end`, which is left out. It starts in the first visit that the head answered, before that gave it a pad, and ends in the latest. It has how many triggers were `due` by their promised ticks, and the head's `fired`, `rejected_triggers`, `dropped_packets` and `lost_calibrations`.
+
+A tally is exact on a steady path that's equal both ways. On an unequal one, the head's counts are for a span that's shifted by half of the difference. A lost answer costs no count, and counts have 63 bits. If a head restarts, its tally goes on, and lacks what the head had counted since `end`. A head that takes another's place has to be freshly started, or its earlier counts may be added.
+
+To rehearse all this, the simulation also has `restart_head`, and `resize_fiber`, which makes a fiber longer or shorter without darkness.
+
+### How stale a record can be
+A record only changes when a visit ends, so a head that has gone dark reads as `calibrated` until its next visit has failed. To learn whether a part got all its pulses, wait until the tally's `end` is past the last one's promised tick, and then see whether `fired` has grown as much as `due`.
+
+On a quiet fiber, with `listen` called on every tick, a visit that goes well takes `6 * path + 127` ticks, and a try at an absent head takes `2 * reach + 32`. A head is visited again after the rest and a visit to each of the others.
+
+At worst, a record shows a change after `rest + 11 * (heads + 1) * exchange` ticks, since a visit is up to nine exchanges, and a calibration of your own before it is two. An exchange takes up to `2 * reach + 64` ticks, plus its wait behind packets and triggers, plus the time to the next `listen`, which is up to 2,048 ticks in the simulation. A trigger every five ticks holds up visits for as long as it lasts, so check `ended_at` too.
 
 ## Restart the source
 A new `Source` can take over at any tick, with any delay, while the heads stay on. In the simulation, assign it to `network.source`.
 - It transmits `dark` for its first 15 ticks, so the fiber has to carry that like any other symbol. Its triggers and packets wait behind those ticks, and a trigger that would wait too long is refused with `TooDense`, as a second one on tick 0 is.
 - When the darkness reaches a calibrated head, that reports `calibration_lost` once. It then fires nothing until the new source has calibrated it.
 - A trigger of the old source's fires on its promised tick or not at all, so a far head may fire one that a near head drops. A packet that was half sent is never delivered.
-- It holds calibrations back for its first `2 * reach` ticks, until the answers to earlier sources are out of the way. Triggers and packets don't wait for that. `reach` is the longest path that it can calibrate, and is 65,535 unless you give it, as in `Source(250, reach: 300)`. That default holds for 131,070 ticks, or about 1 ms.
+- It has no list and no records, so give it the list again. Its tallies start from nothing.
+- It holds calibrations and visits back for its first `2 * reach` ticks, until the answers to earlier sources are out of the way. Triggers and packets don't wait for that. `reach` is the longest path that it can calibrate, and is 65,535 unless you give it, as in `Source(250, reach: 300)`. That default holds for 131,070 ticks, or about 1 ms.
 
 A source can't tell whether it's the first, so every one starts this way.
 
@@ -80,7 +132,7 @@ A trigger never waits for a packet, only for other triggers. One that would wait
 
 So choose a delay of at least 19 more than the longest path. The most is 65,535. The queues at the source and in each head hold four triggers. A pad isn't one of them: it's a delay line of raw symbols, like a spool of fiber, and costs four bytes for each tick of the head's `max_pad`.
 
-Triggers always go first, so a steady one every five ticks holds up all packets and calibration until it stops. Your packets only go from the source to the heads, and the way back carries just the answers to calibration.
+Triggers always go first, so a steady one every five ticks holds up all packets, calibration and visits until it stops. Your packets only go from the source to the heads, and the way back carries just the answers to calibration and the heads' counts.
 
 The files in link/ begin with their formats, and NOTES.md has the smaller rules.
 

@@ -39,3 +39,9 @@ check_example 2 <<END
 79 padded by 81
 228 fired 7
 END
+
+check_example 3 <<END
+true calibrated(Branch { path: 120, pad: 111 }): fired 1 of 1, lost 0
+false no_answer: fired 1 of 1, lost 0
+true calibrated(Branch { path: 100, pad: 131 }): fired 2 of 3, lost 1
+END

@@ -94,6 +94,16 @@ test "an answered try takes at most three calibrations, and an unanswered one at
   expect bench.visit(head) == outcome and bench.source.now - start <= limit * calibration
 }
 
+// README.md gives these times.
+test "a visit takes 6 * path + 127 ticks, and a try at an absent head 2 * reach + 32" {
+  path = each(1, 30)
+  var bench = Bench { fiber: Fiber(path) }
+  bench.run(100)
+  bench.source.watch([1, 9], 0)
+  expect bench.visit(1) is :calibrated(_) and bench.source.now == 100 + 6 * path + 127
+  expect bench.visit(9) == :no_answer and bench.source.now == 100 + 6 * path + 127 + 3 * (60 + 32)
+}
+
 test "an asymmetric path costs a head its pad on the third try, and it then gets one" {
   var bench = Bench {}
   bench.source.watch([1], 100)
