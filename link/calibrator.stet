@@ -74,6 +74,7 @@ pub spec fn Calibrator.has_room_in(self, packets: Queue) -> Bool {
   packets.room() + @unsent >= message.framed_size
     and (@expects_answer() or @unsent == 0)
     and packets.capacity >= message.framed_size
+    and @unsent <= packets.size()
 }
 
 // Whether it has kept clear of the ticks in which an earlier source may be answered.
@@ -84,6 +85,15 @@ pub spec fn Calibrator.has_held_back(self, now: Int) -> Bool {
       (if @unsent > 0 { now + @unsent - 1 } else { @sent_at }) >= 2 * @reach + 15
     :done(_) => now > 2 * @reach + 31
   }
+}
+
+// Whether it has the true number of triggers that were due, once a sample's tick has come.
+pub spec fn Calibrator.has_counted(self, promised: [Int], now: Int) -> Bool {
+  (if @sample is some(taken) { taken.agrees_with(promised, now) })
+    and if @stage is :counting(round_trip) and @unsent == 0 {
+      tick = @sent_at + round_trip / 2 + 1
+      if tick <= now { @due == promised.count(each => each < tick) }
+    }
 }
 
 // The symbols of the probe that it's holding, if that may leave by this tick.
@@ -157,13 +167,17 @@ internal fn Calibrator.listen(
   input: [Symbol],
   errand: Errand,
   edit packets: Queue,
+  promised: ProofOnly<List<Int>>,
 ) {
   proved require @has_room_in(packets) and @has_held_back(start + input.size)
+  proved require @has_counted(promised, start + input.size)
 
   claim @has_room_in(packets) and @has_held_back(start + input.size)
-  claim identical(packets, old packets) or message.is_added(old packets, packets)
+  claim identical(packets, old packets) or (@is_busy() and message.is_added(old packets, packets))
+  claim @is_busy() or @outcome() is not none or not (old self).is_busy()
   claim if start + input.size <= 2 * @reach + 31 { identical(packets, old packets) }
   claim if not (old self).expects_answer() { identical(self, old self) }
+  claim @has_counted(promised, start + input.size)
 
   var at: Size = 0
   while at < input.size and @expects_answer() {
@@ -171,6 +185,7 @@ internal fn Calibrator.listen(
     invariant if not (old self).expects_answer() { identical(self, old self) }
     invariant identical(packets, old packets)
       or (@unsent > 0 and message.is_added(old packets, packets))
+    invariant @has_counted(promised, start + input.size)
 
     (count, found) = @reader.scan(input[at..])
     at += count

@@ -14,7 +14,10 @@ pub type Ledger {
   pub readonly horizon: ProofOnly<Int> = proof_only(0),
 }
   claim @filled <= @ticks.size and 0 <= @forgotten and @forgotten + @filled == @promised.size
-  claim @promised[@forgotten..] == @ticks[..@filled] and @promised.is_sorted()
+  claim @promised[@forgotten..] == @ticks[..@filled]
+  claim every later in 0..@filled {
+    every earlier in 0..later { @ticks[earlier] <= @ticks[later] }
+  }
   claim every tick in @promised[..@forgotten] { tick < @horizon }
 
 // It has room for twice the triggers that can be on their way, so that it seldom has to forget.

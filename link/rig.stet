@@ -107,6 +107,8 @@ pub fn Rig.send(edit self, to: Address, payload: [u8]) { @source.send(to, payloa
 
 pub fn Rig.calibrate(edit self, address: Address) { @source.calibrate(address) }
 
+pub fn Rig.watch(edit self, heads: [Address], rest: Size) { @source.watch(heads, rest) }
+
 // Anything at all may come back.
 pub fn Rig.listen(edit self, input: [Symbol]) { @source.listen(input) }
 

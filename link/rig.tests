@@ -1,5 +1,5 @@
 type Small = Int where 0 <= it <= 40
-type Step = trigger | send(Small) | run(Small)
+type Step = trigger | send(Small) | run(Small) | watch(Small)
 
 fn Rig.run_both_ways(edit self, edit way_back: DelayLine, ticks: Size) {
   var answers = List.filled(ticks, idle), returned = List.filled(ticks, idle)
@@ -21,6 +21,7 @@ test "calibration gives a head the right pad and no other, in any traffic" (
     match step {
       :trigger => rig.trigger(9) catch _ {}
       :send(size) => rig.send(7, List.filled(size, u8(1)))
+      :watch(rest) => rig.watch([7], rest)
       :run(ticks) => rig.run_both_ways(edit way_back, ticks)
     }
 

@@ -29,6 +29,8 @@ pub type Rounds {
   idle_since: Int = 0,
   current: Progress? = none,
 }
+  claim @begun <= @entries.size
+  claim if @current is some(progress) { progress.is_abandoned or @entries.has(progress.head) }
 
 pub data Entry { visit: Visit? = none, account: Account? = none }
 
@@ -36,11 +38,27 @@ pub data Entry { visit: Visit? = none, account: Account? = none }
 // leaves its head out.
 type Progress { head: Address, tries_left: Int, account: Account?, is_abandoned: Bool = false }
 
+pub spec fn Rounds.has_counted(self, promised: [Int], now: Int) -> Bool {
+  opaque
+  (every _, entry in @entries { tally.agrees_with(entry.account, promised, now) })
+    and if @current is some(progress) { tally.agrees_with(progress.account, promised, now) }
+}
+
 pub fn Rounds.new() -> Rounds { Rounds {} }
 
 pub fn Rounds.replace_list(edit self, heads: [Address], rest: Size) fails RepeatedAddress {
+  claim fails == any later in 0..heads.size { heads[..later].has(heads[later]) }
+  claim if fails { identical(self, old self) } else { @entries.keys() == heads }
+  claim if succeeds {
+    every head, entry in @entries { entry == ((old @entries).get(head) else Entry {}) }
+  }
+
   var entries = Map<Address, Entry>()
-  for address in heads {
+  for at, address in heads {
+    invariant entries.keys() == heads[..at]
+    invariant every later in 0..at { not heads[..later].has(heads[later]) }
+    invariant every head, entry in entries { entry == (@entries.get(head) else Entry {}) }
+
     if entries.has(address) { fail RepeatedAddress { address } }
     entries[address] = @entries.get(address) else Entry {}
   }
@@ -64,6 +82,8 @@ pub fn Rounds.errand(self) -> Errand {
 
 // Returns the head to try now, and begins a visit if one is due.
 pub fn Rounds.begin_try(edit self, now: Int) -> Address? {
+  claim identical(@entries, old @entries) and (result is not none) == @is_visiting()
+
   if @current is some(progress) { return progress.head }
   if @begun == @entries.size {
     if @entries.is_empty() or now - @idle_since < @rest { return none }
@@ -86,10 +106,8 @@ pub fn Rounds.end_try(edit self, outcome: Outcome, sample: Sample?, now: Int) {
 
   if not progress.is_abandoned {
     if is_worth_retrying(outcome) and progress.tries_left > 0 { return }
-    @entries[progress.head] = Entry {
-      visit: Visit { outcome, ended_at: now },
-      account: progress.account,
-    }
+    edit entry = @entries.get(progress.head) else panic("a visit is abandoned if it isn't listed")
+    entry = Entry { visit: Visit { outcome, ended_at: now }, account: progress.account }
   }
 
   (@current, @idle_since) = (none, now)

@@ -61,6 +61,28 @@ pub type Source {
     }
   }
 
+  // The calibrator works for the caller or for a visit, and the caller only ever waits for a visit.
+  claim @calibrator.is_busy() == (@request is :running or @rounds.is_visiting())
+  claim if @rounds.is_visiting() { @request is not :running } else { @request is not :waiting(_) }
+  claim if @now <= 2 * @calibrator.reach + 31 {
+    @request is not :ended(_) and (@calibrator.is_busy() or @rounds.entries.is_empty())
+  }
+
+  // No visit changes the outcome that the caller reads, and nothing else but a list changes a
+  // record.
+  claim every pub method except [calibrate] {
+    if old @request is not :running { @outcome() == (old self).outcome() }
+  }
+  claim every pub method except [watch] {
+    if not (old @rounds).is_visiting() { identical(@rounds.entries, old @rounds.entries) }
+  }
+
+  // The ledger has the tick that was returned for each trigger, and the tallies are true to it.
+  claim @ledger.promised == @accepted.map(shot => shot.tick - 19 + @delay)
+  claim @ledger.horizon <= @now and every tick in @ledger.promised { tick <= @now + @delay }
+  claim @calibrator.has_counted(@ledger.promised, @now)
+  claim @rounds.has_counted(@ledger.promised, @now)
+
   // The fiber gets each accepted trigger once, and nothing else that could pass for one.
   claim @sent.size == @now and announced(@sent + @triggers.waiting()) == @accepted
   claim damage.is_well_framed(@sent + @triggers.waiting())
@@ -272,8 +294,9 @@ pub fn Source.listen(edit self, input: [Symbol]) {
 
   start = replace(edit @heard, @now)
   if @calibrator.is_busy() {
-    @calibrator.listen(start, input, @rounds.errand(), edit @packets)
+    @calibrator.listen(start, input, @rounds.errand(), edit @packets, @ledger.promised)
     proof message_is_not_bulk(@sent + @triggers.waiting(), old @packets, @packets)
+    prove @calibrator.has_counted(@ledger.promised, @now)
     outcome = @calibrator.outcome() else return
     if @request is :running {
       @request = :ended(outcome)
@@ -282,7 +305,11 @@ pub fn Source.listen(edit self, input: [Symbol]) {
     }
   }
 
+  prove identical(@packets, old @packets) and not @calibrator.is_busy()
+  prove @rounds.has_counted(@ledger.promised, @now)
   if next_turn(edit @request, edit @rounds, @now) is some(head) {
+    prove @now > 2 * @calibrator.reach + 31
+    prove @rounds.has_counted(@ledger.promised, @now)
     @calibrator.start(head)
     @probe_if_due()
   }
@@ -305,6 +332,7 @@ pub fn Source.calibrate(edit self, head: Address) fails Busy {
   }
 
   claim identical(@triggers, old @triggers) and @now == old @now
+  claim never allocates
 
   if @request is :waiting(_) | :running { fail Busy {} }
   if @rounds.is_visiting() {
@@ -320,6 +348,17 @@ pub fn Source.calibrate(edit self, head: Address) fails Busy {
 // Gives the source the heads to watch, in place of any earlier list. It visits them in order, rests
 // for so many ticks, and begins again. Heads that stay in the list keep their records.
 pub fn Source.watch(edit self, heads: [Address], rest: Size) fails RepeatedAddress {
+  claim fails == any later in 0..heads.size { heads[..later].has(heads[later]) }
+  claim if fails { identical(self, old self) }
+  claim if succeeds {
+    @rounds.entries.keys() == heads and every head, entry in @rounds.entries {
+      entry == ((old @rounds.entries).get(head) else rounds.Entry {})
+    }
+  }
+
+  claim identical(@triggers, old @triggers) and @now == old @now and @request == old @request
+  claim identical(@packets, old @packets) or message.is_added(old @packets, @packets)
+
   @rounds.replace_list(heads, rest)
   if not @calibrator.is_busy() and @rounds.begin_try(@now) is some(head) {
     @calibrator.start(head)
@@ -339,6 +378,8 @@ fn next_turn(edit request: Request, edit rounds: Rounds, now: Int) -> Address? {
 }
 
 fn Source.probe_if_due(edit self) {
+  claim identical(self, Source { ..old self, packets: @packets, calibrator: @calibrator })
+  claim identical(@packets, old @packets) or message.is_added(old @packets, @packets)
   claim @packets.waiting() == (old @packets).waiting() + (old @calibrator).probe_due_by(@now)
 
   @calibrator.probe_if_due(@now, edit @packets)
@@ -351,10 +392,25 @@ pub fn Source.outcome(self) -> Outcome? {
 }
 
 // Returns what the visits have found of a head, or none if it isn't listed.
-pub fn Source.record(self, head: Address) -> Record? { @rounds.record(head) }
+pub fn Source.record(self, head: Address) -> Record? {
+  claim if result?.tally is some(counted) {
+    counted.end <= @now
+      and counted.due
+        == @ledger.promised.count(tick => tick < counted.end)
+          - @ledger.promised.count(tick => tick < counted.start)
+  }
+
+  claim never allocates
+
+  @rounds.record(head)
+}
 
 // Whether every listed head's latest visit ended as calibrated, which is true of an empty list.
-pub fn Source.all_calibrated(self) -> Bool { @rounds.all_calibrated() }
+pub fn Source.all_calibrated(self) -> Bool {
+  claim never allocates
+
+  @rounds.all_calibrated()
+}
 
 internal proof fn has_sent_what_is_due(source: Source, tick: Int) {
   require tick < source.now

@@ -17,12 +17,23 @@ pub data Tally {
 // The source's total of triggers due and the head's totals in one life, before the same tick.
 pub data Sample { tick: Int, due: Int, life: u16, counts: Counts }
 
+// Whether its tick has come, and it has the true number of the promised ticks before that.
+pub spec fn Sample.agrees_with(self, promised: [Int], now: Int) -> Bool {
+  @tick <= now and @due == promised.count(each => each < @tick)
+}
+
 // `total` has what the head counted between the two samples.
 pub data Account { first: Sample, last: Sample, total: Counts = Counts {} }
 
 // The number that the head is to take if it has restarted. Every life that an earlier source
 // numbered has ended or is `last`, so none can be mistaken for it.
 pub fn Account.next_life(self) -> u16 { @last.life +% 1 }
+
+pub spec fn agrees_with(account: Account?, promised: [Int], now: Int) -> Bool {
+  if account is some(kept) {
+    kept.first.agrees_with(promised, now) and kept.last.agrees_with(promised, now)
+  }
+}
 
 pub fn with_sample(account: Account?, sample: Sample) -> Account {
   earlier = account else return Account { first: sample, last: sample }
