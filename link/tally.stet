@@ -73,3 +73,26 @@ pub fn Account.tally(self) -> Tally {
     lost_calibrations: @total.lost_calibrations,
   }
 }
+
+// Of two readings in one life, the second makes up for the first, whether that was heard or lost.
+pub proof fn lost_answer_changes_nothing(account: Account, lost: Sample, heard: Sample) {
+  require lost.life == heard.life, is_at_most(lost.counts, heard.counts)
+  require heard.life == account.last.life +% 1
+    or (heard.life == account.last.life and is_at_most(account.last.counts, lost.counts))
+  require has_room_for(account.total, heard.counts)
+
+  claim with_sample(with_sample(account, lost), heard) == with_sample(account, heard)
+}
+
+spec fn is_at_most(was: Counts, now: Counts) -> Bool {
+  was.fired <= now.fired
+    and was.rejected_triggers <= now.rejected_triggers
+    and was.dropped_packets <= now.dropped_packets
+    and was.lost_calibrations <= now.lost_calibrations
+}
+
+spec fn has_room_for(total: Counts, more: Counts) -> Bool {
+  max(total.fired + more.fired, total.rejected_triggers + more.rejected_triggers) <= Int.max_value()
+    and total.dropped_packets + more.dropped_packets <= Int.max_value()
+    and total.lost_calibrations + more.lost_calibrations <= Int.max_value()
+}

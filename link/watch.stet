@@ -2,6 +2,7 @@
 // these show that its caller is told just the same.
 
 import ./head { Event, Head }
+import ./reading { Counts }
 import ./schedule { Shot }
 import ./symbol { Symbol }
 import ./timing { Ticks }
@@ -21,11 +22,20 @@ pub type Watch {
 
   pub readonly has_fired_uncalibrated: Bool = false,
   pub readonly packets: ProofOnly<List<List<u8>>> = proof_only([]),
+  pub readonly counts: Counts = Counts {},
 }
 
 pub fn Watch.new() -> Watch { Watch {} }
 
 fn Watch.note(edit self, tick: Int, event: Event) {
+  match event {
+    :fired(_) => @counts.fired += 1
+    :trigger_rejected => @counts.rejected_triggers += 1
+    :packet_dropped(_) => @counts.dropped_packets += 1
+    :calibration_lost => @counts.lost_calibrations += 1
+    :calibrated(_) | :packet(_) | :triggers_missed(_) => {}
+  }
+
   match event {
     :calibrated(pad) => {
       @settled = max(@settled, tick + 1 - min(pad, @pad else pad))
@@ -49,6 +59,7 @@ pub spec fn Watch.agrees_with(self, head: Head) -> Bool {
   @shows(head.is_calibrated, head.pad.length, head.since, head.fired)
     and @settled == head.pad.settled
     and @packets == head.delivered
+    and @counts == head.counts
 }
 
 spec fn Watch.shows(self, is_calibrated: Bool, pad: Int, since: Int, fired: [Shot]) -> Bool {
@@ -71,6 +82,7 @@ pub fn Watch.run(edit self, edit head: Head, input: [Symbol], edit output: [Symb
     invariant @shows(head.is_calibrated, head.pad.length, head.since, head.fired)
     invariant @settled == head.pad.settled
     invariant @packets == head.delivered
+    invariant @counts == head.counts
 
     @note(tick, event)
   })
