@@ -137,7 +137,7 @@ Triggers always go first, so a steady one every five ticks holds up all packets,
 The files in link/ begin with their formats, and NOTES.md has the smaller rules.
 
 ## What's proved
-link/rig.stet joins the real source and head by an undamaged path of any length. After any calls in any order, with a new source taking over at any points, and however the ticks are cut into slices:
+link/rig.stet joins the real source and head by an undamaged path of any length. After any calls in any order, with or without a list to watch, with a new source taking over at any points, and however the ticks are cut into slices:
 - Once a source's first symbol has reached a head, the head has no pad from before that.
 - From the moment that it then has the right pad for its path, it fires every trigger of that source's that comes due, on the tick that `trigger` returned, and nothing else. So all such heads fire together. If it had too short a pad before, it leaves out those whose turn came under that one, so that none fires twice. That calibration gives it the right pad is only tested.
 - A head reports the packets that were sent to it and fit its buffer, unchanged and in order, and no others, wherever triggers cut in. Of a source that was replaced, those are just the ones that had left it whole.
@@ -147,24 +147,34 @@ Of a head, whatever symbols arrive:
 - While it's calibrated, it fires a trigger exactly when five symbols in a row have passed the check, after its pad and the rest of the trigger's 15 ticks, unless a dark tick has come since or the trigger had its turn under an earlier pad. Its queue of four can't overflow.
 - It reports a packet exactly when one for it, with the triggers taken out, passes its CRC and fits.
 - It obeys an order to take a pad exactly when that has the serial number of its last probe, and fits. Decoding the order and noting the probe are only tested.
+- Its four counts are just the numbers of those events that it has reported.
 
 Of the source:
 - It's dark for its first 15 ticks, and never again.
 - It refuses a trigger exactly when that would wait more than 15 ticks, so it holds four at most, and a refusal changes nothing. The next is accepted exactly if it's offered at `retry_at` or later.
 - It transmits the waiting triggers first, and then goes on with the packets from just where they stopped. Nothing in a packet passes for a trigger.
-- `calibrate` and `listen` leave the waiting triggers and packets as they were. They add at most one message behind them, which always has room.
+- `calibrate`, `watch` and `listen` leave the waiting triggers and packets as they were. They add at most one message behind them, which always has room.
 - It queues no probe before tick `2 * reach`, and one that it held joins the packets on just that tick. It acts on no answer that ends before tick `2 * reach + 31`. That the answers to earlier sources from within reach are out of the way in time is only tested.
 - Half of a measured round trip, its pad and 19 add up to the fixed delay. The measuring, and sending that pad to the head, are only tested.
+
+Of watching:
+- A list is refused exactly when it repeats an address, and that changes nothing. Otherwise the heads that stay keep their records, and the others have none.
+- `calibrate` is `Busy` exactly when your last one hasn't ended. Your outcome only changes by a calibration of your own, and a record only while a visit is under way, or by a new list.
+- A tally's `due` is the number of triggers that were promised for before its `end`, less those for before its `start`.
+- Of two readings from a head that hasn't restarted between them, the second gives the same tally whether or not the first was heard. That the head's counts in a tally are right for its span is only tested.
 
 Of the rest:
 - A trigger with up to seven flipped bits, or any one wrong symbol, fails its check. Wrong symbols that are five or more ticks apart can't invent or alter a trigger.
 - A repeater delays every symbol by just its latency, in each direction.
-- Offering, sending, transmitting, listening, passing symbols through a repeater and running a head allocate no memory.
+- Offering, sending, calibrating, transmitting, listening, reading records, passing symbols through a repeater and running a head allocate no memory.
 
 The proofs are about calls that return, and take about three minutes. The `ProofOnly` fields are there for them, and aren't in a build.
 
 ## What's only tested
 - That calibration measures the true path and ends, among other traffic and stray answers, and that a fiber replaced at any tick of one never leaves a head with a wrong pad.
+- The order, tries and times of visits, their turns with your calibrations, and that they take none of your room and leave a right pad alone.
+- That a tally has its head's counts for its span, through damage, cuts, drift and restarts. Random runs are compared with a log of the heads' events.
+- That the source has room to note the tick of every trigger that's on its way.
 - The simulation: its tree, its damage, and the merging of branches. Random trees and traffic are compared with a model, while calibrations run.
 - That an old source's triggers fire on time or not at all while a new one's darkness is on its way, and that calibration is right after restarts at random ticks.
 - That rejected and missed triggers and dropped packets are reported, and that events of different ticks come in order.

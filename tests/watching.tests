@@ -190,3 +190,30 @@ test "on any tick of a round, the caller can fill its buffer and then calibrate 
     }
   })
 }
+
+test "the longest list is visited to its end" {
+  var network = Network(Source(250, reach: 1))
+  _ = network.add_head(Head(65_535), 1)
+  network.source.watch(List.filled_by(65_536, address => Address(address)), 0)
+  for _ in 0..65_536 * 3 + 3 { network.run(65) }
+  expect network.source.record(65_534)?.visit?.outcome == :no_answer
+  expect network.source.record(65_535)?.visit?.outcome == padded(1, 230)
+}
+
+test "tallies are exact with the longest delay and fiber, and nearly the densest triggers" {
+  var network = Network(Source(65_535)), promised = List<Int>()
+  _ = network.add_head(Head(1), 1)
+  _ = network.add_head(Head(2), 65_516)
+  network.source.watch([1, 2], 0)
+  network.run(600_000)
+  for _ in 0..150_000 {
+    promised.push(network.source.trigger(7))
+    network.run(6)
+  }
+
+  for head in [Address(1), 2] {
+    tally = network.source.record(head)?.tally else panic("the head has answered")
+    due = promised.count(tick => tick < tally.end)
+    expect due > 30_000 and tally.due == due and tally.fired == due
+  }
+}
