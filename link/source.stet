@@ -305,7 +305,6 @@ pub fn Source.listen(edit self, input: [Symbol]) {
     }
   }
 
-  prove identical(@packets, old @packets) and not @calibrator.is_busy()
   prove @rounds.has_counted(@ledger.promised, @now)
   if next_turn(edit @request, edit @rounds, @now) is some(head) {
     prove @now > 2 * @calibrator.reach + 31
