@@ -1,9 +1,8 @@
 # Notes
 
 ## Open questions
-- Should a tally's dropped packets leave out the source's own messages? A head can't tell what a damaged packet was, so for now they're counted, just as they're reported.
-- Should a head's restart count as a lost calibration? The head never knows of it, so for now it doesn't, and it only shows as triggers that were due and didn't fire.
-- Should a visit give way to a caller who keeps the fiber full of packets? For now its messages queue with them, as a calibration's do. They take no room, but each takes 16 ticks of the fiber, so a full buffer empties that much later.
+- Is it right that a cancel spares accepted triggers and a new source's darkness? The ticket has it leave nothing waiting, but that would break rules 1 and 7. So for now they still go first, and can be up to 20 symbols ahead of the next packet.
+- Should a packet that's sent just after a cancel wait for a half-sent message of the source's own? The ticket has its first symbol leave next, so for now it doesn't. The message is cut short and sent again, and its head may report a dropped packet that wasn't the caller's. Waiting would take up to 15 ticks.
 
 The owner has settled these, and README.md gives the limits that follow:
 - It's enough that a false trigger takes two wrong symbols, and payloads aren't an attacker's. The formats of triggers and packets stay as they are.
@@ -12,6 +11,9 @@ The owner has settled these, and README.md gives the limits that follow:
 - The caller's packets go one way.
 - Triggers always go first, even if one every five ticks holds up all packets and calibration.
 - An answer to an earlier source from beyond the new one's reach may affect its calibrations.
+- A tally's dropped packets are all that the head reports, even those that were the source's own messages.
+- A head's restart isn't a lost calibration. It only shows as triggers that were due and didn't fire.
+- A visit doesn't give way to packets. Its messages queue with them, and each takes 16 ticks of the fiber.
 
 ## Rules that must always hold
 1. From a source's first tick, every accepted trigger fires once, exactly the fixed delay after it was accepted, at every head that it reaches intact and that's calibrated when it's due.
@@ -26,6 +28,8 @@ The owner has settled these, and README.md gives the limits that follow:
 10. Watching never changes which triggers are accepted, and never costs a packet, room for a packet, or a firing at a calibrated head whose path is unchanged.
 11. The caller's calibration is never refused because of a visit. The outcome that the caller reads is only ever its own, and only visits change records.
 12. Once the list is given, watching allocates no memory.
+13. A cancelled packet is never delivered, whole or in part. Every other packet arrives unchanged and in order.
+14. Cancelling allocates no memory.
 
 ## Other rules
 - Once a source's 15 dark ticks are over, up to four triggers can be accepted on one tick. They fire on one tick, in the order that they were offered.
@@ -35,7 +39,7 @@ The owner has settled these, and README.md gives the limits that follow:
 - A head ignores a pad that wasn't measured by its last probe, or was measured before it last lost the light.
 - A head that's found to be too far, too near or on an asymmetric path is told to give up any pad that it had.
 - Packets aren't padded, and reach a head whether or not it's calibrated.
-- Nothing is sent again. A dropped packet is reported at its head, unless the damage hid its start or its address, or the light went out.
+- No packet of the caller's is sent again. A dropped packet is reported at its head, unless the damage hid its start or its address, or the light went out.
 - Damage to a trigger's first symbol also costs the packet around it. Damage to the other four doesn't, unless it makes a packet's start.
 - `trigger_rejected` is a sign of damage, and not an exact count. A byte that's turned into a trigger's start gives two for one trigger.
 - A calibration that a new source is holding back counts as under way: `outcome` is none, and another `calibrate` fails with `Busy`. Its probe goes behind the packets that are waiting when the hold ends.
@@ -49,3 +53,5 @@ The owner has settled these, and README.md gives the limits that follow:
 - A visit that ends in `no_answer` still brings the tally up to date if the head's counts got through on any try. An echo alone gives no tally.
 - If a new list leaves out the head that's being visited, the visit ends with the exchange that's under way. It leaves no record, even if the head is listed again by then.
 - A simulated fiber grows or shrinks at the end where symbols come out. If the symbols that it loses include darkness, one dark tick is kept, or a head could miss a change of source and break rule 7.
+- A cancel never fails a calibration or uses up a visit's try. It takes their message out of the buffer, and the next `transmit` puts that behind any packets that were sent since. If there are none, it goes on from where it stopped.
+- A head reports a packet that was cancelled midway as `damaged`, when the next symbol that isn't a trigger's arrives. If it had already dropped it as too large, it reports nothing more.
