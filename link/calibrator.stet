@@ -55,8 +55,12 @@ pub type Calibrator {
   // This tells the answers of the current calibration from late ones.
   serial: u32 = 0,
 
-  // How many symbols of the packet queue have to leave before the latest message is out.
+  // The latest message, and how many symbols of the packet queue have to leave before it's out.
+  latest: Message = Message { kind: :probe, serial: 0 },
   unsent: Size = 0,
+
+  // Whether a cancel has taken that message out of the queue. `unsent` is then what was left of it.
+  pub readonly is_withdrawn: Bool = false,
 
   // The tick on which that message's last symbol left. Timing from there means that neither the
   // packets ahead of a probe nor the triggers inside it are counted as fiber.
@@ -117,7 +121,9 @@ pub fn Calibrator.hold_left(self, now: Int) -> Int? {
 }
 
 // Returns how many symbols of its latest message are still in the packet queue.
-pub fn Calibrator.symbols_queued(self) -> Size { min(@unsent, message.framed_size) }
+pub fn Calibrator.symbols_queued(self) -> Size {
+  if @is_withdrawn { 0 } else { min(@unsent, message.framed_size) }
+}
 
 pub fn Calibrator.outcome(self) -> Outcome? {
   if @stage is :done(outcome) { outcome } else { none }
@@ -141,6 +147,20 @@ internal fn Calibrator.probe_if_due(edit self, now: Int, edit packets: Queue) {
   if @hold_left(now) != 0 { return }
   @stage = :probing
   @send(:probe, 0, edit packets)
+}
+
+// Notes that the packet queue has been emptied.
+pub fn Calibrator.withdraw(edit self) {
+  (@is_withdrawn, @unsent) = (@unsent > 0, min(@unsent, message.framed_size))
+}
+
+// Queues the withdrawn message again, before anything more has left. If no packet is ahead of it,
+// it can go on from where it stopped, and its head sees no break.
+internal fn Calibrator.restore(edit self, edit packets: Queue) {
+  gone = if packets.size() == 0 { message.framed_size - @unsent } else { 0 }
+  message.write(edit packets, @reader.address, @latest)
+  packets.discard(gone)
+  (@is_withdrawn, @unsent) = (false, packets.size())
 }
 
 // Notes that `count` symbols of the packet queue have left, the first of them on the tick `start`.
@@ -310,6 +330,7 @@ fn Calibrator.order(edit self, outcome: Outcome, edit packets: Queue) {
 fn Calibrator.send(edit self, kind: Kind, value: u16, edit packets: Queue) {
   proved require packets.room() >= message.framed_size
 
-  message.write(edit packets, @reader.address, Message { kind, serial: @serial, value })
+  @latest = Message { kind, serial: @serial, value }
+  message.write(edit packets, @reader.address, @latest)
   @unsent = packets.size()
 }

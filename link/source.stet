@@ -9,7 +9,7 @@ import ./packet { Address }
 import ./queue { Queue }
 import ./rounds { Record, RepeatedAddress, Rounds }
 import ./schedule { Shot, announced }
-import ./symbol { Symbol, dark, idle }
+import ./symbol { Symbol, dark, idle, packet_end }
 import ./timing { Delay, Ticks, max_ticks }
 import ./trigger { Trigger, frame_size, max_wait, queue_depth }
 
@@ -216,6 +216,19 @@ pub fn Source.send(edit self, to: Address, payload: [u8]) fails NoRoom {
   @queued = proof_only(@queued + [Packet { to, channel: :bulk, payload }])
 }
 
+// Throws away the packets that haven't wholly left, and returns how many of the caller's that was.
+// They're the latest that `send` took. Accepted triggers and a new source's darkness still leave,
+// and a calibration or a visit goes on behind any packets that are sent before the next `transmit`.
+pub fn Source.cancel(edit self) -> Size {
+  claim never allocates
+
+  ends = @packets.waiting().count(next => next == packet_end)
+  own = if @calibrator.symbols_queued() > 0 { 1 } else { 0 }
+  @packets.discard(@packets.size())
+  @calibrator.withdraw()
+  ends - own
+}
+
 // A visit's message is in the room that's kept for one, so it takes none of the caller's.
 fn Source.room(self) -> Int {
   @packets.room() + if @rounds.is_visiting() { @calibrator.symbols_queued() } else { 0 }
@@ -240,6 +253,7 @@ pub fn Source.transmit(edit self, edit output: [Symbol]) {
   claim @now == old @now + output.size and @sent == old @sent + output
   claim never allocates
 
+  if @calibrator.is_withdrawn { @calibrator.restore(edit @packets) }
   hold = @calibrator.hold_left(@now) else return @drain(edit output)
   held = min(hold, output.size)
   @drain(edit output[..held])

@@ -234,3 +234,38 @@ test "the ledger has room for the densest triggers, and counts them for any tick
     _ = source.next(pause)
   }
 }
+
+test "a cancel leaves a probe that's being held to go on its tick" {
+  var source = Source(100, reach: 30)
+  source.calibrate(7)
+  source.send(7, "a")
+  expect source.cancel() == 1
+  expect source.next(77) == List.filled(15, dark) + quiet(45) + said(:probe) + [idle]
+}
+
+test "after a cancel, a message goes on from where it stopped if no packet is left to send" {
+  var source = started()
+  source.calibrate(7)
+  source.send(7, "a")
+  var line = source.next(each(0..=16))
+  expect source.cancel() == 1
+  source.send(7, "b")
+  expect source.cancel() == 1
+  line += source.next(76 - line.size)
+  expect line == said(:probe) + quiet(60)
+}
+
+test "after a cancel, a full packet leaves next, and a message is sent again behind it" {
+  var source = started(buffer_size: 12)
+  source.calibrate(7)
+  gone = each(0..16)
+  _ = source.next(gone)
+  expect source.cancel() == 0
+  source.send(7, "twelve bytes")
+  source.listen(quiet(gone))
+  expect source.next(21) == wire.framed(7, "twelve bytes")
+  source.listen(quiet(21))
+  source.exchange(said(:probe), 60, said(:echo))
+  source.exchange(said(:set_pad, 1, 51), 60, said(:pad_is_set))
+  expect source.outcome() == :calibrated(Branch { path: 30, pad: 51 })
+}

@@ -286,3 +286,38 @@ test "a restart loses only what the head hadn't passed on, whichever answer is l
     expect bench.tally().due == 5 and bench.tally().fired == 4
   }
 }
+
+test "cancelling on every tick, with no packets, changes nothing" {
+  var bench = Bench {}
+  bench.source.calibrate(1)
+  bench.source.watch([1, 9], 50)
+  var undisturbed = copy bench
+  for _ in 0..1500 {
+    expect bench.source.cancel() == 0
+    bench.run(1)
+  }
+
+  undisturbed.run(1500)
+  expect bench.sent == undisturbed.sent and bench.source.outcome() == steady
+  expect bench.source.record(1) == undisturbed.source.record(1)
+}
+
+test "on any tick of a visit's only try, a cancel makes way for a full packet and spares the try" {
+  var visited = Bench { source: Source(100, buffer_size: 2, reach: 30) }
+  visited.fiber.cut()
+  visited.source.watch([1], 0)
+  expect visited.visit(1) == :no_answer
+  visited.fiber = Fiber(10)
+  while not visited.source.all_calibrated() {
+    var bench = copy visited
+    bench.source.send(1, "a")
+    expect bench.source.cancel() == 1
+    bench.source.send(1, "bc")
+    expect bench.source.send(1, "") fails :full
+    expect bench.visit(1) == steady
+    bench.run(30)
+    expect bench.sent[visited.source.now..][..6] == [0x1fb, 0, 1, 0, 'b', 'c']
+    expect bench.events.filter(event => event.starts_with("packet [")) == ["packet [98, 99]"]
+    visited.run(1)
+  }
+}

@@ -1,0 +1,145 @@
+// Packets are cancelled on the simulated tree of README.md's first example.
+
+import ../simulation { Activity, Firing, Network }
+import ../triglink { Branch, Head, Repeater, Source, Tally, idle }
+
+// Head 1 is 6 ticks away, and head 2 is 214. Both are calibrated, and it's tick 10,000.
+fn quiet_network(buffer_size: u32 = 1000) -> Network {
+  var network = Network(Source(250, buffer_size, reach: 300))
+  hall = network.add_repeater(Repeater(4), 90)
+  _ = network.add_head(Head(1, 400, buffer_size), 6)
+  _ = network.add_head(Head(2, 400, buffer_size), 120, hall)
+  expect network.calibrate(1) is :calibrated(_) and network.calibrate(2) is :calibrated(_)
+  network.run_to(10_000)
+  network
+}
+
+fn Network.run_to(edit self, tick: Int) { @run(tick - @source.now) }
+
+// Lets everything arrive, and returns what each head has done.
+fn Network.settle(edit self) -> [Activity; 2] {
+  @run(5000)
+  [@take_activity(1), @take_activity(2)]
+}
+
+fn job(size: Size, first: u8 = 0) -> List<u8> { List.filled_by(size, at => u8.wrap(first + at)) }
+
+fn Network.send_three(edit self) {
+  for at, head in [u16(1), 2, 1] { @source.send(head, job(100, u8(at))) }
+}
+
+const nothing = Activity {}
+const one_dropped = Activity { dropped_packets: 1 }
+
+test "packets that are cancelled before they begin leave no trace" {
+  var network = quiet_network()
+  expect network.source.cancel() == 0
+  network.send_three()
+  expect network.source.cancel() == 3
+  expect network.source.cancel() == 0
+
+  var source = copy network.source, line = List.filled(400, u16(0))
+  source.transmit(edit line)
+  expect line.all(next => next == idle)
+  expect network.settle() == [nothing, nothing]
+}
+
+test "a packet that has left arrives, and one that's leaving is dropped" {
+  var network = quiet_network()
+  network.send_three()
+  network.run_to(10_150)
+  expect network.source.cancel() == 2
+  expect network.settle() == [Activity { packets: [job(100)] }, one_dropped]
+}
+
+test "a packet is cancelled until its last symbol has left, and dropped once its address has" {
+  (tick, cancelled, activity) = each(
+    (10_002, 1, nothing),
+    (10_003, 1, one_dropped),
+    (10_108, 1, one_dropped),
+    (10_109, 0, Activity { packets: [job(100)] }),
+  )
+
+  var network = quiet_network()
+  network.source.send(1, job(100))
+  network.run_to(tick)
+  expect network.source.cancel() == cancelled
+  expect network.settle() == [activity, nothing]
+}
+
+test "a packet as large as the buffer can follow at once" {
+  var network = quiet_network()
+  network.source.send(2, job(1000))
+  network.run_to(10_500)
+  expect network.source.send(1, job(1000, 1)) fails :full
+  expect network.source.cancel() == 1
+  network.source.send(1, job(1000, 1))
+  network.run_to(11_514)
+  expect network.take_activity(1) == nothing
+  network.run(1)
+  expect network.take_activity(1) == Activity { packets: [job(1000, 1)] }
+  expect network.settle() == [nothing, one_dropped]
+}
+
+test "a trigger can come between a cancelled packet and the next" {
+  var network = quiet_network()
+  network.source.send(1, job(500))
+  network.run_to(10_100)
+  expect network.source.cancel() == 1
+  _ = network.source.trigger(7)
+  network.source.send(1, "next job")
+  network.run_to(10_112)
+  expect network.take_activity(1) == one_dropped
+
+  fired: List<Firing> = [Firing { tick: 10_350, code: 7 }]
+  expect network.settle()
+    == [Activity { fired, packets: [copy "next job".bytes] }, Activity { fired }]
+}
+
+test "a tally counts a packet that was cancelled midway as dropped" {
+  var network = quiet_network()
+  network.source.watch([1, 2], 1_000_000)
+  network.run_to(200_000)
+  network.source.send(2, job(500))
+  network.run_to(200_100)
+  expect network.source.cancel() == 1
+  network.run_to(1_400_000)
+  expect network.source.all_calibrated()
+  for (head, dropped_packets) in [(u16(1), 0), (u16(2), 1)] {
+    tally = network.source.record(head)?.tally else panic("the head has answered")
+    expect tally == Tally { start: tally.start, end: tally.end, dropped_packets }
+  }
+}
+
+test "accepted triggers fire, wherever a cancel finds them" {
+  var network = quiet_network()
+  network.source.send(1, job(100))
+  network.run(50)
+  var fired = List<Firing>()
+  for code in [u8(1), 2, 3, 4] {
+    fired.push(Firing { tick: network.source.trigger(code), code })
+  }
+
+  network.run(each(0..=20))
+  expect network.source.cancel() == 1
+  expect network.settle() == [Activity { fired, dropped_packets: 1 }, Activity { fired }]
+}
+
+test "a new source that cancels at once still takes the heads' old pads away" {
+  var network = quiet_network()
+  network.source = Source(400, 1000, reach: 300)
+  expect network.source.cancel() == 0
+  _ = network.source.trigger(7)
+  expect network.settle() == [nothing, nothing]
+}
+
+test "a calibration that was behind a cancelled packet goes on, and measures the true path" {
+  var network = quiet_network()
+  network.source.send(2, job(900))
+  network.source.calibrate(2)
+  network.run(100)
+  expect network.source.cancel() == 1
+  network.run(500)
+  network.run(500)
+  expect network.source.outcome() == :calibrated(Branch { path: 214, pad: 17 })
+}
