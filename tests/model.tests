@@ -6,6 +6,7 @@ import ../triglink { Branch, Busy, Delay, Head, Outcome, Repeater, Source, TooDe
 
 const delay = 200
 const head_count = 5
+const head_buffer = 300
 
 // A head's address is its position in `paths`.
 data Tree { network: Network, paths: List<Int>, nodes: List<Node> }
@@ -24,7 +25,7 @@ fn random_tree(edit rng: Rng) -> Tree {
   for address in 0..head_count {
     (parent, path) = forks[rng.below(forks.size)]
     length = 1 + rng.below(130)
-    nodes.push(network.add_head(Head(u16(address), delay, 300), length, parent))
+    nodes.push(network.add_head(Head(u16(address), delay, head_buffer), length, parent))
     paths.push(path + length)
   }
 
@@ -102,6 +103,102 @@ pub fn random_list(edit rng: Rng, limit: Size) -> List<u16> {
 fn is_taken(edit source: Source, to: Int, payload: [u8]) -> Bool {
   source.send(u16(to), payload) catch :full { return false }
   true
+}
+
+// A packet that hasn't wholly left, and how many of its symbols have.
+type Pending { to: Int, payload: List<u8>, gone: Int = 0 }
+
+// What the heads are owed, going by the ticket's words. A packet takes nine ticks more than its
+// payload, and only moves on a tick that no trigger has.
+type Outbox { pending: List<Pending> = [], owed: List<Activity> }
+
+fn Outbox.advance(edit self) {
+  edit first = @pending.first() else return
+  first.gone += 1
+  if first.gone < first.payload.size + 9 { return }
+  Pending { to, payload, .. } = @pending.remove(0)
+  if payload.size <= head_buffer {
+    @owed[to].packets.push(payload)
+  } else {
+    @owed[to].dropped_packets += 1
+  }
+}
+
+fn Outbox.cancel(edit self) -> Int {
+  if @pending.first() is some(first) and first.gone >= 3 { @owed[first.to].dropped_packets += 1 }
+  replace(edit @pending, []).size
+}
+
+test "a cancel takes just the packets that haven't left, among triggers" (seed: u32) {
+  var rng = random.new(seed), tree = random_tree(edit rng), model = Model {}
+  var outbox = Outbox { owed: List.filled(head_count, Activity {}) }
+  edit network = tree.network
+  for address, path in tree.paths { expect network.calibrate(u16(address)) == outcome_for(path) }
+
+  (longest_gap, largest) = ([3, 12, 100][rng.below(3)], [2, 20, 601][rng.below(3)])
+  for _ in 0..400 {
+    if rng.chance(0.3) { model.offer(edit network.source, u8(rng.below(256))) }
+    if rng.chance(0.15) { expect network.source.cancel() == outbox.cancel() }
+    for _ in 0..rng.below(3) {
+      (to, payload) = (rng.below(head_count), rng.bytes(rng.below(largest)))
+      fits = outbox.pending.sum(each => each.payload.size + 9 - each.gone) + payload.size <= 600
+      expect is_taken(edit network.source, to, payload) == fits
+      if fits { outbox.pending.push(Pending { to, payload }) }
+    }
+
+    ticks = rng.below(longest_gap)
+    for _ in max(network.source.now, model.free_at)..network.source.now + ticks { outbox.advance() }
+    network.run(ticks)
+  }
+
+  expect network.source.cancel() == outbox.cancel()
+  network.run(1500)
+  for address, path in tree.paths {
+    fired = if path + 19 <= delay { model.fired } else { [] }
+    expect network.take_activity(u16(address)) == Activity { ..outbox.owed[address], fired }
+  }
+}
+
+test "cancels cost no calibration, visit or trigger, and no packet that they don't count" (
+  seed: u32,
+) {
+  var rng = random.new(seed), tree = random_tree(edit rng), model = Model {}
+  edit network = tree.network
+  for address, path in tree.paths { expect network.calibrate(u16(address)) == outcome_for(path) }
+
+  var kept = List<Pending>(), measured = head_count - 1
+  (longest_gap, largest) = ([6, 20, 100][rng.below(3)], [2, 20, 301][rng.below(3)])
+  network.source.watch(random_list(edit rng, head_count), rng.below(300))
+  for _ in 0..600 {
+    if rng.chance(0.2) { model.offer(edit network.source, u8(rng.below(256))) }
+    for _ in 0..rng.below(3) {
+      if rng.chance(0.4) { kept.truncate(kept.size - network.source.cancel()) }
+      (to, payload) = (rng.below(head_count), rng.bytes(rng.below(largest)))
+      if rng.chance(0.3) and is_taken(edit network.source, to, payload) {
+        kept.push(Pending { to, payload })
+      }
+    }
+
+    if network.source.outcome() is some(outcome) {
+      expect outcome == outcome_for(tree.paths[measured])
+      measured = rng.below(head_count)
+      network.source.calibrate(u16(measured))
+    }
+
+    network.run(rng.below(longest_gap))
+    for address, path in tree.paths {
+      visit = network.source.record(u16(address))?.visit else continue
+      expect visit.outcome == outcome_for(path)
+    }
+  }
+
+  for _ in 0..60 { network.run(100) }
+  expect network.source.outcome() == outcome_for(tree.paths[measured])
+  for address, path in tree.paths {
+    activity = network.take_activity(u16(address))
+    expect activity.fired == if path + 19 <= delay { model.fired } else { [] }
+    expect activity.packets == kept.filter(each => each.to == address).map(each => each.payload)
+  }
 }
 
 test "noise can lose a trigger or a packet, but can't alter or invent one" (seed: u32) {

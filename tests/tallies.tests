@@ -118,7 +118,10 @@ fn World.have_mishap(edit self, edit rng: Rng) {
   }
 }
 
-test "a tally has what happened in its span, less only what a restart took with it" (seed: u32) {
+test "a tally has what happened in its span, less only what a restart took with it" (
+  seed: u32,
+  has_cancels: Bool,
+) {
   var rng = random.new(seed)
   leaves = List.filled_by(head_count, address => {
     length = 1 + rng.below(reach)
@@ -134,6 +137,7 @@ test "a tally has what happened in its span, less only what a restart took with 
       world.promised.push(world.source.trigger(7) catch _ { continue })
     }
 
+    if has_cancels and rng.chance(0.2) { _ = world.source.cancel() }
     if rng.chance(0.03) {
       world.source.send(u16(rng.below(head_count)), rng.bytes(22)[rng.below(9)..]) catch _ {}
     }
