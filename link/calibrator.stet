@@ -115,9 +115,9 @@ pub fn Calibrator.is_busy(self) -> Bool { @stage is :holding or @expects_answer(
 
 fn Calibrator.expects_answer(self) -> Bool { @stage is :probing | :counting(_) | :ordering(_) }
 
-// Returns how many more ticks the probe has to be held, or none if it isn't holding one.
+// Returns how many more ticks a message has to be kept out of the queue, or none if none is.
 pub fn Calibrator.hold_left(self, now: Int) -> Int? {
-  if @stage is :holding { max(2 * @reach - now, 0) } else { none }
+  if @stage is :holding { max(2 * @reach - now, 0) } else if @is_withdrawn { 0 } else { none }
 }
 
 // Returns how many symbols of its latest message are still in the packet queue.

@@ -253,8 +253,8 @@ pub fn Source.transmit(edit self, edit output: [Symbol]) {
   claim @now == old @now + output.size and @sent == old @sent + output
   claim never allocates
 
-  if @calibrator.is_withdrawn { @calibrator.restore(edit @packets) }
   hold = @calibrator.hold_left(@now) else return @drain(edit output)
+  if @calibrator.is_withdrawn { @calibrator.restore(edit @packets) }
   held = min(hold, output.size)
   @drain(edit output[..held])
   @probe_if_due()
