@@ -7,6 +7,7 @@
 // An answer to an earlier source can look just like one to this source, or garble it. So no probe
 // leaves until a round trip at its reach has passed since the source's start.
 
+import ./outbound { Own }
 import ./ledger { Ledger }
 import ./message { Kind, Message }
 import ./packet { Address }
@@ -56,7 +57,7 @@ pub type Calibrator {
   serial: u32 = 0,
 
   // The latest message, and how many symbols of the packet queue have to leave before it's out.
-  latest: Message = Message { kind: :probe, serial: 0 },
+  pub readonly latest: Message = Message { kind: :probe, serial: 0 },
   unsent: Size = 0,
 
   // Whether a cancel has taken that message out of the queue. `unsent` is then what was left of it.
@@ -75,18 +76,54 @@ pub type Calibrator {
 
 // Whether the packet queue will have room for the next message by the time that there is one.
 pub spec fn Calibrator.has_room_in(self, packets: Queue) -> Bool {
+  if @is_withdrawn {
+    return packets.room() >= message.framed_size
+      and @expects_answer()
+      and 0 < @unsent <= message.framed_size
+  }
+
   packets.room() + @unsent >= message.framed_size
     and (@expects_answer() or @unsent == 0)
     and packets.capacity >= message.framed_size
     and @unsent <= packets.size()
 }
 
+// What's left of its latest message, and where that is in the packet queue.
+pub spec fn Calibrator.own(self) -> Own {
+  rest = @whole_message()[max(message.framed_size - @unsent, 0)..]
+  Own { rest, end: if @is_withdrawn { 0 } else { @unsent } }
+}
+
+spec fn Calibrator.whole_message(self) -> [Symbol] { outbound.framed(@reader.address, @latest) }
+
+// Whether it has left the queue and its message alone, or else added a new one after the last left.
+pub spec fn Calibrator.follows(self, was: Calibrator, earlier: Queue, packets: Queue) -> Bool {
+  if @unsent == was.unsent {
+    identical(packets, earlier)
+      and (@is_withdrawn, @latest, @reader.address)
+        == (was.is_withdrawn, was.latest, was.reader.address)
+  } else {
+    was.unsent == 0
+      and not @is_withdrawn
+      and @unsent == packets.size()
+      and packets.waiting() == earlier.waiting() + @whole_message()
+  }
+}
+
+// The symbols that `restore` would add to the queue.
+pub spec fn Calibrator.withdrawn(self, packets: Queue) -> [Symbol] {
+  if not @is_withdrawn { [] } else if packets.size() == 0 { @own().rest } else { @whole_message() }
+}
+
 // Whether it has kept clear of the ticks in which an earlier source may be answered.
 pub spec fn Calibrator.has_held_back(self, now: Int) -> Bool {
   match @stage {
     :resting | :holding => true
-    :probing | :counting(_) | :ordering(_) =>
-      (if @unsent > 0 { now + @unsent - 1 } else { @sent_at }) >= 2 * @reach + 15
+    :probing | :counting(_) | :ordering(_) => (if @unsent > 0 {
+      now + min(@unsent, message.framed_size) - 1
+    } else {
+      @sent_at
+    }) >= 2 * @reach + 15
     :done(_) => now > 2 * @reach + 31
   }
 }
@@ -110,6 +147,8 @@ pub spec fn Calibrator.probe_due_by(self, tick: Int) -> [Symbol] {
 pub fn Calibrator.new(delay: Delay, reach: Ticks) -> Calibrator {
   Calibrator { delay, reach, reader: Reader(0, reading.size) }
 }
+
+pub spec fn Calibrator.head(self) -> Address { @reader.address }
 
 pub fn Calibrator.is_busy(self) -> Bool { @stage is :holding or @expects_answer() }
 
@@ -138,11 +177,12 @@ pub fn Calibrator.start(edit self, head: Address) {
 }
 
 internal fn Calibrator.probe_if_due(edit self, now: Int, edit packets: Queue) {
-  proved require @has_room_in(packets) and @has_held_back(now)
+  proved require @has_room_in(packets) and @has_held_back(now) and not @is_withdrawn
 
   claim @has_room_in(packets) and @has_held_back(now)
   claim identical(packets, old packets) or message.is_added(old packets, packets)
   claim packets.waiting() == (old packets).waiting() + (old self).probe_due_by(now)
+  claim @follows(old self, old packets, packets)
 
   if @hold_left(now) != 0 { return }
   @stage = :probing
@@ -157,6 +197,12 @@ pub fn Calibrator.withdraw(edit self) {
 // Queues the withdrawn message again, before anything more has left. If no packet is ahead of it,
 // it can go on from where it stopped, and its head sees no break.
 internal fn Calibrator.restore(edit self, edit packets: Queue) {
+  proved require @has_room_in(packets) and @is_withdrawn
+
+  claim packets.waiting() == (old packets).waiting() + (old self).withdrawn(old packets)
+  claim packets.capacity == old packets.capacity
+  claim identical(self, Calibrator { ..old self, is_withdrawn: false, unsent: packets.size() })
+
   gone = if packets.size() == 0 { message.framed_size - @unsent } else { 0 }
   message.write(edit packets, @reader.address, @latest)
   packets.discard(gone)
@@ -198,6 +244,7 @@ internal fn Calibrator.listen(
   claim if start + input.size <= 2 * @reach + 31 { identical(packets, old packets) }
   claim if not (old self).expects_answer() { identical(self, old self) }
   claim @has_counted(promised, start + input.size)
+  claim @follows(old self, old packets, packets)
 
   var at: Size = 0
   while at < input.size and @expects_answer() {
@@ -206,6 +253,7 @@ internal fn Calibrator.listen(
     invariant identical(packets, old packets)
       or (@unsent > 0 and message.is_added(old packets, packets))
     invariant @has_counted(promised, start + input.size)
+    invariant @follows(old self, old packets, packets)
 
     (count, found) = @reader.scan(input[at..])
     at += count
@@ -243,6 +291,7 @@ fn Calibrator.hear(edit self, answer: Message, tick: Int, errand: Errand, edit p
 
   claim @has_room_in(packets)
   claim identical(packets, old packets) or (@unsent > 0 and message.is_added(old packets, packets))
+  claim @follows(old self, old packets, packets)
 
   if not @is_awaited(answer.serial, tick) { return }
   round_trip = @round_trip(tick)
@@ -277,6 +326,7 @@ fn Calibrator.hear_reading(
 
   claim @has_room_in(packets)
   claim identical(packets, old packets) or (@unsent > 0 and message.is_added(old packets, packets))
+  claim @follows(old self, old packets, packets)
 
   :counting(round_trip) = @stage else return
   if not @is_awaited(answer.serial, tick) { return }

@@ -42,7 +42,7 @@ pub type Rig {
   }
 
   // The head gets the packets that were sent to it and fit, unchanged and in order, and no others.
-  // Once no packet's end is still on its way, it has them all.
+  // Once no packet's end is still on its way, it has them all. A cancelled one is no longer owed.
   claim @told.packets.is_prefix_of(owed(@earlier, @source, @head))
   claim if not (@path.held() + @source.waiting()).has(symbol.packet_end) {
     @told.packets == owed(@earlier, @source, @head)
@@ -104,6 +104,12 @@ pub fn Rig.trigger(edit self, code: u8) {
 }
 
 pub fn Rig.send(edit self, to: Address, payload: [u8]) { @source.send(to, payload) }
+
+pub fn Rig.cancel(edit self) {
+  _ = @source.cancel()
+  spec coming = @path.held() + @source.waiting()
+  proof packets_arrive(@earlier, @source, @head, @head.reader.seen, coming)
+}
 
 pub fn Rig.calibrate(edit self, address: Address) { @source.calibrate(address) }
 

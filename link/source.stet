@@ -1,5 +1,6 @@
 // The root of the tree, which decides what goes on the fiber in each tick.
 
+import ./outbound
 import ./calibrator { Calibrator, Outcome }
 import ./contents { Packet, bulk_in }
 import ./damage
@@ -46,7 +47,7 @@ pub type Source {
   internal readonly sent: ProofOnly<List<Symbol>> = proof_only([]),
   internal readonly accepted: ProofOnly<List<Shot>> = proof_only([]),
 
-  // Every packet that `send` has taken.
+  // Every packet that `send` has taken, apart from those that were cancelled.
   internal readonly queued: ProofOnly<List<Packet>> = proof_only([]),
 }
   claim @triggers.capacity == 4 * frame_size
@@ -90,11 +91,12 @@ pub type Source {
 
   // It never puts out the light again, which would cost the heads their calibration.
   claim symbol.is_dark_until(@sent + @triggers.waiting(), 15)
-  claim not @packets.waiting().has(dark)
+  claim not @packets.waiting().has(dark) and not @triggers.waiting().has(packet_end)
 
   // With the triggers taken out, the fiber gets each packet once, unchanged and in order.
   claim bulk_in(@sent + @triggers.waiting() + @packets.waiting()) == @queued
   claim contents.to_skip(@sent + @triggers.waiting()) == 0
+  claim outbound.is_countable(@sent + @triggers.waiting(), @packets.waiting(), @calibrator.own())
 
 // The caller's latest calibration. It's `waiting` for the end of a visit.
 type Request = never_made | waiting(Address) | running | ended(Outcome)
@@ -148,6 +150,7 @@ pub fn Source.new(
   triggers.push([dark; dark_ticks])
   proof schedule.nothing_ends([], triggers.waiting())
   proof contents.later_symbols_only_add([], triggers.waiting())
+  proof outbound.nothing_waits(triggers.waiting())
   Source {
     delay,
     now: 0,
@@ -187,6 +190,7 @@ pub fn Source.trigger(edit self, code: u8) -> Int fails TooDense {
   proof damage.frame_keeps_framing(@sent + ahead, Trigger { code, wait })
   proof contents.trigger_changes_nothing(@sent + ahead, frame, @packets.waiting())
   proof contents.trigger_changes_nothing(@sent + ahead, frame, [])
+  proof outbound.trigger_cuts_in(@sent + ahead, frame, @packets.waiting(), @calibrator.own())
   @triggers.push(frame)
   @ledger.add(@now, @now + @delay)
   @accepted = proof_only(@accepted + [Shot { tick: @now + 19, code }])
@@ -212,6 +216,13 @@ pub fn Source.send(edit self, to: Address, payload: [u8]) fails NoRoom {
   if needed > @packets.capacity { fail :larger_than_buffer }
   if needed > @room() { fail :full }
   proof contents.packet_reads_back(@sent + @waiting(), to, :bulk, payload)
+  proof outbound.packet_joins(
+    @sent + @triggers.waiting(),
+    @packets.waiting(),
+    @calibrator.own(),
+    to,
+    payload,
+  )
   packet.write(edit @packets, to, :bulk, payload)
   @queued = proof_only(@queued + [Packet { to, channel: :bulk, payload }])
 }
@@ -220,12 +231,38 @@ pub fn Source.send(edit self, to: Address, payload: [u8]) fails NoRoom {
 // They're the latest that `send` took. Accepted triggers and a new source's darkness still leave,
 // and a calibration or a visit goes on behind any packets that are sent before the next `transmit`.
 pub fn Source.cancel(edit self) -> Size {
+  // It takes back the latest packets, and keeps just those whose last symbol has left.
+  claim result <= (old @queued).size and @queued == (old @queued)[..(old @queued).size - result]
+  claim @queued == bulk_in(@sent)
+
+  // The buffer is as a new source's, and no trigger, outcome or record is touched.
+  claim @packets.size() == 0 and @room() == @packets.capacity
+  claim @packets.capacity == old @packets.capacity
+  claim identical(self, Source {
+    ..old self,
+    packets: @packets,
+    calibrator: @calibrator,
+    queued: @queued,
+  })
+
+  claim if (old @packets).size() == 0 { result == 0 and identical(@calibrator, old @calibrator) }
   claim never allocates
 
+  spec line = @sent + @triggers.waiting()
+  proof outbound.ends_give_the_count(line, @packets.waiting(), @calibrator.own())
+  proof outbound.all_is_withdrawn(
+    line,
+    @packets.waiting(),
+    @calibrator.own(),
+    @calibrator.head(),
+    @calibrator.latest,
+  )
+  proof contents.later_symbols_only_add(@sent, @triggers.waiting())
   ends = @packets.waiting().count(next => next == packet_end)
   own = if @calibrator.symbols_queued() > 0 { 1 } else { 0 }
   @packets.discard(@packets.size())
   @calibrator.withdraw()
+  @queued = proof_only(bulk_in(line))
   ends - own
 }
 
@@ -237,7 +274,7 @@ fn Source.room(self) -> Int {
 // Writes the symbols of the next ticks, one for each place in the output.
 pub fn Source.transmit(edit self, edit output: [Symbol]) {
   spec frames = (old @triggers).waiting()
-  spec bulk = (old @packets).waiting()
+  spec bulk = (old @packets).waiting() + (old @calibrator).withdrawn(old @packets)
   spec frames_end = min(frames.size, output.size)
   spec bulk_end = min(frames.size + bulk.size, output.size)
   spec probe = (old @calibrator).probe_due_by(old @now + output.size)
@@ -245,7 +282,8 @@ pub fn Source.transmit(edit self, edit output: [Symbol]) {
   spec probe_end = min(probe_start + probe.size, output.size)
 
   // Triggers leave first, and then the packets go on from just where they had stopped. A probe that
-  // was held back joins them on its tick, however the ticks are cut into slices.
+  // was held back joins them on its tick, however the ticks are cut into slices, and a message that
+  // a cancel withdrew joins them at once.
   claim output[..frames_end] + @triggers.waiting() == frames
   claim output[frames_end..bulk_end] + output[probe_start..probe_end] + @packets.waiting()
     == bulk + probe
@@ -254,15 +292,39 @@ pub fn Source.transmit(edit self, edit output: [Symbol]) {
   claim never allocates
 
   hold = @calibrator.hold_left(@now) else return @drain(edit output)
-  if @calibrator.is_withdrawn { @calibrator.restore(edit @packets) }
+  if @calibrator.is_withdrawn { @restore_message() }
   held = min(hold, output.size)
   @drain(edit output[..held])
   @probe_if_due()
   @drain(edit output[held..])
 }
 
+fn Source.restore_message(edit self) {
+  proved require @calibrator.is_withdrawn
+
+  claim identical(self, Source { ..old self, packets: @packets, calibrator: @calibrator })
+  claim @packets.waiting() == (old @packets).waiting() + (old @calibrator).withdrawn(old @packets)
+
+  spec line = @sent + @triggers.waiting()
+  proof if @packets.size() == 0 {
+    outbound.message_resumes(line, @calibrator.own())
+  } else {
+    outbound.message_joins(
+      line,
+      @packets.waiting(),
+      @calibrator.own(),
+      @calibrator.head(),
+      @calibrator.latest,
+    )
+  }
+
+  @calibrator.restore(edit @packets)
+}
+
 // Transmits what's in the queues, and then idles.
 fn Source.drain(edit self, edit output: [Symbol]) {
+  proved require not @calibrator.is_withdrawn
+
   spec frames = (old @triggers).waiting()
   spec bulk = (old @packets).waiting()
   spec frames_end = min(frames.size, output.size)
@@ -288,6 +350,8 @@ fn Source.drain(edit self, edit output: [Symbol]) {
   proof schedule.nothing_ends(line, output[urgent..])
   proof contents.nothing_to_skip(line, output[urgent..])
   proof contents.later_symbols_only_add(line + bulk, output[bulk_end..])
+  proof outbound.symbols_leave(line, bulk, (old @calibrator).own(), ordinary)
+  proof outbound.nothing_waits(@sent + @triggers.waiting())
 }
 
 // Takes the symbols that came back in all the ticks transmitted since the last call. If any were
@@ -309,7 +373,13 @@ pub fn Source.listen(edit self, input: [Symbol]) {
   start = replace(edit @heard, @now)
   if @calibrator.is_busy() {
     @calibrator.listen(start, input, @rounds.errand(), edit @packets, @ledger.promised)
-    proof message_is_not_bulk(@sent + @triggers.waiting(), old @packets, @packets)
+    proof message_is_not_bulk(
+      @sent + @triggers.waiting(),
+      old @calibrator,
+      @calibrator,
+      old @packets,
+      @packets,
+    )
     prove @calibrator.has_counted(@ledger.promised, @now)
     outcome = @calibrator.outcome() else return
     if @request is :running {
@@ -391,12 +461,20 @@ fn next_turn(edit request: Request, edit rounds: Rounds, now: Int) -> Address? {
 }
 
 fn Source.probe_if_due(edit self) {
+  proved require not @calibrator.is_withdrawn
+
   claim identical(self, Source { ..old self, packets: @packets, calibrator: @calibrator })
   claim identical(@packets, old @packets) or message.is_added(old @packets, @packets)
   claim @packets.waiting() == (old @packets).waiting() + (old @calibrator).probe_due_by(@now)
 
   @calibrator.probe_if_due(@now, edit @packets)
-  proof message_is_not_bulk(@sent + @triggers.waiting(), old @packets, @packets)
+  proof message_is_not_bulk(
+    @sent + @triggers.waiting(),
+    old @calibrator,
+    @calibrator,
+    old @packets,
+    @packets,
+  )
 }
 
 // Returns how the caller's latest calibration ended, or none if it hasn't.
@@ -433,17 +511,20 @@ internal proof fn has_sent_what_is_due(source: Source, tick: Int) {
   schedule.past_is_settled(source.sent, source.triggers.waiting(), tick)
 }
 
-proof fn message_is_not_bulk(line: [Symbol], was: Queue, now: Queue) {
-  claim if message.is_added(was, now) {
-    bulk_in(line + now.waiting()) == bulk_in(line + was.waiting())
-  }
+proof fn message_is_not_bulk(
+  line: [Symbol],
+  was: Calibrator,
+  now: Calibrator,
+  earlier: Queue,
+  packets: Queue,
+) {
+  require now.follows(was, earlier, packets),
+    outbound.is_countable(line, earlier.waiting(), was.own())
 
-  prove every to: Address {
-    every order: message.Message {
-      bulk_in(line + (was.waiting() + packet.framed(to, :calibration, message.encode(order))))
-        == bulk_in(line + was.waiting())
-    }
-  } by {
-    contents.packet_reads_back(line + was.waiting(), to, :calibration, message.encode(order))
+  claim bulk_in(line + packets.waiting()) == bulk_in(line + earlier.waiting())
+  claim outbound.is_countable(line, packets.waiting(), now.own())
+
+  if packets.size() != earlier.size() {
+    outbound.message_joins(line, earlier.waiting(), was.own(), now.head(), now.latest)
   }
 }

@@ -1,0 +1,208 @@
+// Says how many of the caller's packets are still to leave, which a cancel works out by counting
+// their ends.
+
+import ./contents { bulk_in }
+import ./message { Message }
+import ./packet { Address, Channel }
+import ./symbol { Symbol, dark, packet_end, packet_start, trigger_start }
+import ./trigger { Frame }
+
+// What's left of the source's own message. Its `end` is how many of the waiting symbols have to
+// leave before it's out, or 0 if it isn't among them.
+pub spec data Own { rest: List<Symbol>, end: Int }
+
+// Whether the ends that are waiting to follow the line are those of the caller's packets and of the
+// source's message. If that's withdrawn, it can still go on from where it stopped.
+pub spec fn is_countable(line: [Symbol], waiting: [Symbol], own: Own) -> Bool {
+  opaque
+  ends_are_bulk(line, waiting, own.end)
+    and (own.rest.is_empty() or own.rest.last() == packet_end)
+    and if own.end == 0 {
+      ends_are_bulk(line, own.rest, own.rest.size)
+    } else {
+      0 < own.rest.size <= own.end <= waiting.size
+        and waiting[own.end - own.rest.size..own.end] == own.rest
+    }
+}
+
+// Whether each end adds one of the caller's packets to the line, apart from that of the message.
+spec fn ends_are_bulk(line: [Symbol], more: [Symbol], own_end: Int) -> Bool {
+  opaque
+  every count in 1..more.size + 1 { is_bulk_end(line, more, own_end, count) }
+}
+
+spec fn is_bulk_end(line: [Symbol], more: [Symbol], own_end: Int, count: Int) -> Bool {
+  if not (1 <= count <= more.size) or more[count - 1] != packet_end { return true }
+  bulk_in(line + more[..count]).size
+    == bulk_in(line + more[..count - 1]).size + if count == own_end { 0 } else { 1 }
+}
+
+pub spec fn framed(to: Address, order: Message) -> [Symbol] {
+  claim result.size == message.framed_size
+
+  packet.framed(to, :calibration, message.encode(order))
+}
+
+pub proof fn nothing_waits(line: [Symbol]) {
+  claim is_countable(line, [], Own { rest: [], end: 0 })
+
+  prove ends_are_bulk(line, [], 0)
+}
+
+pub proof fn ends_give_the_count(line: [Symbol], waiting: [Symbol], own: Own) {
+  require is_countable(line, waiting, own)
+
+  claim bulk_in(line).is_prefix_of(bulk_in(line + waiting))
+  claim bulk_in(line + waiting).size - bulk_in(line).size
+    == waiting.count(next => next == packet_end) - if own.end > 0 { 1 } else { 0 }
+
+  counting(line, waiting, own.end, waiting.size)
+}
+
+proof fn counting(line: [Symbol], more: [Symbol], own_end: Int, count: Int) {
+  require ends_are_bulk(line, more, own_end), 0 <= count <= more.size
+  require own_end == 0 or (0 < own_end <= more.size and more[own_end - 1] == packet_end)
+
+  claim bulk_in(line).is_prefix_of(bulk_in(line + more[..count]))
+  claim bulk_in(line + more[..count]).size - bulk_in(line).size
+    == more[..count].count(next => next == packet_end) - if 0 < own_end <= count { 1 } else { 0 }
+
+  if count > 0 {
+    counting(line, more, own_end, count - 1)
+    prove is_bulk_end(line, more, own_end, count)
+  }
+}
+
+pub proof fn packet_joins(line: [Symbol], waiting: [Symbol], own: Own, to: Address, payload: [u8]) {
+  require is_countable(line, waiting, own), payload.size <= Size.max_items()
+
+  claim is_countable(line, waiting + packet.framed(to, :bulk, payload), own)
+
+  joining(line, waiting, own.end, to, :bulk, payload)
+}
+
+pub proof fn message_joins(
+  line: [Symbol],
+  waiting: [Symbol],
+  was: Own,
+  to: Address,
+  order: Message,
+) {
+  require is_countable(line, waiting, was), was.end == 0
+
+  spec longer = waiting + framed(to, order)
+  claim is_countable(line, longer, Own { rest: framed(to, order), end: longer.size })
+  claim bulk_in(line + longer) == bulk_in(line + waiting)
+
+  joining(line, waiting, 0, to, :calibration, message.encode(order))
+  contents.packet_reads_back(line + waiting, to, :calibration, message.encode(order))
+}
+
+proof fn joining(
+  line: [Symbol],
+  waiting: [Symbol],
+  own_end: Int,
+  to: Address,
+  channel: Channel,
+  payload: [u8],
+) {
+  require ends_are_bulk(line, waiting, own_end), payload.size <= Size.max_items()
+  require 0 <= own_end <= waiting.size, channel is :bulk or own_end == 0
+
+  spec added = packet.framed(to, channel, payload)
+  spec longer = waiting + added
+  spec end = if channel is :bulk { own_end } else { longer.size }
+  claim ends_are_bulk(line, longer, end)
+
+  contents.packet_reads_back(line + waiting, to, channel, payload)
+  prove every at in 0..added.size - 1 { added[at] != packet_end }
+  contents.later_symbols_only_add(line + waiting, added[..added.size - 1])
+  prove every count in 1..longer.size + 1 { is_bulk_end(line, longer, end, count) } by {
+    prove is_bulk_end(line, waiting, own_end, count)
+    if count <= waiting.size {
+      prove longer[..count] == waiting[..count] and longer[..count - 1] == waiting[..count - 1]
+    } else if count == longer.size {
+      prove line + longer[..count - 1] == line + waiting + added[..added.size - 1]
+    }
+  }
+}
+
+pub proof fn trigger_cuts_in(line: [Symbol], frame: Frame, waiting: [Symbol], own: Own) {
+  require is_countable(line, waiting, own), contents.to_skip(line) == 0, frame[0] == trigger_start
+  require every at in 1..5 { frame[at] != packet_start and frame[at] != dark }
+
+  claim is_countable(line + frame[..], waiting, own)
+
+  cutting_in(line, frame, waiting, own.end)
+  if own.end == 0 { cutting_in(line, frame, own.rest, own.rest.size) }
+}
+
+proof fn cutting_in(line: [Symbol], frame: Frame, more: [Symbol], own_end: Int) {
+  require ends_are_bulk(line, more, own_end), contents.to_skip(line) == 0, frame[0] == trigger_start
+  require every at in 1..5 { frame[at] != packet_start and frame[at] != dark }
+
+  claim ends_are_bulk(line + frame[..], more, own_end)
+
+  prove every count in 1..more.size + 1 { is_bulk_end(line + frame[..], more, own_end, count) } by {
+    prove is_bulk_end(line, more, own_end, count)
+    contents.trigger_changes_nothing(line, frame, more[..count])
+    contents.trigger_changes_nothing(line, frame, more[..count - 1])
+  }
+}
+
+pub proof fn symbols_leave(line: [Symbol], waiting: [Symbol], own: Own, gone: Int) {
+  require is_countable(line, waiting, own), 0 <= gone <= waiting.size
+  require own.end > 0 or own.rest.is_empty()
+
+  spec end = max(own.end - gone, 0)
+  spec rest = own.rest[max(own.rest.size - end, 0)..]
+  claim is_countable(line + waiting[..gone], waiting[gone..], Own { rest, end })
+
+  spec later = line + waiting[..gone]
+  prove every count in 1..waiting.size - gone + 1 {
+    is_bulk_end(later, waiting[gone..], end, count)
+  } by {
+    prove is_bulk_end(line, waiting, own.end, gone + count)
+    prove later + waiting[gone..][..count] == line + waiting[..gone + count]
+    prove later + waiting[gone..][..count - 1] == line + waiting[..gone + count - 1]
+  }
+
+  prove ends_are_bulk(later, waiting[gone..], end)
+  prove ends_are_bulk(later, [], 0)
+}
+
+pub proof fn all_is_withdrawn(
+  line: [Symbol],
+  waiting: [Symbol],
+  own: Own,
+  to: Address,
+  order: Message,
+) {
+  require is_countable(line, waiting, own)
+  require own.end == 0 or own.end == own.rest.size or own.rest == framed(to, order)
+
+  claim is_countable(line, [], Own { ..own, end: 0 })
+
+  prove ends_are_bulk(line, [], 0)
+
+  if own.end > own.rest.size {
+    joining(line, [], 0, to, :calibration, message.encode(order))
+  } else if own.end > 0 {
+    prove every count in 1..own.end + 1 { is_bulk_end(line, own.rest, own.end, count) } by {
+      prove is_bulk_end(line, waiting, own.end, count)
+      prove own.rest[..count] == waiting[..count] and own.rest[..count - 1] == waiting[..count - 1]
+    }
+  }
+
+  prove ends_are_bulk(line, own.rest, own.rest.size)
+}
+
+pub proof fn message_resumes(line: [Symbol], own: Own) {
+  require is_countable(line, [], own), own.end == 0
+  require every at in 0..own.rest.size - 1 { own.rest[at] != packet_end }
+
+  claim is_countable(line, own.rest, Own { ..own, end: own.rest.size })
+  claim bulk_in(line + own.rest) == bulk_in(line)
+
+  counting(line, own.rest, own.rest.size, own.rest.size)
+}
