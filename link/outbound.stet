@@ -45,8 +45,6 @@ pub spec fn framed(to: Address, order: Message) -> [Symbol] {
 
 pub proof fn nothing_waits(line: [Symbol]) {
   claim is_countable(line, [], Own { rest: [], end: 0 })
-
-  prove ends_are_bulk(line, [], 0)
 }
 
 pub proof fn ends_give_the_count(line: [Symbol], waiting: [Symbol], own: Own) {
@@ -67,10 +65,7 @@ proof fn counting(line: [Symbol], more: [Symbol], own_end: Int, count: Int) {
   claim bulk_in(line + more[..count]).size - bulk_in(line).size
     == more[..count].count(next => next == packet_end) - if 0 < own_end <= count { 1 } else { 0 }
 
-  if count > 0 {
-    counting(line, more, own_end, count - 1)
-    prove is_bulk_end(line, more, own_end, count)
-  }
+  if count > 0 { counting(line, more, own_end, count - 1) }
 }
 
 pub proof fn packet_joins(line: [Symbol], waiting: [Symbol], own: Own, to: Address, payload: [u8]) {
@@ -115,10 +110,8 @@ proof fn joining(
   claim ends_are_bulk(line, longer, end)
 
   contents.packet_reads_back(line + waiting, to, channel, payload)
-  prove every at in 0..added.size - 1 { added[at] != packet_end }
   contents.later_symbols_only_add(line + waiting, added[..added.size - 1])
   prove every count in 1..longer.size + 1 { is_bulk_end(line, longer, end, count) } by {
-    prove is_bulk_end(line, waiting, own_end, count)
     if count <= waiting.size {
       prove longer[..count] == waiting[..count] and longer[..count - 1] == waiting[..count - 1]
     } else if count == longer.size {
@@ -134,6 +127,8 @@ pub proof fn trigger_cuts_in(line: [Symbol], frame: Frame, waiting: [Symbol], ow
   claim is_countable(line + frame[..], waiting, own)
 
   cutting_in(line, frame, waiting, own.end)
+
+  // A withdrawn message can resume after the trigger, too.
   if own.end == 0 { cutting_in(line, frame, own.rest, own.rest.size) }
 }
 
@@ -144,7 +139,6 @@ proof fn cutting_in(line: [Symbol], frame: Frame, more: [Symbol], own_end: Int) 
   claim ends_are_bulk(line + frame[..], more, own_end)
 
   prove every count in 1..more.size + 1 { is_bulk_end(line + frame[..], more, own_end, count) } by {
-    prove is_bulk_end(line, more, own_end, count)
     contents.trigger_changes_nothing(line, frame, more[..count])
     contents.trigger_changes_nothing(line, frame, more[..count - 1])
   }
@@ -161,14 +155,7 @@ pub proof fn symbols_leave(line: [Symbol], waiting: [Symbol], own: Own, gone: In
   spec later = line + waiting[..gone]
   prove every count in 1..waiting.size - gone + 1 {
     is_bulk_end(later, waiting[gone..], end, count)
-  } by {
-    prove is_bulk_end(line, waiting, own.end, gone + count)
-    prove later + waiting[gone..][..count] == line + waiting[..gone + count]
-    prove later + waiting[gone..][..count - 1] == line + waiting[..gone + count - 1]
   }
-
-  prove ends_are_bulk(later, waiting[gone..], end)
-  prove ends_are_bulk(later, [], 0)
 }
 
 pub proof fn all_is_withdrawn(
@@ -183,18 +170,13 @@ pub proof fn all_is_withdrawn(
 
   claim is_countable(line, [], Own { ..own, end: 0 })
 
-  prove ends_are_bulk(line, [], 0)
-
   if own.end > own.rest.size {
     joining(line, [], 0, to, :calibration, message.encode(order))
   } else if own.end > 0 {
     prove every count in 1..own.end + 1 { is_bulk_end(line, own.rest, own.end, count) } by {
       prove is_bulk_end(line, waiting, own.end, count)
-      prove own.rest[..count] == waiting[..count] and own.rest[..count - 1] == waiting[..count - 1]
     }
   }
-
-  prove ends_are_bulk(line, own.rest, own.rest.size)
 }
 
 pub proof fn message_resumes(line: [Symbol], own: Own) {
