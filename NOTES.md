@@ -3,6 +3,7 @@
 ## Open questions
 - Is it right that a cancel spares accepted triggers and a new source's darkness? The ticket has it leave nothing waiting, but that would break rules 1 and 7. So for now they still go first, and can be up to 20 symbols ahead of the next packet.
 - Should a packet that's sent just after a cancel wait for a half-sent message of the source's own? The ticket has its first symbol leave next, so for now it doesn't. The message is cut short and sent again, and its head may report a dropped packet that wasn't the caller's. Waiting would take up to 15 ticks.
+- Is it enough that a cancelled packet can only arrive through damage? If just its end was left, one wrong symbol can supply that, against rule 13. The ticket has it stop where it is, with the next packet right behind, so no symbol is free to spoil it.
 
 The owner has settled these, and README.md gives the limits that follow:
 - It's enough that a false trigger takes two wrong symbols, and payloads aren't an attacker's. The formats of triggers and packets stay as they are.

@@ -108,6 +108,34 @@ On a quiet fiber, with `listen` called on every tick, a visit that goes well tak
 
 At worst, a record shows a change after `rest + 11 * (heads + 1) * exchange` ticks, since a visit is up to nine exchanges, and a calibration of your own before it is two. An exchange takes up to `2 * reach + 64` ticks, plus its wait behind packets and triggers, plus the time to the next `listen`, which is up to 2,048 ticks in the simulation. A trigger every five ticks holds up visits for as long as it lasts, so check `ended_at` too.
 
+## Cancel what hasn't gone out
+`cancel` throws away the packets that are waiting, and returns how many of yours that was. They're always the latest that `send` accepted, so you know which to send again. You can call it on any tick, it never fails, and the heads keep their calibration.
+
+```stet
+import laser/triglink { Head, Source }
+import laser/triglink/simulation { Network }
+
+fn main() {
+  var network = Network(Source(250, buffer_size: 4_000_000))
+  _ = network.add_head(Head(1, buffer_size: 4_000_000), 6)
+  network.source.send(1, List.filled(4_000_000, u8(0)))
+  network.run(1000)
+
+  Console.print("{network.source.cancel()}")  // 1
+  network.source.send(1, "next job")
+  network.run(30)
+  activity = network.take_activity(1)
+  Console.print("{activity.dropped_packets} {activity.packets[0].utf8_lossy()}")  // 1 next job
+}
+```
+
+- **A packet whose last symbol has left** isn't cancelled, even if it's still in the fiber.
+- **One that has begun to leave** stops where it is, and counts as cancelled. Its head reports it as dropped, once, if its whole address had left, and a tally counts that.
+- **The next packet** can be as large as the buffer. If you send it at once, it's the next to leave, behind only the triggers that were accepted and a new source's darkness. Those are never cancelled.
+- **A calibration or a visit** goes on, behind the packets that you send before the next `transmit`. If those cut into one of its messages, that's sent again, and its head may report one more dropped packet.
+
+With nothing waiting, `cancel` returns 0 and changes nothing. It reads through what's waiting to count the packets, which takes under half a millisecond for each megabyte.
+
 ## Restart the source
 A new `Source` can take over at any tick, with any delay, while the heads stay on. In the simulation, assign it to `network.source`.
 - It transmits `dark` for its first 15 ticks, so the fiber has to carry that like any other symbol. Its triggers and packets wait behind those ticks, and a trigger that would wait too long is refused with `TooDense`, as a second one on tick 0 is.
@@ -137,10 +165,10 @@ Triggers always go first, so a steady one every five ticks holds up all packets,
 The files in link/ begin with their formats, and NOTES.md has the smaller rules.
 
 ## What's proved
-link/rig.stet joins the real source and head by an undamaged path of any length. After any calls in any order, with or without a list to watch, with a new source taking over at any points, and however the ticks are cut into slices:
+link/rig.stet joins the real source and head by an undamaged path of any length. After any calls in any order, with or without a list to watch, with cancels and a new source taking over at any points, and however the ticks are cut into slices:
 - Once a source's first symbol has reached a head, the head has no pad from before that.
 - From the moment that it then has the right pad for its path, it fires every trigger of that source's that comes due, on the tick that `trigger` returned, and nothing else. So all such heads fire together. If it had too short a pad before, it leaves out those whose turn came under that one, so that none fires twice. That calibration gives it the right pad is only tested.
-- A head reports the packets that were sent to it and fit its buffer, unchanged and in order, and no others, wherever triggers cut in. Of a source that was replaced, those are just the ones that had left it whole.
+- A head reports the packets that were sent to it, weren't cancelled and fit its buffer, unchanged and in order, and no others, wherever triggers cut in. Of a source that was replaced, those are just the ones that had left it whole.
 
 Of a head, whatever symbols arrive:
 - It never fires before it reports `calibrated`, or after `calibration_lost`. A dark tick always ends its calibration, and nothing that came before one fires after it.
@@ -154,6 +182,7 @@ Of the source:
 - It refuses a trigger exactly when that would wait more than 15 ticks, so it holds four at most, and a refusal changes nothing. The next is accepted exactly if it's offered at `retry_at` or later.
 - It transmits the waiting triggers first, and then goes on with the packets from just where they stopped. Nothing in a packet passes for a trigger.
 - `calibrate`, `watch` and `listen` leave the waiting triggers and packets as they were. They add at most one message behind them, which always has room.
+- `cancel` takes back just the packets whose last symbol hasn't left, which are the latest, and returns how many. It empties the packet buffer and gives you all of its room, and changes no trigger, outcome or record. If that buffer was empty, it returns 0.
 - It queues no probe before tick `2 * reach`, and one that it held joins the packets on just that tick. It acts on no answer that ends before tick `2 * reach + 31`. That the answers to earlier sources from within reach are out of the way in time is only tested.
 - Half of a measured round trip, its pad and 19 add up to the fixed delay. The measuring, and sending that pad to the head, are only tested.
 
@@ -166,7 +195,7 @@ Of watching:
 Of the rest:
 - A trigger with up to seven flipped bits, or any one wrong symbol, fails its check. Wrong symbols that are five or more ticks apart can't invent or alter a trigger.
 - A repeater delays every symbol by just its latency, in each direction.
-- Offering, sending, calibrating, transmitting, listening, reading records, passing symbols through a repeater and running a head allocate no memory.
+- Offering, sending, cancelling, calibrating, transmitting, listening, reading records, passing symbols through a repeater and running a head allocate no memory.
 
 The proofs are about calls that return, and take about three minutes. The `ProofOnly` fields are there for them, and aren't in a build.
 
@@ -174,6 +203,7 @@ The proofs are about calls that return, and take about three minutes. The `Proof
 - That calibration measures the true path and ends, among other traffic and stray answers, and that a fiber replaced at any tick of one never leaves a head with a wrong pad.
 - The order, tries and times of visits, their turns with your calibrations, and that they take none of your room and leave a right pad alone.
 - That a tally has its head's counts for its span, through damage, cuts, drift and restarts. Random runs are compared with a log of the heads' events.
+- That calibrations and visits end as they should through cancels, and that a head reports a packet that was cancelled midway as dropped just once. Random cancels are compared with a model.
 - That the source has room to note the tick of every trigger that's on its way.
 - The simulation: its tree, its damage, and the merging of branches. Random trees and traffic are compared with a model, while calibrations run.
 - That an old source's triggers fire on time or not at all while a new one's darkness is on its way, and that calibration is right after restarts at random ticks.
@@ -188,6 +218,8 @@ Two wrong symbols within five ticks can make a head fire a trigger that was neve
 - If two or three of a real trigger's bytes are replaced at random, it passes about one time in 4,096, with another code or wait.
 
 A damaged packet passes its CRC about one time in 2^32. If a payload quotes a whole packet or calibration message, two wrong symbols can also give that a start and an end, and it's then read as a real one. One is enough if the payload was built around the CRC on purpose, and that can cut a packet short or give a head a wrong pad. So don't send bytes that an attacker chose.
+
+If a packet is cancelled with only its end still to leave, and damage turns the very next symbol into an end, the head gets that packet whole.
 
 ## Speed
 bench/main.stet times 125 million ticks, which is one second of the link, on one core of an AMD EPYC.

@@ -45,3 +45,8 @@ true calibrated(Branch { path: 120, pad: 111 }): fired 1 of 1, lost 0
 false no_answer: fired 1 of 1, lost 0
 true calibrated(Branch { path: 100, pad: 131 }): fired 2 of 3, lost 1
 END
+
+check_example 4 <<END
+1
+1 next job
+END

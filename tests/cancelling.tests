@@ -143,3 +143,24 @@ test "a calibration that was behind a cancelled packet goes on, and measures the
   network.run(500)
   expect network.source.outcome() == :calibrated(Branch { path: 214, pad: 17 })
 }
+
+test "a buffer that's full of the smallest packets is counted" {
+  var source = Source(250, 4_000_000)
+  for _ in 0..444_445 { source.send(1, "") }
+  expect source.send(1, "") fails :full
+  expect source.cancel() == 444_445
+}
+
+// README.md gives this limit.
+test "damage can only complete a cancelled packet that lacks nothing but its end" {
+  var network = Network(Source(250, reach: 300))
+  fiber = network.add_head(Head(1), 6)
+  network.run(100)
+  network.source.send(1, "abc")
+  gone = each(0..12)
+  network.run(gone)
+  expect network.source.cancel() == 1
+  network.flip_bits(fiber, network.source.now + 6, idle ^ 0x1fd)
+  network.run(100)
+  expect network.take_activity(1).packets.size == if gone == 11 { 1 } else { 0 }
+}
