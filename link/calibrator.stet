@@ -7,9 +7,9 @@
 // An answer to an earlier source can look just like one to this source, or garble it. So no probe
 // leaves until a round trip at its reach has passed since the source's start.
 
-import ./outbound { Own }
 import ./ledger { Ledger }
 import ./message { Kind, Message }
+import ./outbound { Own }
 import ./packet { Address }
 import ./queue { Queue }
 import ./reader { Reader }
@@ -119,11 +119,11 @@ pub spec fn Calibrator.withdrawn(self, packets: Queue) -> [Symbol] {
 pub spec fn Calibrator.has_held_back(self, now: Int) -> Bool {
   match @stage {
     :resting | :holding => true
-    :probing | :counting(_) | :ordering(_) => (if @unsent > 0 {
-      now + min(@unsent, message.framed_size) - 1
-    } else {
-      @sent_at
-    }) >= 2 * @reach + 15
+    :probing | :counting(_) | :ordering(_) => {
+      // A cancel may take away all that's ahead of the message.
+      soonest_end = if @unsent > 0 { now + min(@unsent, message.framed_size) - 1 } else { @sent_at }
+      soonest_end >= 2 * @reach + 15
+    }
     :done(_) => now > 2 * @reach + 31
   }
 }
@@ -154,7 +154,8 @@ pub fn Calibrator.is_busy(self) -> Bool { @stage is :holding or @expects_answer(
 
 fn Calibrator.expects_answer(self) -> Bool { @stage is :probing | :counting(_) | :ordering(_) }
 
-// Returns how many more ticks a message has to be kept out of the queue, or none if none is.
+// Returns how many more ticks a message has to be kept out of the queue, or none if there isn't
+// one.
 pub fn Calibrator.hold_left(self, now: Int) -> Int? {
   if @stage is :holding { max(2 * @reach - now, 0) } else if @is_withdrawn { 0 } else { none }
 }

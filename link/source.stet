@@ -1,11 +1,11 @@
 // The root of the tree, which decides what goes on the fiber in each tick.
 
-import ./outbound
 import ./calibrator { Calibrator, Outcome }
 import ./contents { Packet, bulk_in }
 import ./damage
 import ./ledger { Ledger }
 import ./message
+import ./outbound
 import ./packet { Address }
 import ./queue { Queue }
 import ./rounds { Record, RepeatedAddress, Rounds }
