@@ -165,10 +165,12 @@ Triggers always go first, so a steady one every five ticks holds up all packets,
 The files in link/ begin with their formats, and NOTES.md has the smaller rules.
 
 ## What's proved
-link/rig.stet joins the real source and head by an undamaged path of any length. After any calls in any order, with or without a list to watch, with cancels and a new source taking over at any points, and however the ticks are cut into slices:
+link/rig.stet joins the real source to a real head, which stays on, by an undamaged path of any fixed length. These hold after any calls in any order, with a new source taking over at any point, and however the ticks are cut into slices:
 - Once a source's first symbol has reached a head, the head has no pad from before that.
-- From the moment that it then has the right pad for its path, it fires every trigger of that source's that comes due, on the tick that `trigger` returned, and nothing else. So all such heads fire together. If it had too short a pad before, it leaves out those whose turn came under that one, so that none fires twice. That calibration gives it the right pad is only tested.
+- While it then has the right pad for its path, it fires each of that source's triggers on the tick that `trigger` returned, and nothing else. So all such heads fire together. But a trigger that already had its turn under too short a pad is left out, so that none fires twice.
 - A head reports the packets that were sent to it, weren't cancelled and fit its buffer, unchanged and in order, and no others, wherever triggers cut in. Of a source that was replaced, those are just the ones that had left it whole.
+
+That calibration gives a head the right pad is only tested, and damage can defeat it. One wrong symbol during your own `calibrate` can end it as `calibrated` with a wrong pad, and the head then fires late (see REVIEWS.md).
 
 Of a head, whatever symbols arrive:
 - It never fires before it reports `calibrated`, or after `calibration_lost`. A dark tick always ends its calibration, and nothing that came before one fires after it.
@@ -182,18 +184,20 @@ Of the source:
 - It refuses a trigger exactly when that would wait more than 15 ticks, so it holds four at most, and a refusal changes nothing. The next is accepted exactly if it's offered at `retry_at` or later.
 - It transmits the waiting triggers first, and then goes on with the packets from just where they stopped. Nothing in a packet passes for a trigger.
 - `calibrate`, `watch` and `listen` leave the waiting triggers and packets as they were. They add at most one message behind them, which always has room.
-- `cancel` takes back just the packets whose last symbol hasn't left, which are the latest, and returns how many. It empties the packet buffer and gives you all of its room, and changes no trigger, outcome or record. If that buffer was empty, it returns 0.
-- It queues no probe before tick `2 * reach`, and one that it held joins the packets on just that tick. It acts on no answer that ends before tick `2 * reach + 31`. That the answers to earlier sources from within reach are out of the way in time is only tested.
+- `cancel` takes back just the packets whose last symbol hasn't left, which are the latest, and returns how many. It frees the whole packet buffer, and changes no trigger, outcome or record.
+- It holds a calibration's first message, the probe, until tick `2 * reach`, and queues it on just that tick. It acts on no answer that ends before tick `2 * reach + 31`. That this is long enough for the answers to earlier sources from within reach is only tested.
 - Half of a measured round trip, its pad and 19 add up to the fixed delay. The measuring, and sending that pad to the head, are only tested.
 
 Of watching:
 - A list is refused exactly when it repeats an address, and that changes nothing. Otherwise the heads that stay keep their records, and the others have none.
 - `calibrate` is `Busy` exactly when your last one hasn't ended. Your outcome only changes by a calibration of your own, and a record only while a visit is under way, or by a new list.
 - A tally's `due` is the number of triggers that were promised for before its `end`, less those for before its `start`.
-- Of two readings from a head that hasn't restarted between them, the second gives the same tally whether or not the first was heard. That the head's counts in a tally are right for its span is only tested.
+- Once a head has a tally, losing an answer with its counts costs nothing: the next one adds up to the same tally, if the head hasn't restarted in between. Only the adding up is proved. That a tally has the head's true counts for its span is only tested.
+
+It isn't proved that a calibration or a visit ever ends. Steady triggers can hold them up for as long as they last, and so can cancelling and sending again and again (see REVIEWS.md).
 
 Of the rest:
-- A trigger with up to seven flipped bits, or any one wrong symbol, fails its check. Wrong symbols that are five or more ticks apart can't invent or alter a trigger.
+- A trigger with up to seven flipped bits, or any one wrong symbol, fails its check. Wrong symbols that are five or more ticks apart can't invent a trigger, or change one's code or wait.
 - A repeater delays every symbol by just its latency, in each direction.
 - Offering, sending, cancelling, calibrating, transmitting, listening, reading records, passing symbols through a repeater and running a head allocate no memory.
 
