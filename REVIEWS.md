@@ -50,3 +50,43 @@ Drive `Source(150, reach: 50)` and `Head(1)` by hand, a tick at a time, with a p
 - **A cancelled packet can be completed by damage later than README.md says.** Send "abc", cancel 11 ticks later, and offer four triggers. If the first idle symbol after them is turned into an end, 20 ticks after the cancel, the packet is delivered. README.md and NOTES.md name only the very next symbol.
 - **A cancel takes longer than a real link may be able to spare.** It took 0.9 ms for 4 MB and 121 ms for 400 MB, as README.md allows. But at 125 million symbols a second, 0.9 ms is about 110,000 ticks in which that source can't transmit or accept a trigger.
 - **A head that restarts loses the triggers in its pad, even if it's calibrated again before they're due.** With delay 5,000, one that was due on tick 5,768 never fired at a head that restarted after it arrived, and was calibrated by tick 996. Rule 1 of NOTES.md makes no exception for that, and no event reports it.
+
+## 2027-01-08, second review, at dd48f82
+Tried from a program that imports the package, away from what the first review covered. Its bugs weren't tried again, and the code hasn't changed since.
+- 20,000 random runs by hand, with three heads behind a repeater, slices of 0 to 119 ticks, late `listen`s, buffers down to 0 bytes, and addresses 0 and 65,535. They mixed triggers, packets, cancels, calibrations and new lists. Half also had new sources, head restarts, and wrong symbols both ways, but never a false packet's end, which is the first review's bug 1. Shots, packets, paths and tallies all agreed with a log of the heads' events.
+- A source that never cancels, against the one from before that ticket (44e0ad6). They matched for 74 million ticks.
+- A chain of 1,000 repeaters with 100 heads, which all fired on the promised tick.
+- Nine floods of control codes, tiny packets or flickering light at a head. None panicked, and the slowest took 2.7 s for a second of the link.
+- README.md's advice on pulses and drift, and the gaps that it and NOTES.md name. What follows came from those.
+
+### Bugs
+**1. README.md's check that a part got all its pulses can pass when it didn't.** It says to wait until the tally's `end` is past the last pulse's promised tick, and see whether `fired` has grown as much as `due`. In both cases below the tally is as README.md defines it, but the check gives the wrong answer.
+
+A part that's cut just after the source starts:
+
+```stet
+var network = Network(Source(250))
+_ = network.add_head(Head(1), 6)
+network.source.watch([1], 1000)
+for _ in 0..100 {
+  _ = network.source.trigger(7)  // The last is promised for tick 99,250.
+  network.run(1000)
+}
+network.run(50_000)
+```
+
+- Right: the check fails, or says that it can't tell, since the head fired none of the 100.
+- Seen: `all_calibrated()` is true, and the tally has `end` 140,982, with `due`, `fired` and every other count at 0. Only its `start` of 132,790 shows that it missed the part, and the check doesn't mention that, or say that a tally has to exist beforehand.
+
+A part during which the path drifts. Take `Source(250, reach: 300)`, with head 1 on 120 ticks of fiber. Call `watch([1], 20_000)` and run 20,000 ticks, after which `due` and `fired` are 0. Then run a tick at a time, and offer a trigger every 20 ticks from tick 20,000. At tick 20,120, resize the fiber to 115, which loses the first trigger. The part is the first 100 pulses, and the next part follows at once.
+
+- Right: the check fails, since the pulse for tick 20,250 never fired.
+- Seen: at tick 30,000 the record is `calibrated`, and the tally has `end` 26,548, `due` 315 and `fired` 315, with nothing rejected, dropped or lost. The shortfall only shows in a later tally, where a later part gets the blame. It also happened with a drift of one tick, for one of 125 timings of a trigger every 125 ticks, though that tally had a rejected trigger.
+- README.md only calls a tally exact on a steady path, but it gives the check with no such condition, and has watching follow drift.
+
+### For the owner to decide
+- **Drift during the caller's own `calibrate` can stop a head, or leave it late.** With `Source(250, reach: 300)`, calibrate a head on 120 ticks of fiber. Calibrate it again, and resize the fiber to 121 after 200 ticks. The outcome is `asymmetric` on this equal path, and the head stops firing. With 122, it's `calibrated` with path 121, and the head fires a tick late. A visit guards against both. README.md offers `calibrate` as a safe way to follow drift, and doesn't say to call it again after `asymmetric`.
+- **Giving the same list again and again hides a dead head.** Watch heads 1 and 2, on 6 and 120 ticks, with delay 250, reach 300 and a rest of 1,000. From tick 50,000, give that same list before each `run(1000)`, and cut head 2's fiber at tick 60,000. Ten million ticks later `all_calibrated()` is still true, and head 2's record is from tick 52,000. README.md warns against giving a list that often, but a caller can't easily know how long a round takes.
+- **One noisy branch keeps a healthy head from firing after the source restarts.** Merge one stray byte into the way back every 16 ticks. A calibrated head goes on firing, but under a new source it fired none of 1,000 triggers in a million ticks. Its record only says `no_answer`, so nothing points to the branch at fault. NOTES.md says that such noise can't disturb triggers, which only holds until a head needs calibrating.
+- **A spare head that wasn't restarted adds pulses that it fired elsewhere.** One that had fired 500 under another source took the place of one that had fired 10, after a dark tick. The tally went to `fired` 500 of `due` 10. README.md asks for a fresh head, but nothing notices one that isn't, and the surplus would hide lost pulses.
+- **A driver can't transmit ahead of what it has heard,** as one that fills a transceiver's buffer would. Two `transmit`s of 64 ticks and then a `listen` of 64 is a panic, as `listen`'s comment says. If the driver instead lets 64 ticks of buffer count as fiber on the way down, the head is `calibrated` and fires 32 ticks late. README.md's rule about equal paths covers that, but doesn't say that the driver's own buffers are part of the path.
