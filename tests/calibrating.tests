@@ -1,8 +1,10 @@
 // One wrong symbol, in or around a calibration.
 
-import ../link/symbol { packet_end }
-import ../simulation { Firing, Network }
-import ../triglink { Branch, Head, Outcome, Source, idle }
+import random { Rng }
+import ../link/fiber { Fiber }
+import ../link/symbol { packet_end, packet_start, trigger_end, trigger_start }
+import ../simulation { Direction, Firing, Network }
+import ../triglink { Branch, Head, Outcome, Source, Symbol, garbled, idle }
 
 const true_outcome = Outcome.calibrated(Branch { path: 120, pad: 111 })
 const on_time = Firing { tick: 20_250, code: 7 }
@@ -48,4 +50,83 @@ test "a probe that seems to end early leaves a right pad alone" {
 test "a cancel and a false end leave a right pad alone" {
   (outcome, fired) = with_false_end(true, :cancel)
   expect (outcome == true_outcome or outcome == :no_answer) and fired == [on_time]
+}
+
+data Wrong { direction: Direction, symbol: Symbol }
+
+// A source and a head on a steady path, whose traffic follows from `rng`.
+type Link { source: Source, head: Head, fiber: Fiber, branch: Branch, rng: Rng, is_busy: Bool }
+
+// Runs one tick, and expects that the head is given no wrong pad and loses none.
+fn Link.tick(edit self, wrong: Wrong? = none) {
+  if @is_busy {
+    match @rng.below(40) {
+      0..=2 => {
+        _ = @source.trigger(1) catch _ {}
+      }
+      3 => @source.send(u16(@rng.below(3)), @rng.bytes(4)) catch _ {}
+      4 => { _ = @source.cancel() }
+      else => {}
+    }
+  }
+
+  now = @source.now
+  var leaving = [idle], arrived = [idle]
+  @source.transmit(edit leaving)
+  @fiber.down.carry(now, leaving, edit arrived)
+  if wrong is some(Wrong { direction: :down, symbol }) { arrived[0] = symbol }
+  @head.run(arrived, edit leaving, (_, event) => {
+    expect event is not :calibration_lost
+    if event is :calibrated(pad) { expect pad == @branch.pad }
+  })
+
+  @fiber.up.carry(now, leaving, edit arrived)
+  if wrong is some(Wrong { direction: :up, symbol }) { arrived[0] = symbol }
+  @source.listen(arrived)
+}
+
+fn Link.outcome(self, is_visit: Bool) -> Outcome? {
+  if is_visit { @source.record(1)?.visit?.outcome } else { @source.outcome() }
+}
+
+type Path = Int where 1 <= it <= 8
+
+test "no wrong symbol, on any tick and in any traffic, gives a wrong pad or takes a right one" (
+  seed: u32,
+  path: Path,
+  is_calibrated: Bool,
+  is_visit: Bool,
+) {
+  set_time_limit(120s)
+  branch = Branch { path, pad: 21 - path }
+  var link = Link {
+    source: Source(40, buffer_size: 4, reach: 8),
+    head: Head(1, 21, 4),
+    fiber: Fiber(path),
+    branch,
+    rng: random.new(seed),
+    is_busy: false,
+  }
+
+  if is_calibrated { link.source.calibrate(1) }
+  for _ in 0..200 { link.tick() }
+  if is_visit { link.source.watch([1], 1000) } else { link.source.calibrate(1) }
+  link.is_busy = true
+  while link.outcome(is_visit) is none {
+    byte = Symbol(link.rng.below(256))
+    for symbol in [packet_start, packet_end, trigger_start, trigger_end, idle, garbled, byte] {
+      for direction in Direction.all {
+        var damaged = copy link
+        damaged.tick(Wrong { direction, symbol })
+        damaged.is_busy = false
+        while damaged.outcome(is_visit) is none { damaged.tick() }
+        outcome = damaged.outcome(is_visit)
+        expect outcome == :calibrated(branch) or (outcome == :no_answer and not is_visit)
+      }
+    }
+
+    link.tick()
+  }
+
+  expect link.outcome(is_visit) == :calibrated(branch) and link.head.is_calibrated
 }
