@@ -14,6 +14,7 @@ The owner has settled these, and README.md gives the limits that follow:
 - An answer to an earlier source from beyond the new one's reach may affect its calibrations.
 - A tally's dropped packets are all that the head reports, even those that were the source's own messages.
 - A head's restart isn't a lost calibration. It only shows as triggers that were due and didn't fire.
+- A path that drifts during the caller's own calibration needs another.
 - A visit doesn't give way to packets. Its messages queue with them, and each takes 16 ticks of the fiber.
 
 ## Rules that must always hold
@@ -31,6 +32,7 @@ The owner has settled these, and README.md gives the limits that follow:
 12. Once the list is given, watching allocates no memory.
 13. A cancelled packet is never delivered, whole or in part. Every other packet arrives unchanged and in order.
 14. Cancelling allocates no memory.
+15. On a steady path that's equal both ways, one wrong symbol never gives a head a wrong pad or takes a right one away, short of darkness or a payload built for it.
 
 ## Other rules
 - Once a source's 15 dark ticks are over, up to four triggers can be accepted on one tick. They fire on one tick, in the order that they were offered.
@@ -44,13 +46,13 @@ The owner has settled these, and README.md gives the limits that follow:
 - Damage to a trigger's first symbol also costs the packet around it. Damage to the other four doesn't, unless it makes a packet's start.
 - `trigger_rejected` is a sign of damage, and not an exact count. A byte that's turned into a trigger's start gives two for one trigger.
 - A calibration that a new source is holding back counts as under way: `outcome` is none, and another `calibrate` fails with `Busy`. Its probe goes behind the packets that are waiting when the hold ends.
-- The source only acts on an answer in `listen`. In the simulation that's at the end of a `run`, or every 2,048 ticks, so a calibration can take that long for each of its two exchanges.
+- The source only acts on an answer in `listen`. In the simulation that's at the end of a `run`, or every 2,048 ticks, so a calibration can take that long for each of its three exchanges.
 - Once a simulation's source is replaced, every tick is the new one's: that of an old trigger that still fires, and that of any `flip_bits` that hasn't happened yet.
 - A branch that sends back noise can make calibration of the others end in `no_answer`. It can't disturb triggers or packets.
 - A calibration that's waiting for a visit to end counts as under way too. It waits for all of that visit's tries, and for no other visit.
 - A visit ends in `listen`, and its record changes then, all at once. The rest is counted from there, and the next round begins in the first `listen` after it's over.
 - A visit's last try decides how it ends. Only on that try does an asymmetric path cost the head its pad.
-- A try whose two round trips differ counts as unanswered, since its path has just changed.
+- A try whose two round trips differ counts as unanswered, since its path has just changed or a symbol was wrong.
 - A visit that ends in `no_answer` still brings the tally up to date if the head's counts got through on any try. An echo alone gives no tally.
 - If a new list leaves out the head that's being visited, the visit ends with the exchange that's under way. It leaves no record, even if the head is listed again by then.
 - A simulated fiber grows or shrinks at the end where symbols come out. If the symbols that it loses include darkness, one dark tick is kept, or a head could miss a change of source and break rule 7.

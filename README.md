@@ -40,22 +40,22 @@ import laser/triglink { Head, Source, idle }
 fn main() {
   var source = Source(100, reach: 10), head = Head(1), down = [idle; 64], up = [idle; 64]
   source.calibrate(1)
-  for block in 0..4 {
-    if block == 2 and source.outcome() is some(:calibrated(_)) { _ = source.trigger(7) }
+  for block in 0..5 {
+    if block == 3 and source.outcome() is some(:calibrated(_)) { _ = source.trigger(7) }
     source.transmit(edit down)
     head.run(down, edit up, (tick, event) => Console.print("{tick} {event}"))
     source.listen(up)
   }
 }
-// 79 padded by 81
-// 228 fired 7
+// 143 padded by 81
+// 292 fired 7
 ```
 
 A `Repeater` goes between them, with `send_down`, `merge` and `send_up`. On real fibers, the timing depends on you in four ways:
 - Give every head its own address, and every device the symbol of every tick. Two heads with one address can be reported as `calibrated`, and the farther one then fires late.
 - Make each path take as long in both directions. Calibration only notices a difference that's an odd number of ticks, and any other puts the head out by half of it.
 - Pass `dark` for a tick with no light. That's how a head learns that its fiber or its source may have changed, and it then holds its fire until it's calibrated again.
-- Have the source watch its heads, as below. Or call `calibrate` again after `no_answer`, and from time to time to follow drift or find a head that went dark. It's safe while triggers are flowing, since those on their way move to the new pad. If a shorter pad moves any to a tick that's already past, the head reports `triggers_missed`.
+- Have the source watch its heads, as below. Or call `calibrate` again after `no_answer`, and from time to time to follow drift or find a head that went dark. It measures the round trip twice, and ends in `no_answer` if the two differ, which leaves the head's pad alone. A path that drifts during it needs another. It's safe while triggers are flowing, since those on their way move to the new pad. If a shorter pad moves any to a tick that's already past, the head reports `triggers_missed`.
 
 ## Watch the heads
 Give the source a list of heads, and it visits them in order, rests, and begins again. A visit calibrates the head and brings its tally up to date. That all happens in `transmit` and `listen`, so it's the same if you drive the devices yourself.
@@ -106,7 +106,7 @@ A record only changes when a visit ends, so a head that has gone dark reads as `
 
 On a quiet fiber, with `listen` called on every tick, a visit that goes well takes `6 * path + 127` ticks, and a try at an absent head takes `2 * reach + 32`. A head is visited again after the rest and a visit to each of the others.
 
-At worst, a record shows a change after `rest + 11 * (heads + 1) * exchange` ticks, since a visit is up to nine exchanges, and a calibration of your own before it is two. An exchange takes up to `2 * reach + 64` ticks, plus its wait behind packets and triggers, plus the time to the next `listen`, which is up to 2,048 ticks in the simulation. A trigger every five ticks holds up visits for as long as it lasts, so check `ended_at` too.
+At worst, a record shows a change after `rest + 12 * (heads + 1) * exchange` ticks, since a visit is up to nine exchanges, and a calibration of your own before it is three. An exchange takes up to `2 * reach + 64` ticks, plus its wait behind packets and triggers, plus the time to the next `listen`, which is up to 2,048 ticks in the simulation. A trigger every five ticks holds up visits for as long as it lasts, so check `ended_at` too.
 
 ## Cancel what hasn't gone out
 `cancel` throws away the packets that are waiting, and returns how many of yours that was. They're always the latest that `send` accepted, so you know which to send again. You can call it on any tick, it never fails, and the heads keep their calibration.
@@ -146,7 +146,7 @@ A new `Source` can take over at any tick, with any delay, while the heads stay o
 
 A source can't tell whether it's the first, so every one starts this way.
 
-Give it a `reach` that covers every head on the tree. An old answer from farther away can come back after the hold. It may then end a calibration in `no_answer`, or be taken for the new source's echo, so that the far head is given too long a pad and fires late, even if the outcome is `no_answer`.
+Give it a `reach` that covers every head on the tree. An old answer from farther away can come back after the hold. It may then end a calibration in `no_answer`, or be taken for the new source's echo. If the second round trip happens to agree, the far head is given too long a pad and fires late, even if the outcome is `no_answer`.
 
 ## How it works
 | On the fiber | Symbols |
@@ -170,7 +170,7 @@ link/rig.stet joins the real source to a real head, which stays on, by an undama
 - While it then has the right pad for its path, it fires each of that source's triggers on the tick that `trigger` returned, and nothing else. So all such heads fire together. But a trigger that already had its turn under too short a pad is left out, so that none fires twice.
 - A head reports the packets that were sent to it, weren't cancelled and fit its buffer, unchanged and in order, and no others, wherever triggers cut in. Of a source that was replaced, those are just the ones that had left it whole.
 
-That calibration gives a head the right pad is only tested, and damage can defeat it. One wrong symbol during your own `calibrate` can end it as `calibrated` with a wrong pad, and the head then fires late (see REVIEWS.md).
+That calibration gives a head the right pad is only tested.
 
 Of a head, whatever symbols arrive:
 - It never fires before it reports `calibrated`, or after `calibration_lost`. A dark tick always ends its calibration, and nothing that came before one fires after it.
@@ -205,6 +205,7 @@ The proofs are about calls that return, and take about three minutes. The `Proof
 
 ## What's only tested
 - That calibration measures the true path and ends, among other traffic and stray answers, and that a fiber replaced at any tick of one never leaves a head with a wrong pad.
+- That on a steady path, one wrong symbol gives no head a wrong pad, and takes no right one away. Each control code and a random byte are tried on every tick of a calibration or a visit, both ways, in random traffic.
 - The order, tries and times of visits, their turns with your calibrations, and that they take none of your room and leave a right pad alone.
 - That a tally has its head's counts for its span, through damage, cuts, drift and restarts. Random runs are compared with a log of the heads' events.
 - That calibrations and visits end as they should through cancels, and that a head reports a packet that was cancelled midway as dropped just once. Random cancels are compared with a model.
@@ -220,6 +221,8 @@ Slices of the wrong sizes are caught at run time, by a panic.
 Two wrong symbols within five ticks can make a head fire a trigger that was never sent, so don't let this link be a laser's only interlock.
 - If they're a trigger's start and end, four ticks apart, the three bytes of packet between them fire if they happen to pass the check. One in 4,096 does, such as 131, 3, 131.
 - If two or three of a real trigger's bytes are replaced at random, it passes about one time in 4,096, with another code or wait.
+
+One wrong symbol can cost a calibration or a visit's try, but not a pad, unless it's `dark`. Two can give a wrong pad, if they shorten both of the round trips alike.
 
 A damaged packet passes its CRC about one time in 2^32. If a payload quotes a whole packet or calibration message, two wrong symbols can also give that a start and an end, and it's then read as a real one. One is enough if the payload was built around the CRC on purpose, and that can cut a packet short or give a head a wrong pad. So don't send bytes that an attacker chose.
 

@@ -12,5 +12,5 @@ test "a source and a head work back to back, one tick at a time" {
   }
 
   expect root.outcome() == :calibrated(Branch { path: 0, pad: 6 })
-  expect events == ["62 padded by 6", "116 packet [1, 2, 3]", "130 fired 9"]
+  expect events == ["94 padded by 6", "116 packet [1, 2, 3]", "130 fired 9"]
 }

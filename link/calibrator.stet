@@ -1,8 +1,10 @@
 // The source's side of calibration. It times a probe and its echo to find a head's path, and then
 // tells the head what pad to use. Heads share the way back, so it deals with one at a time.
 //
-// On a visit, it reads the head's counts between the two. It knows the path by then, and so the
-// tick on which the head reads them out.
+// One round trip can't be trusted. If a trigger cuts in just ahead of the probe's end, one wrong
+// symbol can end the probe early. So it gives no order until a second round trip has agreed. For
+// the caller, that's another probe. On a visit, it reads the head's counts instead. It knows the
+// path by then, and so the tick on which the head reads them out.
 //
 // An answer to an earlier source can look just like one to this source, or garble it. So no probe
 // leaves until a round trip at its reach has passed since the source's start.
@@ -33,7 +35,8 @@ pub type Outcome =
   // The round trip can't be split into two equal paths, so the head won't fire.
   | asymmetric
 
-  // The head is absent or out of reach, or a message was lost. It may or may not be calibrated.
+  // The head is absent or out of reach, a message was lost, or two round trips differed. It may or
+  // may not be calibrated.
   | no_answer
 
 // What a calibration is for: the caller's own, or a try of a visit. One that's `abandoned` sends
@@ -43,9 +46,16 @@ pub type Errand = calibration | visit(Attempt) | abandoned
 // `life` is the number that the head takes if it has none.
 pub data Attempt { is_last: Bool, life: u16 }
 
-// While `holding`, the probe is yet to be queued. `counting` has the probe's round trip. While
-// `ordering`, the outcome stands if the head confirms it.
-type Stage = resting | holding | probing | counting(Size) | ordering(Outcome) | done(Outcome)
+// While `holding`, the probe is yet to be queued. `checking` and `counting` have its round trip.
+// While `ordering`, the outcome stands if the head confirms it.
+type Stage =
+  | resting
+  | holding
+  | probing
+  | checking(Size)
+  | counting(Size)
+  | ordering(Outcome)
+  | done(Outcome)
 
 pub type Calibrator {
   pub readonly delay: Delay,
@@ -119,7 +129,7 @@ pub spec fn Calibrator.withdrawn(self, packets: Queue) -> [Symbol] {
 pub spec fn Calibrator.has_held_back(self, now: Int) -> Bool {
   match @stage {
     :resting | :holding => true
-    :probing | :counting(_) | :ordering(_) => {
+    :probing | :checking(_) | :counting(_) | :ordering(_) => {
       // A cancel may take away all that's ahead of the message.
       soonest_end = if @unsent > 0 { now + min(@unsent, message.framed_size) - 1 } else { @sent_at }
       soonest_end >= 2 * @reach + 15
@@ -152,7 +162,9 @@ pub spec fn Calibrator.head(self) -> Address { @reader.address }
 
 pub fn Calibrator.is_busy(self) -> Bool { @stage is :holding or @expects_answer() }
 
-fn Calibrator.expects_answer(self) -> Bool { @stage is :probing | :counting(_) | :ordering(_) }
+fn Calibrator.expects_answer(self) -> Bool {
+  @stage is :probing | :checking(_) | :counting(_) | :ordering(_)
+}
 
 // Returns how many more ticks a message has to be kept out of the queue, or none if there isn't
 // one.
@@ -298,13 +310,18 @@ fn Calibrator.hear(edit self, answer: Message, tick: Int, errand: Errand, edit p
   round_trip = @round_trip(tick)
   match (@stage, answer.kind) {
     (:probing, :echo) => match errand {
-      :calibration => @order(judge(round_trip, @delay), edit packets)
+      :calibration => {
+        @stage = :checking(round_trip)
+        @send(:probe, 0, edit packets)
+      }
       :visit(attempt) => {
         @stage = :counting(round_trip)
         @send(:read_counts, attempt.life, edit packets)
       }
       :abandoned => @stage = :done(:no_answer)
     }
+    (:checking(first), :echo) if round_trip == first => @order(judge(first, @delay), edit packets)
+    (:checking(_), :echo) => @stage = :done(:no_answer)
     (:ordering(:calibrated(branch)), :pad_is_set) => @stage = :done(:calibrated(branch))
     (:ordering(:calibrated(branch)), :pad_is_clear) => @stage = :done(:too_near(branch))
     (:ordering(refusal), :pad_is_clear) => @stage = :done(refusal)

@@ -89,6 +89,11 @@ fn Source.exchange(edit self, expected: [Symbol], round_trip: Size, answer: [Sym
   @listen(quiet(16 + round_trip) + answer.list())
 }
 
+// Answers both of a calibration's probes.
+fn Source.measure(edit self, round_trip: Size) {
+  for _ in 0..2 { @exchange(said(:probe), round_trip, said(:echo)) }
+}
+
 test "a new source holds a probe for a round trip at its reach, and nothing else" {
   var source = Source(100, reach: 30), line = List<Symbol>()
   source.calibrate(7)
@@ -118,7 +123,7 @@ test "a path is half the round trip, and its pad is the rest of the delay" {
   var source = started()
   (path, pad) = each((0, 81), (30, 51), (81, 0))
   source.calibrate(7)
-  source.exchange(said(:probe), 2 * path, said(:echo))
+  source.measure(2 * path)
   expect source.outcome() is none
   expect source.calibrate(8) fails Busy {}
   source.exchange(said(:set_pad, 1, u16(pad)), 2 * path, said(:pad_is_set))
@@ -129,9 +134,17 @@ test "a head that can't fire on time is told to clear its pad" {
   var source = started()
   (round_trip, outcome) = each((164, Outcome.too_far(82)), (61, Outcome.asymmetric))
   source.calibrate(7)
-  source.exchange(said(:probe), round_trip, said(:echo))
+  source.measure(round_trip)
   source.exchange(said(:clear_pad), round_trip, said(:pad_is_clear))
   expect source.outcome() == outcome
+}
+
+test "a head is told nothing if its two round trips differ" {
+  var source = started()
+  source.calibrate(7)
+  source.exchange(said(:probe), 60, said(:echo))
+  source.exchange(said(:probe), each(58, 59, 61, 62), said(:echo))
+  expect source.outcome() == :no_answer and source.next(16) == quiet(16)
 }
 
 test "an echo from beyond the reach is no answer" {
@@ -163,6 +176,7 @@ test "an answer that comes before its message has left is ignored" {
   left = source.packets.size()
   expect source.next(left + 76)[left..] == quiet(76)
   source.listen(quiet(left + 60) + said(:echo))
+  source.exchange(said(:probe), 60, said(:echo))
   source.exchange(said(:set_pad, 1, 51), 60, said(:pad_is_set))
   expect source.outcome() == :calibrated(Branch { path: 30, pad: 51 })
 }
@@ -186,11 +200,11 @@ test "a packet of the caller's that reads like an echo is ignored" {
   expect source.next(16) == quiet(16) and source.outcome() is none
 }
 
-test "a second echo isn't measured, or taken to confirm an order" {
+test "a third echo isn't measured, or taken to confirm an order" {
   var source = started()
   (round_trip, order) = each((60, said(:set_pad, 1, 51)), (164, said(:clear_pad)))
   source.calibrate(7)
-  source.exchange(said(:probe), round_trip, said(:echo))
+  source.measure(round_trip)
   source.exchange(order, round_trip, said(:echo))
   expect source.next(16) == quiet(16) and source.outcome() is none
 }
@@ -199,9 +213,12 @@ test "an echo from the edge of the reach is waited for, wherever the input is cu
   var source = started(reach: 30)
   source.calibrate(7)
   back = quiet(76) + said(:echo)
-  for block in back.chunks(each(1..=92)) {
-    _ = source.next(block.size)
-    source.listen(block)
+  block_size = each(1..=92)
+  for _ in 0..2 {
+    for block in back.chunks(block_size) {
+      _ = source.next(block.size)
+      source.listen(block)
+    }
   }
 
   expect source.next(16) == said(:set_pad, 1, 51)
@@ -265,7 +282,7 @@ test "after a cancel, a full packet leaves next, and a message is sent again beh
   source.listen(quiet(gone))
   expect source.next(21) == wire.framed(7, "twelve bytes")
   source.listen(quiet(21))
-  source.exchange(said(:probe), 60, said(:echo))
+  source.measure(60)
   source.exchange(said(:set_pad, 1, 51), 60, said(:pad_is_set))
   expect source.outcome() == :calibrated(Branch { path: 30, pad: 51 })
 }

@@ -36,8 +36,8 @@ lens clean
 END
 
 check_example 2 <<END
-79 padded by 81
-228 fired 7
+143 padded by 81
+292 fired 7
 END
 
 check_example 3 <<END

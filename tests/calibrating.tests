@@ -54,24 +54,24 @@ test "a cancel and a false end leave a right pad alone" {
 
 data Wrong { direction: Direction, symbol: Symbol }
 
-// A source and a head on a steady path, whose traffic follows from `rng`.
-type Link { source: Source, head: Head, fiber: Fiber, branch: Branch, rng: Rng, is_busy: Bool }
+// A source and a head on a steady path.
+type Link { source: Source, head: Head, fiber: Fiber, branch: Branch }
 
-// Runs one tick, and expects that the head is given no wrong pad and loses none.
-fn Link.tick(edit self, wrong: Wrong? = none) {
-  if @is_busy {
-    match @rng.below(40) {
-      0..=2 => {
-        _ = @source.trigger(1) catch _ {}
-      }
-      3 => @source.send(u16(@rng.below(3)), @rng.bytes(4)) catch _ {}
-      4 => { _ = @source.cancel() }
-      else => {}
+fn Link.add_traffic(edit self, edit rng: Rng) {
+  match rng.below(40) {
+    0..=2 => {
+      _ = @source.trigger(1) catch _ {}
     }
+    3 => @source.send(u16(rng.below(3)), rng.bytes(4)) catch _ {}
+    4 => { _ = @source.cancel() }
+    else => {}
   }
+}
 
+// Expects that the head is given no wrong pad and loses none. A wrong symbol is the first tick's.
+fn Link.run(edit self, ticks: Size, wrong: Wrong? = none) {
   now = @source.now
-  var leaving = [idle], arrived = [idle]
+  var leaving = List.filled(ticks, idle), arrived = List.filled(ticks, idle)
   @source.transmit(edit leaving)
   @fiber.down.carry(now, leaving, edit arrived)
   if wrong is some(Wrong { direction: :down, symbol }) { arrived[0] = symbol }
@@ -104,28 +104,26 @@ test "no wrong symbol, on any tick and in any traffic, gives a wrong pad or take
     head: Head(1, 21, 4),
     fiber: Fiber(path),
     branch,
-    rng: random.new(seed),
-    is_busy: false,
   }
 
   if is_calibrated { link.source.calibrate(1) }
-  for _ in 0..200 { link.tick() }
+  for _ in 0..5 { link.run(64) }
   if is_visit { link.source.watch([1], 1000) } else { link.source.calibrate(1) }
-  link.is_busy = true
+  var rng = random.new(seed)
   while link.outcome(is_visit) is none {
-    byte = Symbol(link.rng.below(256))
+    link.add_traffic(edit rng)
+    byte = Symbol(rng.below(256))
     for symbol in [packet_start, packet_end, trigger_start, trigger_end, idle, garbled, byte] {
       for direction in Direction.all {
         var damaged = copy link
-        damaged.tick(Wrong { direction, symbol })
-        damaged.is_busy = false
-        while damaged.outcome(is_visit) is none { damaged.tick() }
+        damaged.run(1, Wrong { direction, symbol })
+        while damaged.outcome(is_visit) is none { damaged.run(32) }
         outcome = damaged.outcome(is_visit)
         expect outcome == :calibrated(branch) or (outcome == :no_answer and not is_visit)
       }
     }
 
-    link.tick()
+    link.run(1)
   }
 
   expect link.outcome(is_visit) == :calibrated(branch) and link.head.is_calibrated

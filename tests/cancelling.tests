@@ -139,8 +139,7 @@ test "a calibration that was behind a cancelled packet goes on, and measures the
   network.source.calibrate(2)
   network.run(100)
   expect network.source.cancel() == 1
-  network.run(500)
-  network.run(500)
+  for _ in 0..3 { network.run(500) }
   expect network.source.outcome() == :calibrated(Branch { path: 214, pad: 17 })
 }
 

@@ -88,11 +88,15 @@ test "an old echo from beyond the new source's reach can pass for its own" {
   network.run(1000)
   network.source.calibrate(2)
   network.run(16)
-  network.source = Source(400, reach: 200)
+
+  // With a reach of 108, the echo of its first probe then comes just as long after its second.
+  (reach, is_fooled) = each((200, false), (108, true))
+  network.source = Source(400, reach: reach)
   expect network.calibrate(2) == :no_answer
   tick = network.source.trigger(7)
   network.run(1000)
-  expect network.take_activity(2) == Activity { fired: [Firing { tick: tick + 208, code: 7 }] }
+  fired: List<Firing> = if is_fooled { [Firing { tick: tick + 116, code: 7 }] } else { [] }
+  expect network.take_activity(2) == Activity { fired }
 }
 
 // A source and a head with no fiber between them.
