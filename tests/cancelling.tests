@@ -1,6 +1,6 @@
 // Packets are cancelled on the simulated tree of README.md's first example.
 
-import ../simulation { Activity, Firing, Network }
+import ../simulation { Activity, Firing, Network, Node }
 import ../triglink { Branch, Head, Repeater, Source, Tally, idle }
 
 // Head 1 is 6 ticks away, and head 2 is 214. Both are calibrated, and it's tick 10,000.
@@ -162,4 +162,65 @@ test "damage can only complete a cancelled packet that lacks nothing but its end
   network.flip_bits(fiber, network.source.now + 6, idle ^ 0x1fd)
   network.run(100)
   expect network.take_activity(1).packets.size == if gone == 11 { 1 } else { 0 }
+}
+
+// Head 1 is on 6 ticks of fiber and head 2 on 120, and from tick 10,000 both are watched.
+fn watched_network() -> (Network, Node) {
+  var network = Network(Source(250, reach: 300))
+  _ = network.add_head(Head(1), 6)
+  far = network.add_head(Head(2), 120)
+  expect network.calibrate(1) is :calibrated(_) and network.calibrate(2) is :calibrated(_)
+  network.run_to(10_000)
+  network.source.watch([1, 2], 1000)
+  network.run_to(60_000)
+  (network, far)
+}
+
+test "a head that's cut off is noticed, though each job begins with a cancel" {
+  (fresh, far) = watched_network()
+  var network = fresh, received = 0
+  network.cut_fiber(far)
+  for _ in 0..1000 {
+    _ = network.source.cancel()
+    for _ in 0..10 { network.source.send(1, job(1500)) }
+    network.run(10_000)
+    received += network.take_activity(1).packets.size
+    if network.source.now >= 400_000 {
+      expect network.source.record(2)?.visit?.outcome == :no_answer
+    }
+  }
+
+  expect received == 6000
+}
+
+test "visits go on between short jobs that begin with a cancel, and no other head drops a packet" {
+  var network = watched_network().0, kept = List<List<u8>>()
+  for number in 0..80_000 {
+    kept.truncate(kept.size - network.source.cancel())
+    kept.push(job(110, u8.wrap(number)))
+    network.source.send(1, job(110, u8.wrap(number)))
+    network.run(125)
+  }
+
+  for head in [u16(1), 2] {
+    visit = network.source.record(head)?.visit else panic("the head has been visited")
+    expect visit.outcome is :calibrated(_) and visit.ended_at > 10_000_000
+  }
+
+  expect network.settle() == [Activity { packets: kept }, nothing]
+}
+
+test "a calibration's message stays ahead of a full buffer that's sent after a cancel" {
+  var network = quiet_network()
+  network.source.send(2, job(500))
+  network.source.calibrate(1)
+  network.run_to(10_100)
+  expect network.source.cancel() == 1
+  network.source.send(1, job(1000))
+  network.run_to(11_130)
+  expect network.take_activity(1) == nothing
+  network.run(1)
+  expect network.take_activity(1) == Activity { packets: [job(1000)] }
+  expect network.settle() == [nothing, one_dropped]
+  expect network.source.outcome() == :calibrated(Branch { path: 6, pad: 225 })
 }
