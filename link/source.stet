@@ -62,6 +62,13 @@ pub type Source {
     }
   }
 
+  // No call puts more ahead of a message that has yet to leave, or makes it begin again.
+  claim every pub method {
+    if not (old @calibrator).own().rest.is_empty() {
+      @calibrator.own().end <= (old @calibrator).own().end
+    }
+  }
+
   // The calibrator works for the caller or for a visit, and the caller only ever waits for a visit.
   claim @calibrator.is_busy() == (@request is :running or @rounds.is_visiting())
   claim if @rounds.is_visiting() { @request is not :running } else { @request is not :waiting(_) }

@@ -224,3 +224,35 @@ test "a calibration's message stays ahead of a full buffer that's sent after a c
   expect network.settle() == [nothing, one_dropped]
   expect network.source.outcome() == :calibrated(Branch { path: 6, pad: 225 })
 }
+
+type Short = Int where 1 <= it <= 150
+
+// Each job is a payload's size, and the ticks until the next cancel.
+test "whatever jobs repeat, a cancel before each keeps records fresh and costs no other head" (
+  first: (Short, Short),
+  others: List<(Short, Short)>,
+) {
+  var network = quiet_network()
+  network.source.watch([1, 2], 1000)
+
+  // This is README.md's bound. A message waits for a packet, and an answer for a `listen`.
+  limit = 1000 + 12 * 3 * (2 * 300 + 64 + 159 + 150)
+  while network.source.now < 10_000 + 2 * limit {
+    for (size, ticks) in [first].list() + others {
+      _ = network.source.cancel()
+      network.source.send(1, job(size))
+      network.run(ticks)
+      for head in [u16(1), 2] {
+        ended_at = network.source.record(head)?.visit?.ended_at else 10_000
+        expect network.source.now - ended_at <= limit
+      }
+    }
+
+    if network.source.outcome() is some(outcome) {
+      expect outcome == :calibrated(Branch { path: 214, pad: 17 })
+      network.source.calibrate(2)
+    }
+  }
+
+  expect network.source.all_calibrated() and network.take_activity(2) == nothing
+}
