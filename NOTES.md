@@ -1,9 +1,7 @@
 # Notes
 
 ## Open questions
-- Is it right that a cancel spares accepted triggers and a new source's darkness? The ticket has it leave nothing waiting, but that would break rules 1 and 7. So for now they still go first, and can be up to 20 symbols ahead of the next packet.
-- Should a packet that's sent just after a cancel wait for a half-sent message of the source's own? The ticket has its first symbol leave next, so for now it doesn't. The message is cut short and sent again, and its head may report a dropped packet that wasn't the caller's. Waiting would take up to 15 ticks.
-- Is it enough that a cancelled packet can only arrive through damage? If just its end was left, one wrong symbol can supply that, against rule 13. The ticket has it stop where it is, with the next packet right behind, so no symbol is free to spoil it.
+There are none.
 
 The owner has settled these, and README.md gives the limits that follow:
 - It's enough that a false trigger takes two wrong symbols, and payloads aren't an attacker's. The formats of triggers and packets stay as they are.
@@ -16,6 +14,8 @@ The owner has settled these, and README.md gives the limits that follow:
 - A head's restart isn't a lost calibration. It only shows as triggers that were due and didn't fire.
 - A path that drifts during the caller's own calibration needs another.
 - A visit doesn't give way to packets. Its messages queue with them, and each takes 16 ticks of the fiber.
+- A cancel spares accepted triggers, a new source's darkness and the source's own message. It takes time in proportion to what's waiting.
+- One wrong symbol can complete a packet that was cancelled with only its end left, even after triggers.
 
 ## Rules that must always hold
 1. From a source's first tick, every accepted trigger fires once, exactly the fixed delay after it was accepted, at every head that it reaches intact and that's calibrated when it's due.
@@ -30,8 +30,8 @@ The owner has settled these, and README.md gives the limits that follow:
 10. Watching never changes which triggers are accepted, and never costs a packet, room for a packet, or a firing at a calibrated head whose path is unchanged.
 11. The caller's calibration is never refused because of a visit. The outcome that the caller reads is only ever its own, and only visits change records.
 12. Once the list is given, watching allocates no memory.
-13. A cancelled packet is never delivered, whole or in part. Every other packet arrives unchanged and in order.
-14. Cancelling allocates no memory.
+13. A cancelled packet is never delivered, whole or in part, unless damage supplies its end. Every other packet arrives unchanged and in order.
+14. Cancelling allocates no memory, and never holds up a calibration or a visit.
 15. On a steady path that's equal both ways, one wrong symbol never gives a head a wrong pad or takes a right one away, short of darkness or a payload built for it.
 
 ## Other rules
@@ -56,5 +56,4 @@ The owner has settled these, and README.md gives the limits that follow:
 - A visit that ends in `no_answer` still brings the tally up to date if the head's counts got through on any try. An echo alone gives no tally.
 - If a new list leaves out the head that's being visited, the visit ends with the exchange that's under way. It leaves no record, even if the head is listed again by then.
 - A simulated fiber grows or shrinks at the end where symbols come out. If the symbols that it loses include darkness, one dark tick is kept, or a head could miss a change of source and break rule 7.
-- A cancel never fails a calibration or uses up a visit's try. It takes their message out of the buffer, and the next `transmit` puts that behind any packets that were sent since. If there are none, it goes on from where it stopped.
 - A head reports a packet that was cancelled midway as `damaged`, when the next symbol that isn't a trigger's arrives. If it had already dropped it as too large, it reports nothing more.

@@ -93,7 +93,7 @@ fn pulse(edit network: Network) {
 
 - **The list** can be replaced at any time. One that repeats an address fails with `RepeatedAddress`, and changes nothing. Heads that stay keep their records, and one that's left out is forgotten and keeps its pad. A new list starts at its first head once any visit under way has ended, so don't give one more often than a round takes.
 - **A visit** makes three tries before it ends in `no_answer`, or ends as `asymmetric` and takes the pad away. After either, that head gets one try until it's better.
-- **Your own `calibrate`** takes turns with the visits, and is never `Busy` because of one. `outcome` is only ever yours, and only visits change records. Visits take none of your room for packets.
+- **Your own `calibrate`** takes turns with the visits, and is never `Busy` because of one. `outcome` is only ever yours, and only visits change records. Neither takes any of your room for packets.
 - **A record** has the `outcome` of the head's latest visit, and the tick that it `ended_at`. `all_calibrated` says whether every listed head's was `calibrated`.
 - **A tally** covers the source's ticks from `start` up to `end`, which is left out. It starts in the first visit that the head answered, before that gave it a pad, and ends in the latest. It has how many triggers were `due` by their promised ticks, and the head's `fired`, `rejected_triggers`, `dropped_packets` and `lost_calibrations`.
 
@@ -131,10 +131,10 @@ fn main() {
 
 - **A packet whose last symbol has left** isn't cancelled, even if it's still in the fiber.
 - **One that has begun to leave** stops where it is, and counts as cancelled. Its head reports it as dropped, once, if its whole address had left, and a tally counts that.
-- **The next packet** can be as large as the buffer. If you send it at once, it's the next to leave, behind only the triggers that were accepted and a new source's darkness. Those are never cancelled.
-- **A calibration or a visit** goes on, behind the packets that you send before the next `transmit`. If those cut into one of its messages, that's sent again, and its head may report one more dropped packet.
+- **The next packet** can be as large as the buffer. If you send it at once, it's the next to leave, behind only the triggers that were accepted, a new source's darkness and up to 16 symbols of the source's own message. Those are never cancelled.
+- **A calibration or a visit** is never held up. Its message stays, whether it's waiting or half sent, and later packets go behind it.
 
-With nothing waiting, `cancel` returns 0 and changes nothing. It reads through what's waiting to count the packets, which takes under half a millisecond for each megabyte.
+With nothing waiting, `cancel` returns 0 and changes nothing. It reads through what's waiting to count the packets, which takes under half a millisecond for each megabyte. The source can't transmit or accept a trigger meanwhile.
 
 ## Restart the source
 A new `Source` can take over at any tick, with any delay, while the heads stay on. In the simulation, assign it to `network.source`.
@@ -184,7 +184,8 @@ Of the source:
 - It refuses a trigger exactly when that would wait more than 15 ticks, so it holds four at most, and a refusal changes nothing. The next is accepted exactly if it's offered at `retry_at` or later.
 - It transmits the waiting triggers first, and then goes on with the packets from just where they stopped. Nothing in a packet passes for a trigger.
 - `calibrate`, `watch` and `listen` leave the waiting triggers and packets as they were. They add at most one message behind them, which always has room.
-- `cancel` takes back just the packets whose last symbol hasn't left, which are the latest, and returns how many. It frees the whole packet buffer, and changes no trigger, outcome or record.
+- `cancel` takes back just your packets whose last symbol hasn't left, which are the latest, and returns how many. It frees all of your room for packets, keeps what's left of the source's own message, and changes no trigger, outcome or record.
+- Once a message of its own is queued, no call puts a packet ahead of it, or makes it begin again.
 - It holds a calibration's first message, the probe, until tick `2 * reach`, and queues it on just that tick. It acts on no answer that ends before tick `2 * reach + 31`. That this is long enough for the answers to earlier sources from within reach is only tested.
 - Half of a measured round trip, its pad and 19 add up to the fixed delay. The measuring, and sending that pad to the head, are only tested.
 
@@ -194,7 +195,7 @@ Of watching:
 - A tally's `due` is the number of triggers that were promised for before its `end`, less those for before its `start`.
 - Once a head has a tally, losing an answer with its counts costs nothing: the next one adds up to the same tally, if the head hasn't restarted in between. Only the adding up is proved. That a tally has the head's true counts for its span is only tested.
 
-It isn't proved that a calibration or a visit ever ends. Steady triggers can hold them up for as long as they last, and so can cancelling and sending again and again (see REVIEWS.md).
+It isn't proved that a calibration or a visit ever ends. Steady triggers can hold them up for as long as they last.
 
 Of the rest:
 - A trigger with up to seven flipped bits, or any one wrong symbol, fails its check. Wrong symbols that are five or more ticks apart can't invent a trigger, or change one's code or wait.
@@ -208,7 +209,7 @@ The proofs are about calls that return, and take about three minutes. The `Proof
 - That on a steady path, one wrong symbol gives no head a wrong pad, and takes no right one away. Each control code and a random byte are tried on every tick of a calibration or a visit, both ways, in random traffic.
 - The order, tries and times of visits, their turns with your calibrations, and that they take none of your room and leave a right pad alone.
 - That a tally has its head's counts for its span, through damage, cuts, drift and restarts. Random runs are compared with a log of the heads' events.
-- That calibrations and visits end as they should through cancels, and that a head reports a packet that was cancelled midway as dropped just once. Random cancels are compared with a model.
+- That calibrations and visits end as they should through cancels, within the bound on staleness, and that a head reports a packet that was cancelled midway as dropped just once. Random cancels are compared with a model.
 - That the source has room to note the tick of every trigger that's on its way.
 - The simulation: its tree, its damage, and the merging of branches. Random trees and traffic are compared with a model, while calibrations run.
 - That an old source's triggers fire on time or not at all while a new one's darkness is on its way, and that calibration is right after restarts at random ticks.
@@ -226,7 +227,7 @@ One wrong symbol can cost a calibration or a visit's try, but not a pad, unless 
 
 A damaged packet passes its CRC about one time in 2^32. If a payload quotes a whole packet or calibration message, two wrong symbols can also give that a start and an end, and it's then read as a real one. One is enough if the payload was built around the CRC on purpose, and that can cut a packet short or give a head a wrong pad. So don't send bytes that an attacker chose.
 
-If a packet is cancelled with only its end still to leave, and damage turns the very next symbol into an end, the head gets that packet whole.
+If a packet is cancelled with only its end still to leave, one wrong symbol can supply that, and the head then gets the packet whole. That can be the next symbol, or the next after any triggers, so it may come well after the cancel.
 
 ## Speed
 bench/main.stet times 125 million ticks, which is one second of the link, on one core of an AMD EPYC.

@@ -70,9 +70,6 @@ pub type Calibrator {
   pub readonly latest: Message = Message { kind: :probe, serial: 0 },
   unsent: Size = 0,
 
-  // Whether a cancel has taken that message out of the queue. `unsent` is then what was left of it.
-  pub readonly is_withdrawn: Bool = false,
-
   // The tick on which that message's last symbol left. Timing from there means that neither the
   // packets ahead of a probe nor the triggers inside it are counted as fiber.
   sent_at: Int = 0,
@@ -86,12 +83,6 @@ pub type Calibrator {
 
 // Whether the packet queue will have room for the next message by the time that there is one.
 pub spec fn Calibrator.has_room_in(self, packets: Queue) -> Bool {
-  if @is_withdrawn {
-    return packets.room() >= message.framed_size
-      and @expects_answer()
-      and 0 < @unsent <= message.framed_size
-  }
-
   packets.room() + @unsent >= message.framed_size
     and (@expects_answer() or @unsent == 0)
     and packets.capacity >= message.framed_size
@@ -101,7 +92,7 @@ pub spec fn Calibrator.has_room_in(self, packets: Queue) -> Bool {
 // What's left of its latest message, and where that is in the packet queue.
 pub spec fn Calibrator.own(self) -> Own {
   rest = @whole_message()[max(message.framed_size - @unsent, 0)..]
-  Own { rest, end: if @is_withdrawn { 0 } else { @unsent } }
+  Own { rest, end: @unsent }
 }
 
 spec fn Calibrator.whole_message(self) -> [Symbol] { outbound.framed(@reader.address, @latest) }
@@ -109,20 +100,12 @@ spec fn Calibrator.whole_message(self) -> [Symbol] { outbound.framed(@reader.add
 // Whether it has left the queue and its message alone, or else added a new one after the last left.
 pub spec fn Calibrator.follows(self, was: Calibrator, earlier: Queue, packets: Queue) -> Bool {
   if @unsent == was.unsent {
-    identical(packets, earlier)
-      and (@is_withdrawn, @latest, @reader.address)
-        == (was.is_withdrawn, was.latest, was.reader.address)
+    identical(packets, earlier) and (@latest, @reader.address) == (was.latest, was.reader.address)
   } else {
     was.unsent == 0
-      and not @is_withdrawn
       and @unsent == packets.size()
       and packets.waiting() == earlier.waiting() + @whole_message()
   }
-}
-
-// The symbols that `restore` would add to the queue.
-pub spec fn Calibrator.withdrawn(self, packets: Queue) -> [Symbol] {
-  if not @is_withdrawn { [] } else if packets.size() == 0 { @own().rest } else { @whole_message() }
 }
 
 // Whether it has kept clear of the ticks in which an earlier source may be answered.
@@ -166,16 +149,13 @@ fn Calibrator.expects_answer(self) -> Bool {
   @stage is :probing | :checking(_) | :counting(_) | :ordering(_)
 }
 
-// Returns how many more ticks a message has to be kept out of the queue, or none if there isn't
-// one.
+// Returns how many more ticks a probe has to be kept out of the queue, or none if there isn't one.
 pub fn Calibrator.hold_left(self, now: Int) -> Int? {
-  if @stage is :holding { max(2 * @reach - now, 0) } else if @is_withdrawn { 0 } else { none }
+  if @stage is :holding { max(2 * @reach - now, 0) } else { none }
 }
 
 // Returns how many symbols of its latest message are still in the packet queue.
-pub fn Calibrator.symbols_queued(self) -> Size {
-  if @is_withdrawn { 0 } else { min(@unsent, message.framed_size) }
-}
+pub fn Calibrator.symbols_queued(self) -> Size { min(@unsent, message.framed_size) }
 
 pub fn Calibrator.outcome(self) -> Outcome? {
   if @stage is :done(outcome) { outcome } else { none }
@@ -190,7 +170,7 @@ pub fn Calibrator.start(edit self, head: Address) {
 }
 
 internal fn Calibrator.probe_if_due(edit self, now: Int, edit packets: Queue) {
-  proved require @has_room_in(packets) and @has_held_back(now) and not @is_withdrawn
+  proved require @has_room_in(packets) and @has_held_back(now)
 
   claim @has_room_in(packets) and @has_held_back(now)
   claim identical(packets, old packets) or message.is_added(old packets, packets)
@@ -202,24 +182,12 @@ internal fn Calibrator.probe_if_due(edit self, now: Int, edit packets: Queue) {
   @send(:probe, 0, edit packets)
 }
 
-// Notes that the packet queue has been emptied.
-pub fn Calibrator.withdraw(edit self) {
-  (@is_withdrawn, @unsent) = (@unsent > 0, min(@unsent, message.framed_size))
-}
+// Empties the packet queue of all but what's left of its message, which is then the next to leave.
+internal fn Calibrator.keep_only_message(edit self, edit packets: Queue) {
+  proved require @has_room_in(packets)
 
-// Queues the withdrawn message again, before anything more has left. If no packet is ahead of it,
-// it can go on from where it stopped, and its head sees no break.
-internal fn Calibrator.restore(edit self, edit packets: Queue) {
-  proved require @has_room_in(packets) and @is_withdrawn
-
-  claim packets.waiting() == (old packets).waiting() + (old self).withdrawn(old packets)
-  claim packets.capacity == old packets.capacity
-  claim identical(self, Calibrator { ..old self, is_withdrawn: false, unsent: packets.size() })
-
-  gone = if packets.size() == 0 { message.framed_size - @unsent } else { 0 }
-  message.write(edit packets, @reader.address, @latest)
-  packets.discard(gone)
-  (@is_withdrawn, @unsent) = (false, packets.size())
+  packets.keep(@unsent - @symbols_queued(), @unsent)
+  @unsent = @symbols_queued()
 }
 
 // Notes that `count` symbols of the packet queue have left, the first of them on the tick `start`.

@@ -12,16 +12,16 @@ import ./trigger { Frame }
 pub spec data Own { rest: List<Symbol>, end: Int }
 
 // Whether the ends that are waiting to follow the line are those of the caller's packets and of the
-// source's message. If that's withdrawn, it can still go on from where it stopped.
+// source's message.
 pub spec fn is_countable(line: [Symbol], waiting: [Symbol], own: Own) -> Bool {
   opaque
   ends_are_bulk(line, waiting, own.end)
-    and (own.rest.is_empty() or own.rest.last() == packet_end)
     and if own.end == 0 {
-      ends_are_bulk(line, own.rest, own.rest.size)
+      own.rest.is_empty()
     } else {
       0 < own.rest.size <= own.end <= waiting.size
         and waiting[own.end - own.rest.size..own.end] == own.rest
+        and own.rest.last() == packet_end
     }
 }
 
@@ -126,27 +126,16 @@ pub proof fn trigger_cuts_in(line: [Symbol], frame: Frame, waiting: [Symbol], ow
 
   claim is_countable(line + frame[..], waiting, own)
 
-  cutting_in(line, frame, waiting, own.end)
-
-  // A withdrawn message can resume after the trigger, too.
-  if own.end == 0 { cutting_in(line, frame, own.rest, own.rest.size) }
-}
-
-proof fn cutting_in(line: [Symbol], frame: Frame, more: [Symbol], own_end: Int) {
-  require ends_are_bulk(line, more, own_end), contents.to_skip(line) == 0, frame[0] == trigger_start
-  require every at in 1..5 { frame[at] != packet_start and frame[at] != dark }
-
-  claim ends_are_bulk(line + frame[..], more, own_end)
-
-  prove every count in 1..more.size + 1 { is_bulk_end(line + frame[..], more, own_end, count) } by {
-    contents.trigger_changes_nothing(line, frame, more[..count])
-    contents.trigger_changes_nothing(line, frame, more[..count - 1])
+  prove every count in 1..waiting.size + 1 {
+    is_bulk_end(line + frame[..], waiting, own.end, count)
+  } by {
+    contents.trigger_changes_nothing(line, frame, waiting[..count])
+    contents.trigger_changes_nothing(line, frame, waiting[..count - 1])
   }
 }
 
 pub proof fn symbols_leave(line: [Symbol], waiting: [Symbol], own: Own, gone: Int) {
   require is_countable(line, waiting, own), 0 <= gone <= waiting.size
-  require own.end > 0 or own.rest.is_empty()
 
   spec end = max(own.end - gone, 0)
   spec rest = own.rest[max(own.rest.size - end, 0)..]
@@ -158,7 +147,7 @@ pub proof fn symbols_leave(line: [Symbol], waiting: [Symbol], own: Own, gone: In
   }
 }
 
-pub proof fn all_is_withdrawn(
+pub proof fn message_stays(
   line: [Symbol],
   waiting: [Symbol],
   own: Own,
@@ -166,25 +155,20 @@ pub proof fn all_is_withdrawn(
   order: Message,
 ) {
   require is_countable(line, waiting, own)
-  require own.end == 0 or own.end == own.rest.size or own.rest == framed(to, order)
+  require own.end == own.rest.size or own.rest == framed(to, order)
+  require every at in 0..own.rest.size - 1 { own.rest[at] != packet_end }
 
-  claim is_countable(line, [], Own { ..own, end: 0 })
+  claim is_countable(line, own.rest, Own { ..own, end: own.rest.size })
+  claim own.rest == waiting[own.end - own.rest.size..own.end]
+  claim bulk_in(line + own.rest) == bulk_in(line)
 
   if own.end > own.rest.size {
     joining(line, [], 0, to, :calibration, message.encode(order))
-  } else if own.end > 0 {
+  } else {
     prove every count in 1..own.end + 1 { is_bulk_end(line, own.rest, own.end, count) } by {
       prove is_bulk_end(line, waiting, own.end, count)
     }
   }
-}
-
-pub proof fn message_resumes(line: [Symbol], own: Own) {
-  require is_countable(line, [], own), own.end == 0
-  require every at in 0..own.rest.size - 1 { own.rest[at] != packet_end }
-
-  claim is_countable(line, own.rest, Own { ..own, end: own.rest.size })
-  claim bulk_in(line + own.rest) == bulk_in(line)
 
   counting(line, own.rest, own.rest.size, own.rest.size)
 }

@@ -62,6 +62,16 @@ pub fn Queue.discard(edit self, count: Size) {
   if @start == @end { (@start, @end) = (0, 0) }  // Using the same slots again spares the cache.
 }
 
+// Removes all but the symbols from the position `start` up to `end`.
+pub fn Queue.keep(edit self, start: Size, end: Size) {
+  require start <= end <= @size()
+
+  claim @waiting() == (old self).waiting()[start..end] and @capacity == old @capacity
+
+  @end = @start + end
+  @discard(start)
+}
+
 fn Queue.make_space(edit self, count: Size) {
   claim @waiting() == (old self).waiting() and @capacity == old @capacity
   claim if count <= @room() { @end + count <= @slots.size }

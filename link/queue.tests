@@ -1,5 +1,5 @@
 type Count = Int where 0 <= it <= 7
-type Step = push(Count) | drain(Count)
+type Step = push(Count) | drain(Count) | keep(Count, Count)
 
 test "a queue behaves like a plain list" (steps: List<Step>) {
   var queue = Queue(7), model = List<Symbol>()
@@ -15,6 +15,10 @@ test "a queue behaves like a plain list" (steps: List<Step>) {
         drained = queue.drain(edit output)
         expect output[..drained] == model.first_items(count)
         model.remove_range(0, drained)
+      }
+      :keep(start, end) => if start <= end <= model.size {
+        queue.keep(start, end)
+        model = copy model[start..end]
       }
     }
 

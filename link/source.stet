@@ -234,17 +234,19 @@ pub fn Source.send(edit self, to: Address, payload: [u8]) fails NoRoom {
   @queued = proof_only(@queued + [Packet { to, channel: :bulk, payload }])
 }
 
-// Throws away the packets that haven't wholly left, and returns how many of the caller's that was.
-// They're the latest that `send` took. Accepted triggers and a new source's darkness still leave,
-// and a calibration or a visit goes on behind any packets that are sent before the next `transmit`.
+// Throws away the caller's packets that haven't wholly left, and returns how many that was. They're
+// the latest that `send` took. Accepted triggers, a new source's darkness and the message of a
+// calibration or a visit still leave.
 pub fn Source.cancel(edit self) -> Size {
   // It takes back the latest packets, and keeps just those whose last symbol has left.
   claim result <= (old @queued).size and @queued == (old @queued)[..(old @queued).size - result]
   claim @queued == bulk_in(@sent)
 
-  // The buffer is as a new source's, and no trigger, outcome or record is touched.
-  claim @packets.size() == 0 and @room() == @packets.capacity
+  // Just the rest of the source's own message stays, and the caller has all of a new source's room.
+  claim @packets.waiting() == (old @calibrator).own().rest and @room() == @packets.capacity
   claim @packets.capacity == old @packets.capacity
+
+  // No trigger, outcome or record is touched.
   claim identical(self, Source {
     ..old self,
     packets: @packets,
@@ -257,7 +259,7 @@ pub fn Source.cancel(edit self) -> Size {
 
   spec line = @sent + @triggers.waiting()
   proof outbound.ends_give_the_count(line, @packets.waiting(), @calibrator.own())
-  proof outbound.all_is_withdrawn(
+  proof outbound.message_stays(
     line,
     @packets.waiting(),
     @calibrator.own(),
@@ -267,21 +269,18 @@ pub fn Source.cancel(edit self) -> Size {
   proof contents.later_symbols_only_add(@sent, @triggers.waiting())
   ends = @packets.waiting().count(next => next == packet_end)
   own = if @calibrator.symbols_queued() > 0 { 1 } else { 0 }
-  @packets.discard(@packets.size())
-  @calibrator.withdraw()
+  @calibrator.keep_only_message(edit @packets)
   @queued = proof_only(bulk_in(line))
   ends - own
 }
 
-// A visit's message is in the room that's kept for one, so it takes none of the caller's.
-fn Source.room(self) -> Int {
-  @packets.room() + if @rounds.is_visiting() { @calibrator.symbols_queued() } else { 0 }
-}
+// The source's message is in the room that's kept for one, so it takes none of the caller's.
+fn Source.room(self) -> Int { @packets.room() + @calibrator.symbols_queued() }
 
 // Writes the symbols of the next ticks, one for each place in the output.
 pub fn Source.transmit(edit self, edit output: [Symbol]) {
   spec frames = (old @triggers).waiting()
-  spec bulk = (old @packets).waiting() + (old @calibrator).withdrawn(old @packets)
+  spec bulk = (old @packets).waiting()
   spec frames_end = min(frames.size, output.size)
   spec bulk_end = min(frames.size + bulk.size, output.size)
   spec probe = (old @calibrator).probe_due_by(old @now + output.size)
@@ -289,8 +288,7 @@ pub fn Source.transmit(edit self, edit output: [Symbol]) {
   spec probe_end = min(probe_start + probe.size, output.size)
 
   // Triggers leave first, and then the packets go on from just where they had stopped. A probe that
-  // was held back joins them on its tick, however the ticks are cut into slices, and a message that
-  // a cancel withdrew joins them at once.
+  // was held back joins them on its tick, however the ticks are cut into slices.
   claim output[..frames_end] + @triggers.waiting() == frames
   claim output[frames_end..bulk_end] + output[probe_start..probe_end] + @packets.waiting()
     == bulk + probe
@@ -299,39 +297,14 @@ pub fn Source.transmit(edit self, edit output: [Symbol]) {
   claim never allocates
 
   hold = @calibrator.hold_left(@now) else return @drain(edit output)
-  if @calibrator.is_withdrawn { @restore_message() }
   held = min(hold, output.size)
   @drain(edit output[..held])
   @probe_if_due()
   @drain(edit output[held..])
 }
 
-fn Source.restore_message(edit self) {
-  proved require @calibrator.is_withdrawn
-
-  claim identical(self, Source { ..old self, packets: @packets, calibrator: @calibrator })
-  claim @packets.waiting() == (old @packets).waiting() + (old @calibrator).withdrawn(old @packets)
-
-  spec line = @sent + @triggers.waiting()
-  proof if @packets.size() == 0 {
-    outbound.message_resumes(line, @calibrator.own())
-  } else {
-    outbound.message_joins(
-      line,
-      @packets.waiting(),
-      @calibrator.own(),
-      @calibrator.head(),
-      @calibrator.latest,
-    )
-  }
-
-  @calibrator.restore(edit @packets)
-}
-
 // Transmits what's in the queues, and then idles.
 fn Source.drain(edit self, edit output: [Symbol]) {
-  proved require not @calibrator.is_withdrawn
-
   spec frames = (old @triggers).waiting()
   spec bulk = (old @packets).waiting()
   spec frames_end = min(frames.size, output.size)
@@ -468,8 +441,6 @@ fn next_turn(edit request: Request, edit rounds: Rounds, now: Int) -> Address? {
 }
 
 fn Source.probe_if_due(edit self) {
-  proved require not @calibrator.is_withdrawn
-
   claim identical(self, Source { ..old self, packets: @packets, calibrator: @calibrator })
   claim identical(@packets, old @packets) or message.is_added(old @packets, @packets)
   claim @packets.waiting() == (old @packets).waiting() + (old @calibrator).probe_due_by(@now)

@@ -231,6 +231,13 @@ test "a full buffer still has room for a probe" {
   expect source.next(26) == wire.framed(7, "a") + said(:probe)
 }
 
+test "a calibration's message takes none of the caller's room" {
+  var source = started(buffer_size: 1)
+  source.calibrate(7)
+  source.send(7, "a")
+  expect source.next(26) == said(:probe) + wire.framed(7, "a")
+}
+
 test "the ledger has room for the densest triggers, and counts them for any tick to come" {
   delay = each(19, 20, 21, 22, 23, 24, 25, 100)
   var source = Source(delay), promised = List<Int>()
@@ -260,7 +267,7 @@ test "a cancel leaves a probe that's being held to go on its tick" {
   expect source.next(77) == List.filled(15, dark) + quiet(45) + said(:probe) + [idle]
 }
 
-test "after a cancel, a message goes on from where it stopped if no packet is left to send" {
+test "after a cancel, a message goes on from where it stopped" {
   var source = started()
   source.calibrate(7)
   source.send(7, "a")
@@ -272,17 +279,18 @@ test "after a cancel, a message goes on from where it stopped if no packet is le
   expect line == said(:probe) + quiet(60)
 }
 
-test "after a cancel, a full packet leaves next, and a message is sent again behind it" {
+test "after a cancel, a full packet is accepted, and leaves behind the rest of a message" {
   var source = started(buffer_size: 12)
   source.calibrate(7)
-  gone = each(0..16)
-  _ = source.next(gone)
+  gone = each(0..=16)
+  var line = source.next(gone)
   expect source.cancel() == 0
   source.send(7, "twelve bytes")
-  source.listen(quiet(gone))
-  expect source.next(21) == wire.framed(7, "twelve bytes")
-  source.listen(quiet(21))
-  source.measure(60)
+  expect source.send(7, "") fails :full
+  line += source.next(92 - gone)
+  expect line == said(:probe) + wire.framed(7, "twelve bytes") + quiet(55)
+  source.listen(quiet(76) + said(:echo))
+  source.exchange(said(:probe), 60, said(:echo))
   source.exchange(said(:set_pad, 1, 51), 60, said(:pad_is_set))
   expect source.outcome() == :calibrated(Branch { path: 30, pad: 51 })
 }

@@ -207,7 +207,9 @@ test "visits go on between short jobs that begin with a cancel, and no other hea
     expect visit.outcome is :calibrated(_) and visit.ended_at > 10_000_000
   }
 
-  expect network.settle() == [Activity { packets: kept }, nothing]
+  // A job that's behind a message is still leaving at the next cancel.
+  dropped_packets = 80_000 - kept.size
+  expect network.settle() == [Activity { packets: kept, dropped_packets }, nothing]
 }
 
 test "a calibration's message stays ahead of a full buffer that's sent after a cancel" {

@@ -302,7 +302,7 @@ test "cancelling on every tick, with no packets, changes nothing" {
   expect bench.source.record(1) == undisturbed.source.record(1)
 }
 
-test "on any tick of a visit's only try, a cancel makes way for a full packet and spares the try" {
+test "on any tick of a visit's only try, a cancel makes room for a full packet and spares the try" {
   var visited = Bench { source: Source(100, buffer_size: 2, reach: 30) }
   visited.fiber.cut()
   visited.source.watch([1], 0)
@@ -316,8 +316,15 @@ test "on any tick of a visit's only try, a cancel makes way for a full packet an
     expect bench.source.send(1, "") fails :full
     expect bench.visit(1) == steady
     bench.run(30)
-    expect bench.sent[visited.source.now..][..6] == [0x1fb, 0, 1, 0, 'b', 'c']
-    expect bench.events.filter(event => event.starts_with("packet [")) == ["packet [98, 99]"]
+    since = bench.sent[visited.source.now..]
+    message_end = if since[0] == 0x1fb and since[3] == 0 {
+      0
+    } else {
+      (since.find(0x1fd) else 16) + 1
+    }
+
+    expect message_end <= 16 and since[message_end..][..6] == [0x1fb, 0, 1, 0, 'b', 'c']
+    expect bench.events.filter(event => event.starts_with("packet")) == ["packet [98, 99]"]
     visited.run(1)
   }
 }
