@@ -1,3 +1,5 @@
+import random
+import triglink { Busy }
 import triglink/simulation { Node }
 
 // Head 1 is alone on its fiber, and is watched from tick 0.
@@ -42,4 +44,52 @@ test "a part that loses a pulse as its fiber shrinks never passes, and a steady 
   }
 
   expect plant.network.take_activity(1).fired.count(firing => firing.code == 7) == 100 - lost
+}
+
+type Mishap = damage | drift | darkness | restart | calibration
+
+// Pulses flow without a break, and any 20 in a row are a part. The fiber only drifts one way, since
+// README.md says that the check can't see a path that changes back.
+test "a part passes only if all its pulses fired, and always on a steady path" (
+  seed: u32,
+  mishaps: List<Mishap>,
+  is_growing: Bool,
+) {
+  var rng = random.new(seed), promised = List<Int>(), length = 110
+  var plant = new_plant(Source(250, reach: 300), length, rng.below(3000))
+  gap = 6 + rng.below(10)
+  for number in 0..4000 {
+    promised.push(plant.network.source.trigger(u8.wrap(number)))
+    plant.run(gap)
+    if not rng.chance(0.005) { continue }
+    edit network = plant.network
+    match rng.choice(mishaps) else continue {
+      :damage => network.flip_bits(plant.fiber, network.source.now + length + rng.below(5), 1)
+      :drift => {
+        length += rng.below(min(length, 220 - length) / 4 + 1) * if is_growing { 1 } else { -1 }
+        network.resize_fiber(plant.fiber, length)
+      }
+      :darkness => network.replace_fiber(plant.fiber, length)
+      :restart => network.restart_head(1)
+      :calibration => if not plant.log.is_empty() {
+        network.source.calibrate(1) catch Busy(_) {}
+      }
+    }
+  }
+
+  for _ in 0..200 { plant.run(50) }
+  fired = plant.network.take_activity(1).fired.group_by(firing => firing.code)
+  has_fired = List.filled_by(promised.size, number => {
+    fired.get(u8.wrap(number)) is some(same_code)
+      and same_code.any(firing => (firing.tick - promised[number]).abs() <= 250)
+  })
+
+  is_steady = mishaps.all(mishap => mishap is :calibration)
+  for first in 0..=promised.size - 20 {
+    verdict = check_part(plant.log, promised[first], promised[first + 19])
+    if has_fired[first..first + 20].has(false) { expect verdict != :whole }
+
+    // The first span has the pulses that were due before the head had its pad.
+    if is_steady and promised[first] >= plant.log[1].tally.end { expect verdict == :whole }
+  }
 }
