@@ -102,11 +102,78 @@ A tally is exact on a steady path that's equal both ways. On an unequal one, the
 To rehearse all this, the simulation also has `restart_head`, and `resize_fiber`, which makes a fiber longer or shorter without darkness.
 
 ### How stale a record can be
-A record only changes when a visit ends, so a head that has gone dark reads as `calibrated` until its next visit has failed. To learn whether a part got all its pulses, wait until the tally's `end` is past the last one's promised tick, and then see whether `fired` has grown as much as `due`.
+A record only changes when a visit ends, so a head that has gone dark reads as `calibrated` until its next visit has failed.
 
 On a quiet fiber, with `listen` called on every tick, a visit that goes well takes `6 * path + 127` ticks, and a try at an absent head takes `2 * reach + 32`. A head is visited again after the rest and a visit to each of the others.
 
 At worst, a record shows a change after `rest + 12 * (heads + 1) * exchange` ticks, since a visit is up to nine exchanges, and a calibration of your own before it is three. An exchange takes up to `2 * reach + 64` ticks, plus its wait behind packets and triggers, plus the time to the next `listen`, which is up to 2,048 ticks in the simulation. A trigger every five ticks holds up visits for as long as it lasts, so check `ended_at` too.
+
+### Check that a part got all its pulses
+Keep a log of the head's visits, and compare the tallies on each side of the part. Only `whole` is a pass. Start a new log with each new source.
+
+```stet
+import laser/triglink { Address, Head, Outcome, Source, Tally }
+import laser/triglink/simulation { Network }
+
+type Verdict = whole | pulse_lost | cant_tell | not_yet
+
+data Entry { outcome: Outcome, tally: Tally }
+
+// Adds what the head's latest visit found, if that's new. Call this after each `listen` or `run`.
+fn note_visit(edit log: List<Entry>, source: Source, head: Address) {
+  if source.record(head) is some(record) and record.visit is some(visit) {
+    entry = Entry { outcome: visit.outcome, tally: record.tally else return }
+    if log.last() != entry { log.push(entry) }
+  }
+}
+
+// `first` and `last` are the ticks that `trigger` returned for the part's first and last pulses.
+fn check_part(log: [Entry], first: Int, last: Int) -> Verdict {
+  after = log.find_where(entry => entry.tally.end > last) else return :not_yet
+  before = log.find_last_where(entry => entry.tally.end <= first) else return :cant_tell
+  (was, now) = (log[before].tally, log[after].tally)
+
+  // A head with a stale pad fires early or late, and its count can then hide a lost pulse. So the
+  // visit before these has to have found the same path too, unless there was none.
+  if before == 0 and was.end != was.start { return :cant_tell }
+  is_steady = log[max(before - 1, 0)..after + 1].all(entry => {
+    entry.outcome == log[after].outcome and entry.tally.start == now.start
+  })
+
+  if not is_steady or log[after].outcome is not :calibrated(_) { return :cant_tell }
+  if now.fired - was.fired == now.due - was.due { :whole } else { :pulse_lost }
+}
+
+fn main() {
+  var network = Network(Source(250, reach: 300)), log = List<Entry>()
+  fiber = network.add_head(Head(1), 120)
+  network.source.watch([1], rest: 5000)
+  cut_part(edit network, edit log)  // cant_tell, since the head has no tally yet
+  cut_part(edit network, edit log)  // whole
+  network.flip_bits(fiber, network.source.now + 121, 1)
+  cut_part(edit network, edit log)  // pulse_lost
+  network.resize_fiber(fiber, 115)
+  cut_part(edit network, edit log)  // cant_tell, since the path has drifted
+}
+
+// Offers 100 pulses, and prints the verdict once there is one.
+fn cut_part(edit network: Network, edit log: List<Entry>) {
+  var promised = List<Int>()
+  while promised.size < 100 or check_part(log, promised[0], promised[99]) is :not_yet {
+    if promised.size < 100 { promised.push(network.source.trigger(7)) }
+    network.run(20)
+    note_visit(edit log, network.source, 1)
+  }
+
+  Console.print("{check_part(log, promised[0], promised[99])}")
+}
+```
+
+The verdict is `cant_tell` unless the head was `calibrated` with one path from two visits before the part until one after it. One visit before is enough if that was the head's first. So you can drop all but the last two entries before a part. This is what the check can't see:
+- **Which pulse was lost.** `pulse_lost` is about all that were due between the two tallies, so it may be a neighboring part's. A head's restart can give it too, by losing counts.
+- **A path that changes, and changes back between two entries.** Pulses are then mistimed, and one that's early can hide one that's lost. So can drift before the head's first visit, if it already had a pad.
+- **Whether a pulse was on time,** if the path isn't equal both ways.
+- **A pulse that makes up for a lost one,** from two wrong symbols, or in the counts of a spare head that wasn't freshly started.
 
 ## Cancel what hasn't gone out
 `cancel` throws away the packets that are waiting, and returns how many of yours that was. They're always the latest that `send` accepted, so you know which to send again. You can call it on any tick, it never fails, and the heads keep their calibration.
@@ -209,6 +276,7 @@ The proofs are about calls that return, and take about three minutes. The `Proof
 - That on a steady path, one wrong symbol gives no head a wrong pad, and takes no right one away. Each control code and a random byte are tried on every tick of a calibration or a visit, both ways, in random traffic.
 - The order, tries and times of visits, their turns with your calibrations, and that they take none of your room and leave a right pad alone.
 - That a tally has its head's counts for its span, through damage, cuts, drift and restarts. Random runs are compared with a log of the heads' events.
+- The check of a part's pulses. Its verdicts are compared with what the head fired, through damage, darkness, restarts and drift in one direction.
 - That calibrations and visits end as they should through cancels, within the bound on staleness, and that a head reports a packet that was cancelled midway as dropped just once. Random cancels are compared with a model.
 - That the source has room to note the tick of every trigger that's on its way.
 - The simulation: its tree, its damage, and the merging of branches. Random trees and traffic are compared with a model, while calibrations run.

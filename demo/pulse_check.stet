@@ -16,8 +16,17 @@ fn note_visit(edit log: List<Entry>, source: Source, head: Address) {
 // `first` and `last` are the ticks that `trigger` returned for the part's first and last pulses.
 fn check_part(log: [Entry], first: Int, last: Int) -> Verdict {
   after = log.find_where(entry => entry.tally.end > last) else return :not_yet
-  before = log.find_last_where(entry => entry.tally.end <= first) else 0
+  before = log.find_last_where(entry => entry.tally.end <= first) else return :cant_tell
   (was, now) = (log[before].tally, log[after].tally)
+
+  // A head with a stale pad fires early or late, and its count can then hide a lost pulse. So the
+  // visit before these has to have found the same path too, unless there was none.
+  if before == 0 and was.end != was.start { return :cant_tell }
+  is_steady = log[max(before - 1, 0)..after + 1].all(entry => {
+    entry.outcome == log[after].outcome and entry.tally.start == now.start
+  })
+
+  if not is_steady or log[after].outcome is not :calibrated(_) { return :cant_tell }
   if now.fired - was.fired == now.due - was.due { :whole } else { :pulse_lost }
 }
 

@@ -47,6 +47,16 @@ true calibrated(Branch { path: 100, pad: 131 }): fired 2 of 3, lost 1
 END
 
 check_example 4 <<END
+cant_tell
+whole
+pulse_lost
+cant_tell
+END
+
+# The check that README.md shows is the one that demo/pulse_check.tests tries.
+sed 's|^import laser/|import |' src/main.stet | diff - "$package/demo/pulse_check.stet"
+
+check_example 5 <<END
 1
 1 next job
 END
