@@ -1,5 +1,6 @@
 // Head 1 is beyond the source's reach, so its answers come late, and can meet those of head 2.
 
+import random
 import ../simulation { Network }
 import ../triglink { Address, Branch, Head, Outcome, Source }
 
@@ -23,4 +24,41 @@ test "a head that's mended is calibrated again, however far the one before it is
   }
 
   expect network.visit_outcome(2) == healthy and network.visit_outcome(1) == :no_answer
+}
+
+// The reach is short, so that answers often meet. Head 9 is absent. The caller calibrates one of
+// its `own` heads whenever it can.
+test "whatever the lengths, list and pace, a late answer costs no visit or calibration" (
+  seed: u32,
+) {
+  var rng = random.new(seed), network = Network(Source(100, reach: 30))
+  (path, block) = (1 + rng.below(30), [1, 7, 64, 500][rng.below(4)])
+  _ = network.add_head(Head(1, 100, 0), 31 + rng.below([100, 1000, 5000][rng.below(3)]))
+  _ = network.add_head(Head(2, 100, 0), path)
+  healthy = Outcome.calibrated(Branch { path, pad: 81 - path })
+
+  var list: List<Address> = [1, 2, 9], own: List<Address> = [1, 2, 9], asked: Address? = none
+  rng.shuffle(edit list)
+  rng.shuffle(edit own)
+  list.truncate(1 + rng.below(3))
+  own.truncate(rng.below(4))
+  network.source.watch(list, rng.below([1, 100, 1000][rng.below(3)]))
+  while network.source.now < 50_000 + 200 * block {
+    if asked is some(head) and network.source.outcome() is some(outcome) {
+      expect outcome == if head == 2 { healthy } else { :no_answer }
+      asked = none
+    }
+
+    if asked is none and rng.choice(own) is some(head) {
+      network.source.calibrate(head)
+      asked = head
+    }
+
+    network.run(block)
+    expect (network.visit_outcome(2) else healthy) == healthy
+  }
+
+  for head in list {
+    expect network.visit_outcome(head) == if head == 2 { healthy } else { :no_answer }
+  }
 }
