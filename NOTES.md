@@ -13,6 +13,7 @@ The owner has settled these, and README.md gives the limits that follow:
 - A tally's dropped packets are all that the head reports, even those that were the source's own messages.
 - A head's restart isn't a lost calibration. It only shows as triggers that were due and didn't fire.
 - A path that drifts during the caller's own calibration needs another.
+- A noisy branch can keep other heads uncalibrated.
 - A visit doesn't give way to packets. Its messages queue with them, and each takes 16 ticks of the fiber.
 - A cancel spares accepted triggers, a new source's darkness and the source's own message. It takes time in proportion to what's waiting.
 - One wrong symbol can complete a packet that was cancelled with only its end left, even after triggers.
@@ -33,6 +34,7 @@ The owner has settled these, and README.md gives the limits that follow:
 13. A cancelled packet is never delivered, whole or in part, unless damage supplies its end. Every other packet arrives unchanged and in order.
 14. Cancelling allocates no memory, and never holds up a calibration or a visit.
 15. On a steady path that's equal both ways, one wrong symbol never gives a head a wrong pad or takes a right one away, short of darkness or a payload built for it.
+16. One head beyond reach never keeps a watched head uncalibrated round after round.
 
 ## Other rules
 - Once a source's 15 dark ticks are over, up to four triggers can be accepted on one tick. They fire on one tick, in the order that they were offered.
@@ -48,7 +50,7 @@ The owner has settled these, and README.md gives the limits that follow:
 - A calibration that a new source is holding back counts as under way: `outcome` is none, and another `calibrate` fails with `Busy`. Its probe goes behind the packets that are waiting when the hold ends.
 - The source only acts on an answer in `listen`. In the simulation that's at the end of a `run`, or every 2,048 ticks, so a calibration can take that long for each of its three exchanges.
 - Once a simulation's source is replaced, every tick is the new one's: that of an old trigger that still fires, and that of any `flip_bits` that hasn't happened yet.
-- A branch that sends back noise can make calibration of the others end in `no_answer`. It can't disturb triggers or packets.
+- A branch that sends back noise can't disturb packets, or the triggers of a head that has its pad.
 - A calibration that's waiting for a visit to end counts as under way too. It waits for all of that visit's tries, and for no other visit.
 - A visit ends in `listen`, and its record changes then, all at once. The rest is counted from there, and the next round begins in the first `listen` after it's over.
 - A visit's last try decides how it ends. Only on that try does an asymmetric path cost the head its pad.

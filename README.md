@@ -93,6 +93,7 @@ fn pulse(edit network: Network) {
 
 - **The list** can be replaced at any time. One that repeats an address fails with `RepeatedAddress`, and changes nothing. Heads that stay keep their records, and one that's left out is forgotten and keeps its pad. A new list starts at its first head once any visit under way has ended, so don't give one more often than a round takes.
 - **A visit** makes three tries before it ends in `no_answer`, or ends as `asymmetric` and takes the pad away. After either, that head gets one try until it's better.
+- **A head beyond the reach** ends in `no_answer`. Its answer comes late, and can garble another head's, so the source then asks that head again. This doesn't use up a try, and it's the same for your own `calibrate`.
 - **Your own `calibrate`** takes turns with the visits, and is never `Busy` because of one. `outcome` is only ever yours, and only visits change records. Neither takes any of your room for packets.
 - **A record** has the `outcome` of the head's latest visit, and the tick that it `ended_at`. `all_calibrated` says whether every listed head's was `calibrated`.
 - **A tally** covers the source's ticks from `start` up to `end`, which is left out. It starts in the first visit that the head answered, before that gave it a pad, and ends in the latest. It has how many triggers were `due` by their promised ticks, and the head's `fired`, `rejected_triggers`, `dropped_packets` and `lost_calibrations`.
@@ -107,6 +108,10 @@ A record only changes when a visit ends, so a head that has gone dark reads as `
 On a quiet fiber, with `listen` called on every tick, a visit that goes well takes `6 * path + 127` ticks, and a try at an absent head takes `2 * reach + 32`. A head is visited again after the rest and a visit to each of the others.
 
 At worst, a record shows a change after `rest + 12 * (heads + 1) * exchange` ticks, since a visit is up to nine exchanges, and a calibration of your own before it is three. An exchange takes up to `2 * reach + 64` ticks, plus its wait behind packets and triggers, plus the time to the next `listen`, which is up to 2,048 ticks in the simulation. A trigger every five ticks holds up visits for as long as it lasts, so check `ended_at` too.
+
+Garbled answers add exchanges. The source repeats a message at most once for each earlier one that it gave up on, and keeps count of up to `late = 65,535 / (reach + 16) + 1` of those. So with a head beyond the reach or a noisy branch, the bound is `rest + (16 * (heads + 1) + 2 * late) * exchange`.
+
+That makes up for every late answer of one head that's up to 65,535 ticks away, if the collision reaches `listen` as `garbled`, as it does through `merge`. The late answers of a farther head, of several heads or to an earlier source can still cost a try or a calibration. A noisy branch can use up the repeats, and keep other heads uncalibrated for as long as it lasts. Their records only say `no_answer`, and a head that has its pad goes on firing.
 
 ### Check that a part got all its pulses
 Keep a log of the head's visits, and compare the tallies on each side of the part. Only `whole` is a pass. Start a new log with each new source.
@@ -274,6 +279,7 @@ The proofs are about calls that return, and take about three minutes. The `Proof
 ## What's only tested
 - That calibration measures the true path and ends, among other traffic and stray answers, and that a fiber replaced at any tick of one never leaves a head with a wrong pad.
 - That on a steady path, one wrong symbol gives no head a wrong pad, and takes no right one away. Each control code and a random byte are tried on every tick of a calibration or a visit, both ways, in random traffic.
+- That one head beyond the reach costs another no visit and no calibration, with random lengths, lists and rests.
 - The order, tries and times of visits, their turns with your calibrations, and that they take none of your room and leave a right pad alone.
 - That a tally has its head's counts for its span, through damage, cuts, drift and restarts. Random runs are compared with a log of the heads' events.
 - The check of a part's pulses. Its verdicts are compared with what the head fired, through damage, darkness, restarts and drift in one direction.

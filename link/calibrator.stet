@@ -6,6 +6,10 @@
 // the caller, that's another probe. On a visit, it reads the head's counts instead. It knows the
 // path by then, and so the tick on which the head reads them out.
 //
+// A head beyond the reach answers after the source has given up on it, and can garble another
+// head's answer. So a message whose answer was garbled is sent again, once for each earlier message
+// that it gave up on. That's enough for every late answer, and noise can't keep it asking forever.
+//
 // An answer to an earlier source can look just like one to this source, or garble it. So no probe
 // leaves until a round trip at its reach has passed since the source's start.
 
@@ -16,7 +20,7 @@ import ./packet { Address }
 import ./queue { Queue }
 import ./reader { Reader }
 import ./reading { Reading }
-import ./symbol { Symbol }
+import ./symbol { Symbol, garbled }
 import ./tally { Sample }
 import ./timing { Delay, Ticks }
 
@@ -73,6 +77,12 @@ pub type Calibrator {
   // The tick on which that message's last symbol left. Timing from there means that neither the
   // packets ahead of a probe nor the triggers inside it are counted as fiber.
   sent_at: Int = 0,
+
+  // Whether anything has come back garbled since that message was queued.
+  is_garbled: Bool = false,
+
+  // How many of the messages that it gave up on may yet have a late answer to make up for.
+  given_up: Size = 0,
 
   // How many triggers were due when the head read out its counts, and both of those once they're
   // in.
@@ -227,6 +237,7 @@ internal fn Calibrator.listen(
   claim @has_counted(promised, start + input.size)
   claim @follows(old self, old packets, packets)
 
+  if @expects_answer() and input.has(garbled) { @is_garbled = true }
   var at: Size = 0
   while at < input.size and @expects_answer() {
     // The prover can do without the first of these, but then it takes a long search.
@@ -247,7 +258,27 @@ internal fn Calibrator.listen(
   }
 
   is_overdue = @unsent == 0 and @round_trip(start + input.size) > 2 * @reach
-  if @expects_answer() and is_overdue { @stage = :done(:no_answer) }
+  if @expects_answer() and is_overdue { @repeat_or_give_up(errand, edit packets) }
+}
+
+fn Calibrator.repeat_or_give_up(edit self, errand: Errand, edit packets: Queue) {
+  proved require packets.room() >= message.framed_size
+
+  if @is_garbled and @given_up > 0 and errand is not :abandoned {
+    @given_up -= 1
+
+    // This head may be the far one, and its late echo mustn't pass for that of the new probe.
+    if @stage is :probing { @serial = @serial +% 1 }
+    @send(@latest.kind, @latest.value, edit packets)
+  } else {
+    @given_up = min(@given_up + 1, @max_late_answers())
+    @stage = :done(:no_answer)
+  }
+}
+
+// How many answers can be on their way from the longest path, if it gives up on one after another.
+fn Calibrator.max_late_answers(self) -> Size {
+  timing.max_ticks / (@reach + message.framed_size) + 1
 }
 
 // The ticks spent on the path, there and back, if the answer's last symbol comes on this tick. A
@@ -368,5 +399,5 @@ fn Calibrator.send(edit self, kind: Kind, value: u16, edit packets: Queue) {
 
   @latest = Message { kind, serial: @serial, value }
   message.write(edit packets, @reader.address, @latest)
-  @unsent = packets.size()
+  (@unsent, @is_garbled) = (packets.size(), false)
 }

@@ -1,4 +1,5 @@
 import ./calibrator { Branch }
+import ./symbol { garbled }
 import ./wire { frame, quiet, said }
 
 fn Source.next(edit self, ticks: Size) -> List<Symbol> {
@@ -162,6 +163,45 @@ test "a late echo or a reflected probe isn't taken for the echo" {
   source.calibrate(7)
   source.exchange(said(:probe, 2), 10, each(said(:echo, 1), said(:probe, 2)))
   source.exchange(quiet(16), 60, quiet(16))
+  expect source.outcome() == :no_answer
+}
+
+// Calibrates head 7 so many times, with no answer.
+fn Source.give_up(edit self, times: Size) {
+  for _ in 0..times {
+    @calibrate(7)
+    _ = @next(32 + 2 * @calibrator.reach)
+    @listen(quiet(32 + 2 * @calibrator.reach))
+    expect @outcome() == :no_answer
+  }
+}
+
+const collision = List.filled(16, garbled)
+
+test "a message whose answer is garbled is sent again, and a first probe gets a new serial" {
+  var source = started(reach: 30)
+  source.give_up(3)
+  source.calibrate(7)
+  source.exchange(said(:probe, 4), 60, collision)
+  source.exchange(said(:probe, 5), 60, said(:echo, 5))
+  for answer in [collision, said(:echo, 5)] { source.exchange(said(:probe, 5), 60, answer) }
+  for answer in [collision, said(:pad_is_set, 5)] {
+    source.exchange(said(:set_pad, 5, 51), 60, answer)
+  }
+
+  expect source.outcome() == :calibrated(Branch { path: 30, pad: 51 })
+}
+
+// README.md gives this limit.
+test "noise gets one repeat for each message that was given up on, up to 65,535 / (reach + 16) + 1" {
+  var source = started(reach: 300)
+  (given_up, repeats) = each((0, 0), (1, 1), (207, 207), (208, 208), (300, 208))
+  source.give_up(given_up)
+  source.calibrate(7)
+  for sent in 1..=repeats + 1 {
+    source.exchange(said(:probe, u32(given_up + sent)), 600, collision)
+  }
+
   expect source.outcome() == :no_answer
 }
 

@@ -96,6 +96,7 @@ test "no wrong symbol, on any tick and in any traffic, gives a wrong pad or take
   path: Path,
   is_calibrated: Bool,
   is_visit: Bool,
+  has_given_up: Bool,
 ) {
   set_time_limit(120s)
   branch = Branch { path, pad: 21 - path }
@@ -106,6 +107,9 @@ test "no wrong symbol, on any tick and in any traffic, gives a wrong pad or take
     branch,
   }
 
+  // Once the source has given up on a head, it repeats a message whose answer is garbled.
+  if has_given_up { link.source.calibrate(9) }
+  link.run(100)
   if is_calibrated { link.source.calibrate(1) }
   for _ in 0..5 { link.run(64) }
   if is_visit { link.source.watch([1], 1000) } else { link.source.calibrate(1) }

@@ -2,7 +2,7 @@
 
 import random
 import ../simulation { Network }
-import ../triglink { Address, Branch, Head, Outcome, Source }
+import ../triglink { Address, Branch, Head, Outcome, Source, garbled, idle }
 
 fn Network.visit_outcome(self, head: Address) -> Outcome? { @source.record(head)?.visit?.outcome }
 
@@ -19,7 +19,7 @@ test "a head that's mended is calibrated again, however far the one before it is
     if network.source.now == 12_800 { network.replace_fiber(fiber, 120) }
     network.run(block)
 
-    // The runs that go a tick at a time would take too long to finish.
+    // A tick at a time is slow, so that stops once the head is calibrated.
     if block == 1 and network.visit_outcome(2) == healthy { break }
   }
 
@@ -60,5 +60,25 @@ test "whatever the lengths, list and pace, a late answer costs no visit or calib
 
   for head in list {
     expect network.visit_outcome(head) == if head == 2 { healthy } else { :no_answer }
+  }
+}
+
+// README.md gives this bound.
+test "endless noise can't hold up a record, however long a head has been absent" {
+  var network = Network(Source(250, reach: 300))
+  noisy = network.add_head(Head(1), 6)
+  _ = network.add_head(Head(2), 120)
+  network.source.watch([9, 2], 1000)
+  while network.source.now < 1_000_000 { network.run(64) }
+  expect network.visit_outcome(2) is some(:calibrated(_))
+
+  limit = 1000 + (16 * 3 + 2 * (65_535 / 316 + 1)) * (2 * 300 + 64 + 64)
+  while network.visit_outcome(2) != :no_answer {
+    for at in 0..64 by 8 {
+      network.flip_bits(noisy, network.source.now + at, idle ^ garbled, :up)
+    }
+
+    network.run(64)
+    expect network.source.now <= 1_000_000 + limit
   }
 }

@@ -2,7 +2,8 @@
 
 import ../link/fiber { Fiber, Length }
 import ../triglink {
-  Address, Branch, Busy, Head, Outcome, Record, RepeatedAddress, Source, Symbol, Tally, idle,
+  Address, Branch, Busy, Head, Outcome, Record, RepeatedAddress, Source, Symbol, Tally, garbled,
+  idle,
 }
 
 // `probed` has the address of each probe that has left, and `events` what the head has reported.
@@ -180,6 +181,17 @@ test "a head that's left out during its visit keeps its pad, and is forgotten" {
   expect relisted.visit(1) == :asymmetric and relisted.probed.size == 7
   bench.run(1000)
   expect bench.probed.size == 4 and bench.head.is_calibrated
+}
+
+test "a head that's left out during its visit isn't asked again after a garbled answer" {
+  var bench = Bench {}
+  expect bench.calibrate(9) == :no_answer
+  bench.source.watch([1], 1000)
+  bench.fiber.up.flip(bench.source.now + 36, 0x1fb ^ garbled)
+  is_left_out = each(false, true)
+  if is_left_out { bench.source.watch([], 1000) }
+  bench.run(500)
+  expect bench.probed == if is_left_out { [9, 1] } else { [9, 1, 1] }
 }
 
 test "the caller's calibrations and the visits take turns, and keep their outcomes apart" {
