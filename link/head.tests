@@ -1,4 +1,4 @@
-import ./symbol { dark }
+import ./symbol { dark, trigger_end, trigger_start }
 import ./wire { frame, framed, inserted, quiet, read_out, said }
 
 data Run { events: List<Text>, output: List<Symbol> }
@@ -216,16 +216,23 @@ test "a head acts the same on a whole stream as tick by tick" (pieces: List<(Pie
   expect whole.feed(line) == steps
 }
 
-type Step = trigger(u8) | gap(Small) | set_pad(Small) | clear_pad | blink
+type Damage = false_start | false_end | bad_check | cut_short
+type Step = trigger(u8) | damage(Damage) | gap(Small) | set_pad(Small) | clear_pad | blink
 
-// The model has each waiting trigger's code, and the tick at which it would fire with no pad.
+// The model has each waiting trigger's code, and the tick at which it would fire with no pad. It
+// takes no notice of damage, which may only ever be reported as a rejected trigger.
 test "however the pad changes, a trigger has one turn, and none after a dark tick" (
   steps: List<Step>,
 ) {
   var head = Head(7, max_pad: 120), pad: Int? = none, waiting = List<(Int, u8)>()
+  var is_damaged = false
   for step in steps + List.filled(4, Step.gap(40)) {
     line: List<Symbol> = match step {
       :trigger(code) => frame(code, 0)
+      :damage(:false_start) => [trigger_start]
+      :damage(:false_end) => [idle, trigger_end]
+      :damage(:bad_check) => frame(9, 0)[..3].list() + frame(8, 0)[3..].list()
+      :damage(:cut_short) => frame(9, 0)[..4].list()
       :gap(ticks) => quiet(ticks)
       :set_pad(third) => said(:probe) + said(:set_pad, 1, 3 * third)
       :clear_pad => said(:clear_pad)
@@ -256,7 +263,9 @@ test "however the pad changes, a trigger has one turn, and none after a dark tic
     }
 
     if step is :blink { waiting.clear() }
-    expect head.feed(line).events == expected
+    if step is :damage(_) { is_damaged = true }
+    events = head.feed(line).events
+    expect events.filter(event => not (is_damaged and event.ends_with("rejected"))) == expected
     waiting = waiting.map(((tick, code)) => (tick - line.size, code))
   }
 }
