@@ -35,6 +35,7 @@ The owner has settled these, and README.md gives the limits that follow:
 14. Cancelling allocates no memory, and never holds up a calibration or a visit.
 15. On a steady path that's equal both ways, one wrong symbol never gives a head a wrong pad or takes a right one away, short of darkness or a payload built for it.
 16. One head beyond reach never keeps a watched head uncalibrated round after round.
+17. A trigger that fails its check is never reported as missed.
 
 ## Other rules
 - Once a source's 15 dark ticks are over, up to four triggers can be accepted on one tick. They fire on one tick, in the order that they were offered.
@@ -46,7 +47,7 @@ The owner has settled these, and README.md gives the limits that follow:
 - Packets aren't padded, and reach a head whether or not it's calibrated.
 - No packet of the caller's is sent again. A dropped packet is reported at its head, unless the damage hid its start or its address, or the light went out.
 - Damage to a trigger's first symbol also costs the packet around it. Damage to the other four doesn't, unless it makes a packet's start.
-- `trigger_rejected` is a sign of damage, and not an exact count. A byte that's turned into a trigger's start gives two for one trigger.
+- `trigger_rejected` is a sign of damage, and not an exact count. A byte that's turned into a trigger's start gives two for one trigger, and damage that a shorter pad passes over gives none.
 - A calibration that a new source is holding back counts as under way: `outcome` is none, and another `calibrate` fails with `Busy`. Its probe goes behind the packets that are waiting when the hold ends.
 - The source only acts on an answer in `listen`. In the simulation that's at the end of a `run`, or every 2,048 ticks, so a calibration can take that long for each of its three exchanges.
 - Once a simulation's source is replaced, every tick is the new one's: that of an old trigger that still fires, and that of any `flip_bits` that hasn't happened yet.

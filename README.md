@@ -287,7 +287,7 @@ The proofs are about calls that return, and take about three minutes. The `Proof
 - That the source has room to note the tick of every trigger that's on its way.
 - The simulation: its tree, its damage, and the merging of branches. Random trees and traffic are compared with a model, while calibrations run.
 - That an old source's triggers fire on time or not at all while a new one's darkness is on its way, and that calibration is right after restarts at random ticks.
-- That rejected and missed triggers and dropped packets are reported, and that events of different ticks come in order.
+- That rejected and missed triggers and dropped packets are reported, that damage is never reported as a missed trigger, and that events of different ticks come in order.
 - That random noise doesn't alter or invent packets, and that no stream of symbols makes a device panic.
 
 Slices of the wrong sizes are caught at run time, by a panic.

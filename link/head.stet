@@ -18,8 +18,8 @@ import ./symbol { Symbol, idle }
 import ./timing { Ticks, max_ticks }
 
 // `fired` has the trigger's code, and `calibrated` has the pad. A packet's payload is borrowed from
-// the head, so copy it to keep it. `triggers_missed` counts those that a shorter pad has moved to a
-// tick that's already past.
+// the head, so copy it to keep it. `triggers_missed` counts the intact triggers that a shorter pad
+// has moved to a tick that's already past.
 pub type Event =
   | fired(u8)
   | trigger_rejected

@@ -45,7 +45,7 @@ pub inline fn Pad.run(edit self, input: [Symbol], report: fn(Int, Verdict)) {
   prove @line.size() == @length or (stored == 0 and direct == 0)
 }
 
-// Returns how many triggers were still to come, and are already past at the new length.
+// Returns how many intact triggers were still to come, and are already past at the new length.
 internal fn Pad.resize(edit self, length: Size) -> Int {
   require length <= @max_length()
   proved require @heard.size <= Int.max_value()
@@ -57,7 +57,7 @@ internal fn Pad.resize(edit self, length: Size) -> Int {
   @settled = proof_only(max(@settled, @heard.size - min(length, @length)))
   overdue = max(@line.size() - length, 0)
   var missed = 0
-  @timer.run(@line.waiting()[..overdue], (_, _) => { missed += 1 })
+  @timer.run(@line.waiting()[..overdue], (_, verdict) => if verdict is :fired(_) { missed += 1 })
   @timer.settle(@settled)
   @line.discard(overdue)
   @length = length
