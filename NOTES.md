@@ -14,12 +14,16 @@ The owner has settled these, and README.md gives the limits that follow:
 - A head's restart isn't a lost calibration. It only shows as triggers that were due and didn't fire.
 - A path that drifts during the caller's own calibration needs another.
 - A noisy branch can keep other heads uncalibrated.
+- A head that restarts loses the triggers that it was holding.
+- Giving the list too often, even unchanged, hides a dead head.
+- A spare head must be freshly started.
+- A driver listens to all that it has transmitted, and its own buffers are part of the path.
 - A visit doesn't give way to packets. Its messages queue with them, and each takes 16 ticks of the fiber.
 - A cancel spares accepted triggers, a new source's darkness and the source's own message. It takes time in proportion to what's waiting.
 - One wrong symbol can complete a packet that was cancelled with only its end left, even after triggers.
 
 ## Rules that must always hold
-1. From a source's first tick, every accepted trigger fires once, exactly the fixed delay after it was accepted, at every head that it reaches intact and that's calibrated when it's due.
+1. From a source's first tick, every accepted trigger fires once, exactly the fixed delay after it was accepted, at every head that it reaches intact and that's calibrated when it's due, unless the head has restarted in between.
 2. A trigger that's too dense to meet the fixed delay is refused at the source, and no other is.
 3. A trigger that fails its check never fires, and nothing in a packet can fire one, even with a wrong symbol in every five. Two in five can.
 4. Inserting triggers never alters a packet's bytes.

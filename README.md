@@ -51,9 +51,10 @@ fn main() {
 // 292 fired 7
 ```
 
-A `Repeater` goes between them, with `send_down`, `merge` and `send_up`. On real fibers, the timing depends on you in four ways:
+A `Repeater` goes between them, with `send_down`, `merge` and `send_up`. On real fibers, the timing depends on you in five ways:
 - Give every head its own address, and every device the symbol of every tick. Two heads with one address can be reported as `calibrated`, and the farther one then fires late.
 - Make each path take as long in both directions. Calibration only notices a difference that's an odd number of ticks, and any other puts the head out by half of it.
+- Have each `listen` take the ticks that were transmitted since the last, all of them, or it panics. So a driver can't transmit ahead of what it listens to. Its own buffers are part of the path, and have to be as long in both directions too.
 - Pass `dark` for a tick with no light. That's how a head learns that its fiber or its source may have changed, and it then holds its fire until it's calibrated again.
 - Have the source watch its heads, as below. Or call `calibrate` again after `no_answer`, and from time to time to follow drift or find a head that went dark. It measures the round trip twice, and ends in `no_answer` if the two differ, which leaves the head's pad alone. A path that drifts during it needs another. It's safe while triggers are flowing, since those on their way move to the new pad. If a shorter pad moves any to a tick that's already past, the head reports `triggers_missed`.
 
@@ -91,14 +92,14 @@ fn pulse(edit network: Network) {
 }
 ```
 
-- **The list** can be replaced at any time. One that repeats an address fails with `RepeatedAddress`, and changes nothing. Heads that stay keep their records, and one that's left out is forgotten and keeps its pad. A new list starts at its first head once any visit under way has ended, so don't give one more often than a round takes.
+- **The list** can be replaced at any time. One that repeats an address fails with `RepeatedAddress`, and changes nothing. Heads that stay keep their records, and one that's left out is forgotten and keeps its pad. A new list starts at its first head once any visit under way has ended, so don't give one more often than a round takes, even if it's unchanged. The later heads are then never visited, and a dead one goes on reading as `calibrated`.
 - **A visit** makes three tries before it ends in `no_answer`, or ends as `asymmetric` and takes the pad away. After either, that head gets one try until it's better.
 - **A head beyond the reach** ends in `no_answer`. Its answer comes late, and can garble another head's, so the source then asks that head again. This doesn't use up a try, and it's the same for your own `calibrate`.
 - **Your own `calibrate`** takes turns with the visits, and is never `Busy` because of one. `outcome` is only ever yours, and only visits change records. Neither takes any of your room for packets.
 - **A record** has the `outcome` of the head's latest visit, and the tick that it `ended_at`. `all_calibrated` says whether every listed head's was `calibrated`.
 - **A tally** covers the source's ticks from `start` up to `end`, which is left out. It starts in the first visit that the head answered, before that gave it a pad, and ends in the latest. It has how many triggers were `due` by their promised ticks, and the head's `fired`, `rejected_triggers`, `dropped_packets` and `lost_calibrations`.
 
-A tally is exact on a steady path that's equal both ways. On an unequal one, the head's counts are for a span that's shifted by half of the difference. A lost answer costs no count, and counts have 63 bits. If a head restarts, its tally goes on, and lacks what the head had counted since `end`. A head that takes another's place has to be freshly started, or its earlier counts may be added.
+A tally is exact on a steady path that's equal both ways. On an unequal one, the head's counts are for a span that's shifted by half of the difference. A lost answer costs no count, and counts have 63 bits. If a head restarts, its tally goes on, and lacks what the head had counted since `end`. It also loses the triggers that it was holding, even if it's calibrated again before they're due, and no event reports that. A head that takes another's place has to be freshly started, or its earlier counts may be added, and hide lost pulses.
 
 To rehearse all this, the simulation also has `restart_head`, and `resize_fiber`, which makes a fiber longer or shorter without darkness.
 
