@@ -165,9 +165,7 @@ pub proof fn message_stays(
   if own.end > own.rest.size {
     joining(line, [], 0, to, :calibration, message.encode(order))
   } else {
-    prove every count in 1..own.end + 1 { is_bulk_end(line, own.rest, own.end, count) } by {
-      prove is_bulk_end(line, waiting, own.end, count)
-    }
+    prove every count in 1..own.end + 1 { is_bulk_end(line, own.rest, own.end, count) }
   }
 
   counting(line, own.rest, own.rest.size, own.rest.size)
