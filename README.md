@@ -95,7 +95,7 @@ fn pulse(edit network: Network) {
 - **The list** can be replaced at any time. One that repeats an address fails with `RepeatedAddress`, and changes nothing. Heads that stay keep their records, and one that's left out is forgotten and keeps its pad. A new list starts at its first head once any visit under way has ended, so don't give one more often than a round takes, even if it's unchanged. The later heads are then never visited, and a dead one goes on reading as `calibrated`.
 - **A visit** makes three tries before it ends in `no_answer`, or ends as `asymmetric` and takes the pad away. After either, that head gets one try until it's better.
 - **A head beyond the reach** ends in `no_answer`. Its answer comes late, and can garble another head's, so the source then asks that head again. This doesn't use up a try, and it's the same for your own `calibrate`.
-- **Your own `calibrate`** takes turns with the visits, and is never `Busy` because of one. `outcome` is only ever yours, and only visits change records. Neither takes any of your room for packets.
+- **Your own `calibrate`** takes turns with the visits, and is never `Busy` because of one. `outcome` is only ever yours, and only visits change records. Calibrations and visits take none of your room for packets.
 - **A record** has the `outcome` of the head's latest visit, and the tick that it `ended_at`. `all_calibrated` says whether every listed head's was `calibrated`.
 - **A tally** covers the source's ticks from `start` up to `end`, which is left out. It starts in the first visit that the head answered, before that gave it a pad, and ends in the latest. It has how many triggers were `due` by their promised ticks, and the head's `fired`, `rejected_triggers`, `dropped_packets` and `lost_calibrations`.
 
@@ -115,7 +115,7 @@ Garbled answers add exchanges. The source repeats a message at most once for eac
 That makes up for every late answer of one head that's up to 65,535 ticks away, if the collision reaches `listen` as `garbled`, as it does through `merge`. The late answers of a farther head, of several heads or to an earlier source can still cost a try or a calibration. A noisy branch can use up the repeats, and keep other heads uncalibrated for as long as it lasts. Their records only say `no_answer`, and a head that has its pad goes on firing.
 
 ### Check that a part got all its pulses
-Keep a log of the head's visits, and compare the tallies on each side of the part. Only `whole` is a pass. Start a new log with each new source.
+Keep a log of the head's visits, and compare the tallies on each side of the part. Only `whole` is a pass, and a head that has stopped answering stays at `not_yet`. Start a new log with each new source.
 
 ```stet
 import laser/triglink { Address, Head, Outcome, Source, Tally }
@@ -258,7 +258,7 @@ Of the source:
 - It transmits the waiting triggers first, and then goes on with the packets from just where they stopped. Nothing in a packet passes for a trigger.
 - `calibrate`, `watch` and `listen` leave the waiting triggers and packets as they were. They add at most one message behind them, which always has room.
 - `cancel` takes back just your packets whose last symbol hasn't left, which are the latest, and returns how many. It frees all of your room for packets, keeps what's left of the source's own message, and changes no trigger, outcome or record.
-- Once a message of its own is queued, no call puts a packet ahead of it, or makes it begin again.
+- While a message of its own is waiting or half sent, no call adds to the packet symbols that have to leave before it's out.
 - It holds a calibration's first message, the probe, until tick `2 * reach`, and queues it on just that tick. It acts on no answer that ends before tick `2 * reach + 31`. That this is long enough for the answers to earlier sources from within reach is only tested.
 - Half of a measured round trip, its pad and 19 add up to the fixed delay. The measuring, and sending that pad to the head, are only tested.
 
@@ -298,7 +298,7 @@ Two wrong symbols within five ticks can make a head fire a trigger that was neve
 - If they're a trigger's start and end, four ticks apart, the three bytes of packet between them fire if they happen to pass the check. One in 4,096 does, such as 131, 3, 131.
 - If two or three of a real trigger's bytes are replaced at random, it passes about one time in 4,096, with another code or wait.
 
-One wrong symbol can cost a calibration or a visit's try, but not a pad, unless it's `dark`. Two can give a wrong pad, if they shorten both of the round trips alike.
+One wrong symbol can cost a calibration or a visit's try, but not a pad, unless it's `dark` or a payload was built for it. Two can give a wrong pad, if they shorten both of the round trips alike.
 
 A damaged packet passes its CRC about one time in 2^32. If a payload quotes a whole packet or calibration message, two wrong symbols can also give that a start and an end, and it's then read as a real one. One is enough if the payload was built around the CRC on purpose, and that can cut a packet short or give a head a wrong pad. So don't send bytes that an attacker chose.
 

@@ -159,7 +159,9 @@ test "damage can only complete a cancelled packet that lacks nothing but its end
   gone = each(0..12)
   network.run(gone)
   expect network.source.cancel() == 1
-  network.flip_bits(fiber, network.source.now + 6, idle ^ 0x1fd)
+  triggers = each(0, 4)
+  for _ in 0..triggers { _ = network.source.trigger(7) }
+  network.flip_bits(fiber, network.source.now + 5 * triggers + 6, idle ^ 0x1fd)
   network.run(100)
   expect network.take_activity(1).packets.size == if gone == 11 { 1 } else { 0 }
 }
