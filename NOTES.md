@@ -24,22 +24,17 @@ The owner has settled these, and README.md gives the limits that follow:
 
 ## Rules that must always hold
 1. From a source's first tick, every accepted trigger fires once, exactly the fixed delay after it was accepted, at every head that it reaches intact and that's calibrated when it's due, unless the head has restarted in between.
-2. A trigger that's too dense to meet the fixed delay is refused at the source, and no other is.
-3. A trigger that fails its check never fires, and nothing in a packet can fire one, even with a wrong symbol in every five. Two in five can.
-4. Inserting triggers never alters a packet's bytes.
-5. A head that isn't calibrated never fires.
-6. No trigger queue holds more than four triggers, or overflows.
-7. A head fires a source's triggers only with a pad that this same source measured and gave it. No answer to an earlier source, from within the new one's reach, affects its calibrations.
-8. A tally never counts what didn't happen. On a steady path that's equal both ways, with no restart of the head, it's exact for its span.
-9. A lost answer loses no count and doubles none, and no count wraps. After a head's restart, its tally lacks only what the head hadn't yet passed on.
-10. Watching never changes which triggers are accepted, and never costs a packet, room for a packet, or a firing at a calibrated head whose path is unchanged.
-11. The caller's calibration is never refused because of a visit. The outcome that the caller reads is only ever its own, and only visits change records.
-12. Once the list is given, watching allocates no memory.
-13. A cancelled packet is never delivered, whole or in part, unless damage supplies its end. Every other packet arrives unchanged and in order.
-14. Cancelling allocates no memory, and never holds up a calibration or a visit.
-15. On a steady path that's equal both ways, one wrong symbol never gives a head a wrong pad or takes a right one away, short of darkness or a payload built for it.
-16. One head beyond reach never keeps a watched head uncalibrated round after round.
-17. A trigger that fails its check is never reported as missed.
+2. A trigger that's too dense to meet the fixed delay is refused at the source, and no other is. No trigger queue holds more than four triggers, or overflows.
+3. A trigger that fails its check never fires, and is never reported as missed. Nothing in a packet can fire one, even with a wrong symbol in every five. Two in five can.
+4. A head only fires while it's calibrated, and fires a source's triggers only with a pad that this same source measured and gave it. No answer to an earlier source, from within the new one's reach, affects its calibrations.
+5. On a steady path that's equal both ways, one wrong symbol never gives a head a wrong pad or takes a right one away, short of darkness or a payload built for it.
+6. A cancelled packet is never delivered, whole or in part, unless damage supplies its end. Every other packet arrives unchanged and in order, wherever triggers cut into it.
+7. A tally never counts what didn't happen, a lost answer loses no count and doubles none, and no count wraps. On a steady path that's equal both ways, it's exact for its span, except that after a head's restart it lacks what the head hadn't yet passed on.
+8. Watching never changes which triggers are accepted, and never costs a packet, room for a packet, or a firing at a calibrated head whose path is unchanged.
+9. The caller's calibration is never refused because of a visit. The outcome that the caller reads is only ever its own, and only visits change records.
+10. Cancelling never holds up a calibration or a visit.
+11. One head beyond reach never keeps a watched head uncalibrated round after round.
+12. Cancelling allocates no memory, and nor does watching once the list is given.
 
 ## Other rules
 - Once a source's 15 dark ticks are over, up to four triggers can be accepted on one tick. They fire on one tick, in the order that they were offered.
@@ -62,5 +57,5 @@ The owner has settled these, and README.md gives the limits that follow:
 - A try whose two round trips differ counts as unanswered, since its path has just changed or a symbol was wrong.
 - A visit that ends in `no_answer` still brings the tally up to date if the head's counts got through on any try. An echo alone gives no tally.
 - If a new list leaves out the head that's being visited, the visit ends with the exchange that's under way. It leaves no record, even if the head is listed again by then.
-- A simulated fiber grows or shrinks at the end where symbols come out. If the symbols that it loses include darkness, one dark tick is kept, or a head could miss a change of source and break rule 7.
+- A simulated fiber grows or shrinks at the end where symbols come out. If the symbols that it loses include darkness, one dark tick is kept, or a head could miss a change of source and break rule 4.
 - A head reports a packet that was cancelled midway as `damaged`, when the next symbol that isn't a trigger's arrives. If it had already dropped it as too large, it reports nothing more.
