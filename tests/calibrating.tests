@@ -5,6 +5,7 @@ import ../link/fiber { Fiber }
 import ../link/symbol { packet_end, packet_start, trigger_end, trigger_start }
 import ../simulation { Direction, Firing, Network }
 import ../triglink { Branch, Head, Outcome, Source, Symbol, garbled, idle }
+import ./helpers { run_to, visit_outcome }
 
 const true_outcome = Outcome.calibrated(Branch { path: 120, pad: 111 })
 const on_time = Firing { tick: 20_250, code: 7 }
@@ -17,7 +18,7 @@ fn with_false_end(is_calibrated: Bool, interruption: Interruption) -> (Outcome?,
   var network = Network(Source(250, reach: 300))
   fiber = network.add_head(Head(2), 120)
   if is_calibrated { expect network.calibrate(2) == true_outcome }
-  network.run(10_000 - network.source.now)
+  run_to(edit network, 10_000)
   network.source.calibrate(2)
   network.run(15)
   match interruption {
@@ -31,7 +32,7 @@ fn with_false_end(is_calibrated: Bool, interruption: Interruption) -> (Outcome?,
   var source = copy network.source, next = [idle]
   source.transmit(edit next)
   network.flip_bits(fiber, 10_135, next[0] ^ packet_end)
-  network.run(20_000 - network.source.now)
+  run_to(edit network, 20_000)
   _ = network.source.trigger(7)
   network.run(1000)
   (network.source.outcome(), network.take_activity(2).fired.filter(firing => firing.code == 7))
@@ -86,7 +87,7 @@ fn Link.run(edit self, ticks: Size, wrong: Wrong? = none) {
 }
 
 fn Link.outcome(self, is_visit: Bool) -> Outcome? {
-  if is_visit { @source.record(1)?.visit?.outcome } else { @source.outcome() }
+  if is_visit { visit_outcome(@source, 1) } else { @source.outcome() }
 }
 
 type Path = Int where 1 <= it <= 8

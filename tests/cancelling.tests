@@ -1,20 +1,15 @@
 // Packets are cancelled on the simulated tree of README.md's first example.
 
-import ../simulation { Activity, Firing, Network, Node }
-import ../triglink { Branch, Head, Repeater, Source, Tally, idle }
+import ../simulation { Activity, Firing, Network }
+import ../triglink { Branch, Head, Source, Tally, idle }
+import ./helpers { Plant, calibrated_tree, direct_plant, run_to, visit_outcome }
 
 // Head 1 is 6 ticks away, and head 2 is 214. Both are calibrated, and it's tick 10,000.
-fn quiet_network(buffer_size: u32 = 1000) -> Network {
-  var network = Network(Source(250, buffer_size, reach: 300))
-  hall = network.add_repeater(Repeater(4), 90)
-  _ = network.add_head(Head(1, 400, buffer_size), 6)
-  _ = network.add_head(Head(2, 400, buffer_size), 120, hall)
-  expect network.calibrate(1) is :calibrated(_) and network.calibrate(2) is :calibrated(_)
-  network.run_to(10_000)
+fn quiet_network() -> Network {
+  var network = calibrated_tree(Source(250, 1000, reach: 300), 1000)
+  run_to(edit network, 10_000)
   network
 }
-
-fn Network.run_to(edit self, tick: Int) { @run(tick - @source.now) }
 
 // Lets everything arrive, and returns what each head has done.
 fn Network.settle(edit self) -> [Activity; 2] {
@@ -47,7 +42,7 @@ test "packets that are cancelled before they begin leave no trace" {
 test "a packet that has left arrives, and one that's leaving is dropped" {
   var network = quiet_network()
   network.send_three()
-  network.run_to(10_150)
+  run_to(edit network, 10_150)
   expect network.source.cancel() == 2
   expect network.settle() == [Activity { packets: [job(100)] }, one_dropped]
 }
@@ -62,7 +57,7 @@ test "a packet is cancelled until its last symbol has left, and dropped once its
 
   var network = quiet_network()
   network.source.send(1, job(100))
-  network.run_to(tick)
+  run_to(edit network, tick)
   expect network.source.cancel() == cancelled
   expect network.settle() == [activity, nothing]
 }
@@ -70,11 +65,11 @@ test "a packet is cancelled until its last symbol has left, and dropped once its
 test "a packet as large as the buffer can follow at once" {
   var network = quiet_network()
   network.source.send(2, job(1000))
-  network.run_to(10_500)
+  run_to(edit network, 10_500)
   expect network.source.send(1, job(1000, 1)) fails :full
   expect network.source.cancel() == 1
   network.source.send(1, job(1000, 1))
-  network.run_to(11_514)
+  run_to(edit network, 11_514)
   expect network.take_activity(1) == nothing
   network.run(1)
   expect network.take_activity(1) == Activity { packets: [job(1000, 1)] }
@@ -84,11 +79,11 @@ test "a packet as large as the buffer can follow at once" {
 test "a trigger can come between a cancelled packet and the next" {
   var network = quiet_network()
   network.source.send(1, job(500))
-  network.run_to(10_100)
+  run_to(edit network, 10_100)
   expect network.source.cancel() == 1
   _ = network.source.trigger(7)
   network.source.send(1, "next job")
-  network.run_to(10_112)
+  run_to(edit network, 10_112)
   expect network.take_activity(1) == one_dropped
 
   fired: List<Firing> = [Firing { tick: 10_350, code: 7 }]
@@ -99,11 +94,11 @@ test "a trigger can come between a cancelled packet and the next" {
 test "a tally counts a packet that was cancelled midway as dropped" {
   var network = quiet_network()
   network.source.watch([1, 2], 1_000_000)
-  network.run_to(200_000)
+  run_to(edit network, 200_000)
   network.source.send(2, job(500))
-  network.run_to(200_100)
+  run_to(edit network, 200_100)
   expect network.source.cancel() == 1
-  network.run_to(1_400_000)
+  run_to(edit network, 1_400_000)
   expect network.source.all_calibrated()
   for (head, dropped_packets) in [(u16(1), 0), (u16(2), 1)] {
     tally = network.source.record(head)?.tally else panic("the head has answered")
@@ -167,36 +162,33 @@ test "damage can only complete a cancelled packet that lacks nothing but its end
 }
 
 // Head 1 is on 6 ticks of fiber and head 2 on 120, and from tick 10,000 both are watched.
-fn watched_network() -> (Network, Node) {
-  var network = Network(Source(250, reach: 300))
-  _ = network.add_head(Head(1), 6)
-  far = network.add_head(Head(2), 120)
+fn watched_plant() -> Plant {
+  var plant = direct_plant()
+  edit network = plant.network
   expect network.calibrate(1) is :calibrated(_) and network.calibrate(2) is :calibrated(_)
-  network.run_to(10_000)
+  run_to(edit network, 10_000)
   network.source.watch([1, 2], 1000)
-  network.run_to(60_000)
-  (network, far)
+  run_to(edit network, 60_000)
+  plant
 }
 
 test "a head that's cut off is noticed, though each job begins with a cancel" {
-  (fresh, far) = watched_network()
-  var network = fresh, received = 0
-  network.cut_fiber(far)
+  var plant = watched_plant(), received = 0
+  edit network = plant.network
+  network.cut_fiber(plant.far)
   for _ in 0..1000 {
     _ = network.source.cancel()
     for _ in 0..10 { network.source.send(1, job(1500)) }
     network.run(10_000)
     received += network.take_activity(1).packets.size
-    if network.source.now >= 400_000 {
-      expect network.source.record(2)?.visit?.outcome == :no_answer
-    }
+    if network.source.now >= 400_000 { expect visit_outcome(network.source, 2) == :no_answer }
   }
 
   expect received == 6000
 }
 
 test "visits go on between short jobs that begin with a cancel, and no other head drops a packet" {
-  var network = watched_network().0, kept = List<List<u8>>()
+  var network = watched_plant().network, kept = List<List<u8>>()
   for number in 0..80_000 {
     kept.truncate(kept.size - network.source.cancel())
     kept.push(job(110, u8.wrap(number)))
@@ -218,10 +210,10 @@ test "a calibration's message stays ahead of a full buffer that's sent after a c
   var network = quiet_network()
   network.source.send(2, job(500))
   network.source.calibrate(1)
-  network.run_to(10_100)
+  run_to(edit network, 10_100)
   expect network.source.cancel() == 1
   network.source.send(1, job(1000))
-  network.run_to(11_130)
+  run_to(edit network, 11_130)
   expect network.take_activity(1) == nothing
   network.run(1)
   expect network.take_activity(1) == Activity { packets: [job(1000)] }

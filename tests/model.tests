@@ -3,6 +3,7 @@
 import random { Rng }
 import ../simulation { Activity, Direction, Firing, Network, Node }
 import ../triglink { Branch, Busy, Delay, Head, Outcome, Repeater, Source, TooDense }
+import ./helpers { random_list }
 
 const delay = 200
 const head_count = 5
@@ -91,13 +92,6 @@ test "triggers, packets and calibrations share the fiber without disturbing each
     fired = if path + 19 <= delay { model.fired } else { [] }
     expect network.take_activity(u16(address)) == Activity { fired, packets: sent[address] }
   }
-}
-
-// Some of the addresses below the limit, in any order.
-pub fn random_list(edit rng: Rng, limit: Size) -> List<u16> {
-  var addresses = List.filled_by(limit, address => u16(address))
-  rng.shuffle(edit addresses)
-  addresses.first_items(rng.below(limit + 2)).list()
 }
 
 fn is_taken(edit source: Source, to: Int, payload: [u8]) -> Bool {

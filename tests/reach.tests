@@ -3,8 +3,7 @@
 import random
 import ../simulation { Network }
 import ../triglink { Address, Branch, Head, Outcome, Source, garbled, idle }
-
-fn Network.visit_outcome(self, head: Address) -> Outcome? { @source.record(head)?.visit?.outcome }
+import ./helpers { direct_plant, visit_outcome }
 
 test "a head that's mended is calibrated again, however far the one before it is" {
   set_time_limit(120s)
@@ -20,10 +19,11 @@ test "a head that's mended is calibrated again, however far the one before it is
     network.run(block)
 
     // A tick at a time is slow, so that stops once the head is calibrated.
-    if block == 1 and network.visit_outcome(2) == healthy { break }
+    if block == 1 and visit_outcome(network.source, 2) == healthy { break }
   }
 
-  expect network.visit_outcome(2) == healthy and network.visit_outcome(1) == :no_answer
+  expect visit_outcome(network.source, 2) == healthy
+    and visit_outcome(network.source, 1) == :no_answer
 }
 
 // The reach is short, so that answers often meet. Head 9 is absent. The caller calibrates one of
@@ -55,27 +55,26 @@ test "whatever the lengths, list and pace, a late answer costs no visit or calib
     }
 
     network.run(block)
-    expect (network.visit_outcome(2) else healthy) == healthy
+    expect (visit_outcome(network.source, 2) else healthy) == healthy
   }
 
   for head in list {
-    expect network.visit_outcome(head) == if head == 2 { healthy } else { :no_answer }
+    expect visit_outcome(network.source, head) == if head == 2 { healthy } else { :no_answer }
   }
 }
 
 // README.md gives this bound.
 test "endless noise can't hold up a record, however long a head has been absent" {
-  var network = Network(Source(250, reach: 300))
-  noisy = network.add_head(Head(1), 6)
-  _ = network.add_head(Head(2), 120)
+  var plant = direct_plant()
+  edit network = plant.network
   network.source.watch([9, 2], 1000)
   while network.source.now < 1_000_000 { network.run(64) }
-  expect network.visit_outcome(2) is some(:calibrated(_))
+  expect visit_outcome(network.source, 2) is some(:calibrated(_))
 
   limit = 1000 + (16 * 3 + 2 * (65_535 / 316 + 1)) * (2 * 300 + 64 + 64)
-  while network.visit_outcome(2) != :no_answer {
+  while visit_outcome(network.source, 2) != :no_answer {
     for at in 0..64 by 8 {
-      network.flip_bits(noisy, network.source.now + at, idle ^ garbled, :up)
+      network.flip_bits(plant.near, network.source.now + at, idle ^ garbled, :up)
     }
 
     network.run(64)

@@ -1,28 +1,11 @@
 // A new source takes over, while the heads stay on and the caller does nothing else.
 
 import ../simulation { Activity, Firing, Network }
-import ../triglink { Branch, Head, Repeater, Source, idle }
-
-// The tree of README.md's first example. Head 1 is 6 ticks away, and head 2 is 214.
-fn fresh_tree(take source: Source) -> Network {
-  var network = Network(source)
-  hall = network.add_repeater(Repeater(4), 90)
-  _ = network.add_head(Head(1, 400, 100), 6)
-  _ = network.add_head(Head(2, 400, 100), 120, hall)
-  network
-}
-
-fn calibrated_tree() -> Network {
-  var network = fresh_tree(Source(250))
-  expect network.calibrate(1) == :calibrated(Branch { path: 6, pad: 225 })
-  expect network.calibrate(2) == :calibrated(Branch { path: 214, pad: 17 })
-  network
-}
-
-fn run_until(edit network: Network, tick: Int) { network.run(tick - network.source.now) }
+import ../triglink { Branch, Head, Source, idle }
+import ./helpers { calibrated_tree, readme_plant, run_to }
 
 test "no head fires for a new source that hasn't calibrated it, even with the same delay" {
-  var network = calibrated_tree()
+  var network = calibrated_tree(Source(250))
   (delay, offered, due) = each((400, 20, 420), (250, 1000, 1250))
   network.source = Source(delay)
   network.run(offered)
@@ -32,14 +15,14 @@ test "no head fires for a new source that hasn't calibrated it, even with the sa
 }
 
 test "each head fires for a new source once that has calibrated it" {
-  var network = calibrated_tree()
+  var network = calibrated_tree(Source(250))
   network.source = Source(400)
   expect network.calibrate(1) == :calibrated(Branch { path: 6, pad: 375 })
-  run_until(edit network, 200_000)
+  run_to(edit network, 200_000)
   _ = network.source.trigger(7)
-  run_until(edit network, 201_000)
+  run_to(edit network, 201_000)
   expect network.calibrate(2) == :calibrated(Branch { path: 214, pad: 167 })
-  run_until(edit network, 210_000)
+  run_to(edit network, 210_000)
   _ = network.source.trigger(8)
   network.run(1000)
 
@@ -49,7 +32,7 @@ test "each head fires for a new source once that has calibrated it" {
 }
 
 test "a half-sent packet is lost, and the new source's doesn't wait for a calibration" {
-  var network = calibrated_tree()
+  var network = calibrated_tree(Source(250))
   network.source.send(2, List.filled(100, u8(1)))
   network.run(54)
   network.source = Source(400)
@@ -60,7 +43,7 @@ test "a half-sent packet is lost, and the new source's doesn't wait for a calibr
 }
 
 test "a source that takes over at any tick of a calibration measures the true path" {
-  var network = fresh_tree(Source(250, reach: 214))
+  var network = readme_plant(Source(250, reach: 214)).network
   network.source.calibrate(2)
   while network.source.outcome() is none {
     network.run(1)
@@ -71,7 +54,7 @@ test "a source that takes over at any tick of a calibration measures the true pa
 }
 
 test "a head fires on time for a source that took over while its echo was on the way" {
-  var network = fresh_tree(Source(250))
+  var network = readme_plant(Source(250)).network
   network.run(each(0, 200_000))
   network.source.calibrate(2)
   network.run(100)
@@ -84,7 +67,7 @@ test "a head fires on time for a source that took over while its echo was on the
 
 // README.md gives this as a limit. If it's lifted, change both.
 test "an old echo from beyond the new source's reach can pass for its own" {
-  var network = fresh_tree(Source(250, reach: 214))
+  var network = readme_plant(Source(250, reach: 214)).network
   network.run(1000)
   network.source.calibrate(2)
   network.run(16)

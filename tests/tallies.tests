@@ -6,7 +6,7 @@ import ../link/fiber { Fiber }
 import ../triglink {
   Address, Branch, Busy, Event, Head, Record, Repeater, Source, Symbol, Tally, idle,
 }
-import ./model { random_list }
+import ./helpers { random_list }
 
 const head_count = 3
 const reach = 90

@@ -1,20 +1,15 @@
 // A source watches the simulated tree of README.md's first example.
 
-import ../simulation { Activity, Firing, Network, Node }
-import ../triglink { Address, Branch, Head, Outcome, Repeater, RepeatedAddress, Source }
+import ../simulation { Activity, Firing, Network }
+import ../triglink { Address, Head, Outcome, RepeatedAddress, Source }
+import ./helpers { Plant, padded, readme_plant, run_to, visit_outcome }
 
 const later = 200_000
 
-// Head 1 is 6 ticks away, and head 2 is 214.
-data Plant { network: Network, near: Node, far: Node }
-
-fn new_plant(heads: [Address] = [1, 2], rest: Size = 1000, buffer_size: u32 = 100) -> Plant {
-  var network = Network(Source(250, buffer_size, reach: 300))
-  hall = network.add_repeater(Repeater(4), 90)
-  near = network.add_head(Head(1, 400, buffer_size), 6)
-  far = network.add_head(Head(2, 400, buffer_size), 120, hall)
-  network.source.watch(heads, rest)
-  Plant { network, near, far }
+fn watched_plant(heads: [Address] = [1, 2], rest: Size = 1000, buffer_size: u32 = 100) -> Plant {
+  var plant = readme_plant(Source(250, buffer_size, reach: 300), buffer_size)
+  plant.network.source.watch(heads, rest)
+  plant
 }
 
 fn Plant.offer(edit self, count: Size, gap: Size = 1250) -> List<Firing> {
@@ -27,7 +22,7 @@ fn Plant.offer(edit self, count: Size, gap: Size = 1250) -> List<Firing> {
   promised
 }
 
-fn Plant.outcome(self, head: Address) -> Outcome? { @network.source.record(head)?.visit?.outcome }
+fn Plant.outcome(self, head: Address) -> Outcome? { visit_outcome(@network.source, head) }
 
 fn Plant.ended_at(self, head: Address) -> Int? { @network.source.record(head)?.visit?.ended_at }
 
@@ -52,10 +47,8 @@ fn Plant.on_every_tick(edit self, check: fn(edit Plant)) {
   }
 }
 
-fn padded(path: Int, pad: Int) -> Outcome { :calibrated(Branch { path, pad }) }
-
 fn after_ten_triggers() -> Plant {
-  var plant = new_plant()
+  var plant = watched_plant()
   plant.network.run(later)
   expect plant.outcome(1) == padded(6, 225) and plant.outcome(2) == padded(214, 17)
   expect plant.network.source.outcome() is none
@@ -133,7 +126,7 @@ test "a tally goes on after its head restarts, and a new source starts its own" 
 
 test "an old reading from the edge of the reach can't garble a new source's nearest echo" {
   set_time_limit(120s)
-  var plant = new_plant(rest: 0)
+  var plant = watched_plant(rest: 0)
   plant.on_every_tick((edit taken) => {
     taken.network.source = Source(400, 100, reach: 214)
     expect taken.network.calibrate(1) == padded(6, 375)
@@ -141,7 +134,7 @@ test "an old reading from the edge of the reach can't garble a new source's near
 }
 
 test "a listed head that's absent is found once it's joined" {
-  var plant = new_plant([1, 9, 2])
+  var plant = watched_plant([1, 9, 2])
   plant.network.run(later)
   expect plant.outcome(9) == :no_answer and plant.counts(9) is none
   expect plant.outcome(1) == padded(6, 225) and plant.outcome(2) == padded(214, 17)
@@ -154,19 +147,19 @@ test "a listed head that's absent is found once it's joined" {
 
 test "100,000 triggers between two visits are counted, whichever symbol is damaged on its way back" {
   set_time_limit(120s)
-  var plant = new_plant(rest: 1_000_000)
+  var plant = watched_plant(rest: 1_000_000)
   plant.network.run(200_000)
   _ = plant.offer(100_000, gap: 5)
   for head in [Address(1), 2] { expect plant.network.take_activity(head).fired.size > 99_900 }
   first_round_end = plant.ended_at(2) else panic("the first round is over")
-  plant.network.run(first_round_end + 1_000_000 - plant.network.source.now)
+  run_to(edit plant.network, first_round_end + 1_000_000)
 
   for (visited, node) in [(Address(1), plant.near), (Address(2), plant.far)] {
     previous = plant.ended_at(visited)
     while plant.ended_at(visited) == previous {
       var damaged = copy plant
       damaged.network.flip_bits(node, damaged.network.source.now, 1, :up)
-      damaged.network.run(1_400_000 - damaged.network.source.now)
+      run_to(edit damaged.network, 1_400_000)
       expect damaged.network.source.all_calibrated()
       for head in [Address(1), 2] { expect damaged.counts(head) == [100_000, 100_000, 0, 0, 0] }
       plant.network.run(1)
@@ -176,7 +169,7 @@ test "100,000 triggers between two visits are counted, whichever symbol is damag
 
 test "on any tick of a round, the caller can fill its buffer and then calibrate a head" {
   set_time_limit(120s)
-  var plant = new_plant(rest: 0, buffer_size: 1000)
+  var plant = watched_plant(rest: 0, buffer_size: 1000)
   payload = List.filled_by(1000, at => u8.wrap(at))
   plant.on_every_tick((edit busy) => {
     busy.network.source.send(1, payload)
@@ -196,8 +189,8 @@ test "the longest list is visited to its end" {
   _ = network.add_head(Head(65_535), 1)
   network.source.watch(List.filled_by(65_536, address => Address(address)), 0)
   for _ in 0..65_536 * 3 + 3 { network.run(65) }
-  expect network.source.record(65_534)?.visit?.outcome == :no_answer
-  expect network.source.record(65_535)?.visit?.outcome == padded(1, 230)
+  expect visit_outcome(network.source, 65_534) == :no_answer
+  expect visit_outcome(network.source, 65_535) == padded(1, 230)
 }
 
 test "tallies are exact with the longest delay and fiber, and nearly the densest triggers" {
