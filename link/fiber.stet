@@ -2,7 +2,7 @@
 
 import ./delay_line { DelayLine }
 import ./symbol { Symbol, dark, idle }
-import ./timing { max_ticks }
+import ./timing { Ticks, max_ticks }
 
 // A fiber's length in ticks. At 125 million symbols a second, a tick is about 1.6 meters.
 pub type Length = Int where 1 <= it <= max_ticks
@@ -12,7 +12,8 @@ pub type Flips = u16 where it <= 0x1ff
 
 pub data Fiber { down: Strand, up: Strand }
 
-pub fn Fiber.new(length: Length) -> Fiber {
+// With a length of 0, it joins two devices back to back.
+pub fn Fiber.new(length: Ticks) -> Fiber {
   Fiber { down: Strand { line: DelayLine(length) }, up: Strand { line: DelayLine(length) } }
 }
 

@@ -64,6 +64,11 @@ test "a packet's format" {
   expect source.next(12) == [0x1fb, 1, 2, 0, 'h', 'i', 0x08, 0x94, 0xf8, 0xc6, 0x1fd, idle]
 }
 
+test "a message's format" {
+  (kind, number) = each((message.Kind.probe, 0), (:set_pad, 1), (:read_counts, 6))
+  expect said(kind, 2, 3)[..11] == [0x1fb, 0, 7, 1, u16(number), 2, 0, 0, 0, 3, 0]
+}
+
 test "a trigger goes between any two symbols of a packet, which then resumes" {
   var source = started(), undisturbed = started()
   source.send(7, "nozzle")

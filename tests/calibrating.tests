@@ -6,6 +6,7 @@ import ../link/symbol { packet_end, packet_start, trigger_end, trigger_start }
 import ../simulation { Direction, Firing, Network }
 import ../triglink { Branch, Head, Outcome, Source, Symbol, garbled, idle }
 import ./helpers { run_to, visit_outcome }
+import ./wiring { Link, Wrong }
 
 const true_outcome = Outcome.calibrated(Branch { path: 120, pad: 111 })
 const on_time = Firing { tick: 20_250, code: 7 }
@@ -53,11 +54,6 @@ test "a cancel and a false end leave a right pad alone" {
   expect (outcome == true_outcome or outcome == :no_answer) and fired == [on_time]
 }
 
-data Wrong { direction: Direction, symbol: Symbol }
-
-// A source and a head on a steady path.
-type Link { source: Source, head: Head, fiber: Fiber, branch: Branch }
-
 fn Link.add_traffic(edit self, edit rng: Rng) {
   match rng.below(40) {
     0..=2 => {
@@ -69,21 +65,12 @@ fn Link.add_traffic(edit self, edit rng: Rng) {
   }
 }
 
-// Expects that the head is given no wrong pad and loses none. A wrong symbol is the first tick's.
-fn Link.run(edit self, ticks: Size, wrong: Wrong? = none) {
-  now = @source.now
-  var leaving = List.filled(ticks, idle), arrived = List.filled(ticks, idle)
-  @source.transmit(edit leaving)
-  @fiber.down.carry(now, leaving, edit arrived)
-  if wrong is some(Wrong { direction: :down, symbol }) { arrived[0] = symbol }
-  @head.run(arrived, edit leaving, (_, event) => {
+// Expects that the head is given no other pad than the branch's, and loses none.
+fn Link.run_steadily(edit self, branch: Branch, ticks: Size, wrong: Wrong? = none) {
+  _ = @run_slice(ticks, wrong, (_, event) => {
     expect event is not :calibration_lost
-    if event is :calibrated(pad) { expect pad == @branch.pad }
+    if event is :calibrated(pad) { expect pad == branch.pad }
   })
-
-  @fiber.up.carry(now, leaving, edit arrived)
-  if wrong is some(Wrong { direction: :up, symbol }) { arrived[0] = symbol }
-  @source.listen(arrived)
 }
 
 fn Link.outcome(self, is_visit: Bool) -> Outcome? {
@@ -105,14 +92,13 @@ test "no wrong symbol, on any tick and in any traffic, gives a wrong pad or take
     source: Source(40, buffer_size: 4, reach: 8),
     head: Head(1, 21, 4),
     fiber: Fiber(path),
-    branch,
   }
 
   // Once the source has given up on a head, it repeats a message whose answer is garbled.
   if has_given_up { link.source.calibrate(9) }
-  link.run(100)
+  link.run_steadily(branch, 100)
   if is_calibrated { link.source.calibrate(1) }
-  for _ in 0..5 { link.run(64) }
+  for _ in 0..5 { link.run_steadily(branch, 64) }
   if is_visit { link.source.watch([1], 1000) } else { link.source.calibrate(1) }
   var rng = random.new(seed)
   while link.outcome(is_visit) is none {
@@ -121,14 +107,14 @@ test "no wrong symbol, on any tick and in any traffic, gives a wrong pad or take
     for symbol in [packet_start, packet_end, trigger_start, trigger_end, idle, garbled, byte] {
       for direction in Direction.all {
         var damaged = copy link
-        damaged.run(1, Wrong { direction, symbol })
-        while damaged.outcome(is_visit) is none { damaged.run(32) }
+        damaged.run_steadily(branch, 1, Wrong { direction, symbol })
+        while damaged.outcome(is_visit) is none { damaged.run_steadily(branch, 32) }
         outcome = damaged.outcome(is_visit)
         expect outcome == :calibrated(branch) or (outcome == :no_answer and not is_visit)
       }
     }
 
-    link.run(1)
+    link.run_steadily(branch, 1)
   }
 
   expect link.outcome(is_visit) == :calibrated(branch) and link.head.is_calibrated

@@ -1,5 +1,6 @@
 // Packets are cancelled on the simulated tree of README.md's first example.
 
+import ../link/symbol { packet_end }
 import ../simulation { Activity, Firing, Network }
 import ../triglink { Branch, Head, Source, Tally, idle }
 import ./helpers { Plant, calibrated_tree, direct_plant, run_to, visit_outcome }
@@ -156,7 +157,7 @@ test "damage can only complete a cancelled packet that lacks nothing but its end
   expect network.source.cancel() == 1
   triggers = each(0, 4)
   for _ in 0..triggers { _ = network.source.trigger(7) }
-  network.flip_bits(fiber, network.source.now + 5 * triggers + 6, idle ^ 0x1fd)
+  network.flip_bits(fiber, network.source.now + 5 * triggers + 6, idle ^ packet_end)
   network.run(100)
   expect network.take_activity(1).packets.size == if gone == 11 { 1 } else { 0 }
 }

@@ -1,4 +1,4 @@
-// What the tests in this folder share.
+// Helpers for the tests in this folder. Those that drive the devices by hand are in wiring.tests.
 
 import random { Rng }
 import ../simulation { Network, Node }

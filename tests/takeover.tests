@@ -1,8 +1,10 @@
 // A new source takes over, while the heads stay on and the caller does nothing else.
 
+import ../link/fiber { Fiber }
 import ../simulation { Activity, Firing, Network }
-import ../triglink { Branch, Head, Source, idle }
+import ../triglink { Branch, Head, Source }
 import ./helpers { calibrated_tree, readme_plant, run_to }
+import ./wiring { Link }
 
 test "no head fires for a new source that hasn't calibrated it, even with the same delay" {
   var network = calibrated_tree(Source(250))
@@ -82,35 +84,20 @@ test "an old echo from beyond the new source's reach can pass for its own" {
   expect network.take_activity(2) == Activity { fired }
 }
 
-// A source and a head with no fiber between them.
-type Pair { source: Source, head: Head = Head(1), events: List<Text> = [] }
-
-fn Pair.tick(edit self) {
-  var down = [idle], up = [idle]
-  @source.transmit(edit down)
-  @head.run(down, edit up, (_, event) => @events.push("{event}"))
-  @source.listen(up)
-}
-
-fn Pair.calibrate(edit self) {
-  @source.calibrate(1)
-  while @source.outcome() is none { @tick() }
-}
-
 test "a head that's driven by hand reports a new source once, and holds its fire" {
-  var pair = Pair { source: Source(100) }
-  pair.calibrate()
-  pair.source = Source(150)
+  var link = Link { source: Source(100), head: Head(1), fiber: Fiber(0) }
+  _ = link.calibrate(1)
+  link.source = Source(150)
   for now in 0..1000 {
     if now < 30 {
-      _ = pair.source.trigger(7) catch _ {}
+      _ = link.source.trigger(7) catch _ {}
     }
 
-    pair.tick()
+    link.run(1)
   }
 
-  expect pair.events == ["padded by 81", "calibration lost"]
-  pair.calibrate()
-  for _ in 0..200 { pair.tick() }
-  expect pair.events == ["padded by 81", "calibration lost", "padded by 131"]
+  expect link.events == ["padded by 81", "calibration lost"]
+  _ = link.calibrate(1)
+  link.run(200)
+  expect link.events == ["padded by 81", "calibration lost", "padded by 131"]
 }

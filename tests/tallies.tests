@@ -7,6 +7,7 @@ import ../triglink {
   Address, Branch, Busy, Event, Head, Record, Repeater, Source, Symbol, Tally, idle,
 }
 import ./helpers { random_list }
+import ./wiring { there_and_back }
 
 const head_count = 3
 const reach = 90
@@ -50,18 +51,15 @@ fn kind_of(event: Event) -> Kind? {
 fn World.run(edit self, ticks: Size) {
   start = @source.now
   var down = List.filled(ticks, idle), merged = List.filled(ticks, idle)
-  var arrived = List.filled(ticks, idle), leaving = List.filled(ticks, idle)
   @source.transmit(edit down)
   for edit leaf in @leaves {
-    leaf.fiber.down.carry(start, down, edit arrived)
-    leaf.head.run(arrived, edit leaving, (tick, event) => {
+    back = there_and_back(edit leaf.fiber, edit leaf.head, start, down, none, (tick, event) => {
       if kind_of(event) is some(kind) {
         leaf.log.push(Logged { tick: leaf.started_at + tick, kind })
       }
     })
 
-    leaf.fiber.up.carry(start, leaving, edit arrived)
-    Repeater.merge(edit merged, arrived)
+    Repeater.merge(edit merged, back)
   }
 
   @unheard += merged
