@@ -1,9 +1,9 @@
-// One wrong symbol, in or around a calibration.
+// Calibrations that are disturbed, by a wrong symbol or by a change at the head's end.
 
 import random { Rng }
 import ../link/fiber { Fiber }
 import ../link/symbol { packet_end, packet_start, trigger_end, trigger_start }
-import ../simulation { Direction, Firing, Network }
+import ../simulation { Direction, Firing, Network, Node }
 import ../triglink { Branch, Head, Outcome, Source, Symbol, garbled, idle }
 import ./helpers { run_to, visit_outcome }
 import ./wiring { Link, Wrong }
@@ -11,47 +11,50 @@ import ./wiring { Link, Wrong }
 const true_outcome = Outcome.calibrated(Branch { path: 120, pad: 111 })
 const on_time = Firing { tick: 20_250, code: 7 }
 
-type Interruption = triggers(Int) | cancel
-
-// Calibrates head 2 at tick 10,000, interrupts the probe just ahead of its end, and has the next
-// symbol arrive as a packet's end. Returns the outcome, and how a later trigger was fired.
-fn with_false_end(is_calibrated: Bool, interruption: Interruption) -> (Outcome?, List<Firing>) {
+// Head 2 is alone, on 120 ticks of fiber. The caller begins to calibrate it at tick 10,000.
+fn being_calibrated(was_calibrated: Bool) -> (Network, Node) {
   var network = Network(Source(250, reach: 300))
   fiber = network.add_head(Head(2), 120)
-  if is_calibrated { expect network.calibrate(2) == true_outcome }
+  if was_calibrated { expect network.calibrate(2) == true_outcome }
   run_to(edit network, 10_000)
   network.source.calibrate(2)
-  network.run(15)
-  match interruption {
-    :triggers(count) => for _ in 0..count { _ = network.source.trigger(1) }
-    :cancel => {
-      _ = network.source.cancel()
-      network.source.send(1, List.filled(100, u8(0)))
-    }
-  }
+  (network, fiber)
+}
 
-  var source = copy network.source, next = [idle]
-  source.transmit(edit next)
-  network.flip_bits(fiber, 10_135, next[0] ^ packet_end)
-  run_to(edit network, 20_000)
-  _ = network.source.trigger(7)
-  network.run(1000)
-  (network.source.outcome(), network.take_activity(2).fired.filter(firing => firing.code == 7))
+// Returns the outcome at tick 20,000, and how a trigger that's offered then is fired.
+fn Network.aftermath(edit self) -> (Outcome?, List<Firing>) {
+  run_to(edit self, 20_000)
+  _ = @source.trigger(7)
+  @run(1000)
+  (@source.outcome(), @take_activity(2).fired.filter(firing => firing.code == 7))
+}
+
+// Triggers cut in just ahead of the probe's end, and their first symbol arrives as a packet's end.
+fn with_false_end(was_calibrated: Bool, triggers: Int) -> (Outcome?, List<Firing>) {
+  var (network, fiber) = being_calibrated(was_calibrated)
+  network.run(15)
+  for _ in 0..triggers { _ = network.source.trigger(1) }
+  network.flip_bits(fiber, 10_135, trigger_start ^ packet_end)
+  network.aftermath()
 }
 
 test "a probe that seems to end early gives a new head no pad" {
-  (outcome, fired) = with_false_end(false, :triggers(2))
+  (outcome, fired) = with_false_end(false, 2)
   expect outcome == :no_answer and fired == []
 }
 
 test "a probe that seems to end early leaves a right pad alone" {
-  (outcome, fired) = with_false_end(true, :triggers(each(1..=4)))
+  (outcome, fired) = with_false_end(true, each(1..=4))
   expect outcome == :no_answer and fired == [on_time]
 }
 
-test "a cancel and a false end leave a right pad alone" {
-  (outcome, fired) = with_false_end(true, :cancel)
-  expect (outcome == true_outcome or outcome == :no_answer) and fired == [on_time]
+test "a cancel and a new packet, just ahead of a probe's end, cost neither it nor a right pad" {
+  var network = being_calibrated(true).0
+  network.run(15)
+  _ = network.source.cancel()
+  network.source.send(1, List.filled(100, u8(0)))
+  (outcome, fired) = network.aftermath()
+  expect outcome == true_outcome and fired == [on_time]
 }
 
 fn Link.add_traffic(edit self, edit rng: Rng) {

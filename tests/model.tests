@@ -102,11 +102,11 @@ fn is_taken(edit source: Source, to: Int, payload: [u8]) -> Bool {
 // A packet that hasn't wholly left, and how many of its symbols have.
 type Pending { to: Int, payload: List<u8>, gone: Int = 0 }
 
-// What the heads are owed, going by the ticket's words. A packet takes nine ticks more than its
-// payload, and only moves on a tick that no trigger has.
-type Outbox { pending: List<Pending> = [], owed: List<Activity> }
+// What the heads are owed, going by README.md's rules for cancelling. A packet takes nine ticks
+// more than its payload, and only moves on a tick that no trigger has.
+type Deliveries { pending: List<Pending> = [], owed: List<Activity> }
 
-fn Outbox.advance(edit self) {
+fn Deliveries.advance(edit self) {
   edit first = @pending.first() else return
   first.gone += 1
   if first.gone < first.payload.size + 9 { return }
@@ -118,38 +118,41 @@ fn Outbox.advance(edit self) {
   }
 }
 
-fn Outbox.cancel(edit self) -> Int {
+fn Deliveries.cancel(edit self) -> Int {
   if @pending.first() is some(first) and first.gone >= 3 { @owed[first.to].dropped_packets += 1 }
   replace(edit @pending, []).size
 }
 
 test "a cancel takes just the packets that haven't left, among triggers" (seed: u32) {
   var rng = random.new(seed), tree = random_tree(edit rng), model = Model {}
-  var outbox = Outbox { owed: List.filled(head_count, Activity {}) }
+  var deliveries = Deliveries { owed: List.filled(head_count, Activity {}) }
   edit network = tree.network
   for address, path in tree.paths { expect network.calibrate(u16(address)) == outcome_for(path) }
 
   (longest_gap, largest) = ([3, 12, 100][rng.below(3)], [2, 20, 601][rng.below(3)])
   for _ in 0..400 {
     if rng.chance(0.3) { model.offer(edit network.source, u8(rng.below(256))) }
-    if rng.chance(0.15) { expect network.source.cancel() == outbox.cancel() }
+    if rng.chance(0.15) { expect network.source.cancel() == deliveries.cancel() }
     for _ in 0..rng.below(3) {
       (to, payload) = (rng.below(head_count), rng.bytes(rng.below(largest)))
-      fits = outbox.pending.sum(each => each.payload.size + 9 - each.gone) + payload.size <= 600
+      fits = deliveries.pending.sum(each => each.payload.size + 9 - each.gone) + payload.size <= 600
       expect is_taken(edit network.source, to, payload) == fits
-      if fits { outbox.pending.push(Pending { to, payload }) }
+      if fits { deliveries.pending.push(Pending { to, payload }) }
     }
 
     ticks = rng.below(longest_gap)
-    for _ in max(network.source.now, model.free_at)..network.source.now + ticks { outbox.advance() }
+    for _ in max(network.source.now, model.free_at)..network.source.now + ticks {
+      deliveries.advance()
+    }
+
     network.run(ticks)
   }
 
-  expect network.source.cancel() == outbox.cancel()
+  expect network.source.cancel() == deliveries.cancel()
   network.run(1500)
   for address, path in tree.paths {
     fired = if path + 19 <= delay { model.fired } else { [] }
-    expect network.take_activity(u16(address)) == Activity { ..outbox.owed[address], fired }
+    expect network.take_activity(u16(address)) == Activity { ..deliveries.owed[address], fired }
   }
 }
 
@@ -219,7 +222,7 @@ test "noise can lose a trigger or a packet, but can't alter or invent one" (seed
 }
 
 // What one head may do, what it has to and what it did, with ticks counted from the first source's.
-type Record {
+type Comparison {
   allowed: Activity = Activity {},
   required: Activity = Activity {},
   actual: Activity = Activity {},
@@ -227,24 +230,30 @@ type Record {
 
 test "a source inherits no pad, answer or half-sent packet from those before it" (seed: u32) {
   var rng = random.new(seed), tree = random_tree(edit rng), start = 0
-  var records = List.filled(head_count, Record {})
+  var comparisons = List.filled(head_count, Comparison {})
   for turn in 1..=12 {
     // Some are replaced before a head has heard of them, and the last lets everything arrive.
     ticks = if turn == 12 { 2000 } else { rng.below([20, 300, 1500, 4000][rng.below(4)]) }
-    run_new_source(edit tree, edit rng, start, ticks, edit records)
+    run_new_source(edit tree, edit rng, start, ticks, edit comparisons)
     start += tree.network.source.now
   }
 
-  for record in records {
-    expect is_subsequence(record.actual.fired, record.allowed.fired)
-    expect is_subsequence(record.required.fired, record.actual.fired)
-    expect is_subsequence(record.actual.packets, record.allowed.packets)
-    expect is_subsequence(record.required.packets, record.actual.packets)
+  for compared in comparisons {
+    expect is_subsequence(compared.actual.fired, compared.allowed.fired)
+    expect is_subsequence(compared.required.fired, compared.actual.fired)
+    expect is_subsequence(compared.actual.packets, compared.allowed.packets)
+    expect is_subsequence(compared.required.packets, compared.actual.packets)
   }
 }
 
 // Every source calibrates the heads in the same order, so that old answers look like new ones.
-fn run_new_source(edit tree: Tree, edit rng: Rng, start: Int, ticks: Int, edit records: [Record]) {
+fn run_new_source(
+  edit tree: Tree,
+  edit rng: Rng,
+  start: Int,
+  ticks: Int,
+  edit comparisons: [Comparison],
+) {
   reach = tree.paths.max() else panic("a tree has heads")
   var model = Model { delay: 100 + rng.below(120) }, ended_at = List<Int>()
   edit network = tree.network
@@ -254,10 +263,10 @@ fn run_new_source(edit tree: Tree, edit rng: Rng, start: Int, ticks: Int, edit r
     if rng.chance(0.5) { model.offer(edit network.source, u8(rng.below(256))) }
     (to, payload) = (rng.below(head_count), rng.bytes(rng.below(60)))
     if rng.chance(0.1) and is_taken(edit network.source, to, payload) {
-      records[to].allowed.packets.push(payload)
+      comparisons[to].allowed.packets.push(payload)
 
       // That's long enough for a full buffer to leave.
-      if network.source.now + 1000 < ticks { records[to].required.packets.push(payload) }
+      if network.source.now + 1000 < ticks { comparisons[to].required.packets.push(payload) }
     }
 
     network.run(rng.below(30))
@@ -269,15 +278,15 @@ fn run_new_source(edit tree: Tree, edit rng: Rng, start: Int, ticks: Int, edit r
   }
 
   for address, path in tree.paths {
-    edit record = records[address]
+    edit compared = comparisons[address]
     activity = network.take_activity(u16(address))
-    record.actual.fired += later(activity.fired, start)
-    record.actual.packets += activity.packets
+    compared.actual.fired += later(activity.fired, start)
+    compared.actual.packets += activity.packets
     if address > ended_at.size or path + 19 > model.delay { continue }
-    record.allowed.fired += later(model.fired, start)
+    compared.allowed.fired += later(model.fired, start)
     since = ended_at.get(address) else continue
     due = model.fired.filter(firing => since <= firing.tick < network.source.now)
-    record.required.fired += later(due, start)
+    compared.required.fired += later(due, start)
   }
 }
 

@@ -1,4 +1,6 @@
-// The order, tries and timing of visits, with a source and a head that are driven tick by tick.
+// What a source does on a visit: its order, its tries and its timing. A test belongs here if it
+// looks at the symbols on the fiber or at a head's events, so one head is wired by hand. If records
+// and tallies are all that it needs, it belongs in watching.tests.
 
 import ../link/fiber { Fiber }
 import ../link/symbol { packet_end, packet_start }

@@ -1,4 +1,5 @@
-// A source watches the simulated tree of README.md's first example.
+// What a caller sees of watching: the records and tallies of the heads of a simulated tree. A test
+// that has to look at the symbols on the fiber or at a head's events belongs in visits.tests.
 
 import ../simulation { Activity, Firing, Network }
 import ../triglink { Address, Head, Outcome, RepeatedAddress, Source }
