@@ -3,9 +3,9 @@
 import random { Rng }
 import ../link/fiber { Fiber }
 import ../link/symbol { packet_end, packet_start, trigger_end, trigger_start }
-import ../simulation { Direction, Firing, Network, Node }
+import ../simulation { Activity, Direction, Firing, Network, Node }
 import ../triglink { Branch, Head, Outcome, Source, Symbol, garbled, idle }
-import ./helpers { run_to, visit_outcome }
+import ./helpers { padded, run_to, visit_outcome }
 import ./wiring { Link, Wrong }
 
 const true_outcome = Outcome.calibrated(Branch { path: 120, pad: 111 })
@@ -55,6 +55,43 @@ test "a cancel and a new packet, just ahead of a probe's end, cost neither it no
   network.source.send(1, List.filled(100, u8(0)))
   (outcome, fired) = network.aftermath()
   expect outcome == true_outcome and fired == [on_time]
+}
+
+test "a head whose confirmation is damaged fires on time, though the outcome is no_answer" {
+  var (network, fiber) = being_calibrated(false)
+  network.flip_bits(fiber, 14_358, 1, :up)
+  (outcome, fired) = network.aftermath()
+  expect outcome == :no_answer and fired == [on_time]
+}
+
+test "a head whose path drifts during a calibration fires with its old pad until the next" {
+  var (network, fiber) = being_calibrated(true)
+  run_to(edit network, 10_200)
+  network.resize_fiber(fiber, 122)
+  run_to(edit network, 20_000)
+  expect network.source.outcome() == :no_answer
+  _ = network.source.trigger(7)
+  expect network.calibrate(2) == padded(122, 109)
+  run_to(edit network, 30_000)
+  _ = network.source.trigger(8)
+  network.run(1000)
+  expect network.take_activity(2).fired
+    == [Firing { tick: 20_252, code: 7 }, Firing { tick: 30_250, code: 8 }]
+}
+
+test "a head that restarts loses the trigger that it held, even if it's calibrated in time" {
+  var network = Network(Source(5000, reach: 300))
+  _ = network.add_head(Head(1), 6)
+  expect network.calibrate(1) == padded(6, 4975)
+  run_to(edit network, 10_000)
+  _ = network.source.trigger(7)
+  run_to(edit network, 10_100)
+  network.restart_head(1)
+  expect network.calibrate(1) == padded(6, 4975)
+  run_to(edit network, 11_000)
+  _ = network.source.trigger(8)
+  network.run(10_000)
+  expect network.take_activity(1) == Activity { fired: [Firing { tick: 16_000, code: 8 }] }
 }
 
 fn Link.add_traffic(edit self, edit rng: Rng) {

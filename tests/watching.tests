@@ -3,7 +3,7 @@
 
 import ../simulation { Activity, Firing, Network }
 import ../triglink { Address, Head, Outcome, RepeatedAddress, Source }
-import ./helpers { Plant, padded, readme_plant, run_to, visit_outcome }
+import ./helpers { Plant, direct_plant, padded, readme_plant, run_to, visit_outcome }
 
 const later = 200_000
 
@@ -183,6 +183,40 @@ test "on any tick of a round, the caller can fill its buffer and then calibrate 
       expect busy.ended_at(head) is some(tick) and tick > calibrated_at
     }
   })
+}
+
+// README.md gives these two as limits.
+test "a list that's given more often than a round takes hides a dead head" {
+  var plant = direct_plant()
+  edit network = plant.network
+  network.source.watch([1, 2], 1000)
+  for tick in 50_000..=199_000 by 1000 {
+    run_to(edit network, tick)
+    network.source.watch([1, 2], 1000)
+    if tick == 60_000 { network.cut_fiber(plant.far) }
+  }
+
+  run_to(edit network, 200_000)
+  expect network.source.all_calibrated()
+  run_to(edit network, 250_000)
+  expect plant.outcome(2) == :no_answer
+}
+
+test "a trigger every five ticks holds up visits and packets until it stops" {
+  var plant = direct_plant()
+  plant.network.source.watch([1, 2], 1000)
+  run_to(edit plant.network, 50_000)
+  plant.network.cut_fiber(plant.far)
+  plant.network.source.send(1, "lens clean")
+  promised = plant.offer(20_000, gap: 5)
+  meanwhile = plant.network.take_activity(1)
+  expect plant.network.source.now == 150_000
+  expect plant.network.source.all_calibrated() and meanwhile.packets == []
+
+  run_to(edit plant.network, 200_000)
+  afterward = plant.network.take_activity(1)
+  expect plant.outcome(2) == :no_answer and afterward.packets == [copy "lens clean".bytes]
+  expect meanwhile.fired + afterward.fired == promised
 }
 
 test "the longest list is visited to its end" {
