@@ -238,7 +238,7 @@ Triggers always go first, so a steady one every five ticks holds up all packets,
 The files in link/ begin with their formats, and NOTES.md has the smaller rules.
 
 ## What's proved
-link/rig.stet joins the real source to a real head, which stays on, by an undamaged path of any fixed length. These hold after any calls in any order, with a new source taking over at any point, and however the ticks are cut into slices:
+link/proofs/rig.stet joins the real source to a real head, which stays on, by an undamaged path of any fixed length. These hold after any calls in any order, with a new source taking over at any point, and however the ticks are cut into slices:
 - Once a source's first symbol has reached a head, the head has no pad from before that.
 - While it then has the right pad for its path, it fires each of that source's triggers on the tick that `trigger` returned, and nothing else. So all such heads fire together. But a trigger that already had its turn under too short a pad is left out, so that none fires twice.
 - A head reports the packets that were sent to it, weren't cancelled and fit its buffer, unchanged and in order, and no others, wherever triggers cut in. Of a source that was replaced, those are just the ones that had left it whole.

@@ -1,7 +1,7 @@
 // This file is only here for its proofs.
 
-import ./link/rig
-import ./link/watch { Watch }
+import ./link/proofs/observer { Observer }
+import ./link/proofs/rig
 import ./triglink { Address, Head, Source, Symbol, Ticks, idle }
 
 // On Head.run itself, this claim would also bind the closure that its caller passes.
@@ -14,15 +14,15 @@ pub fn run_head(edit head: Head, input: [Symbol], edit output: [Symbol]) {
 }
 
 // Whatever arrives, a head only fires after `calibrated`, and before the next `calibration_lost`.
-pub fn watch_new_head(
+pub fn observe_new_head(
   address: Address,
   max_pad: Ticks,
   buffer_size: u32,
   blocks: [List<Symbol>],
-) -> Watch {
+) -> Observer {
   claim not result.has_fired_uncalibrated
 
-  var head = Head(address, max_pad, buffer_size), told = Watch()
+  var head = Head(address, max_pad, buffer_size), told = Observer()
   for input in blocks {
     invariant told.agrees_with(head)
 

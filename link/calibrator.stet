@@ -15,8 +15,8 @@
 
 import ./ledger { Ledger }
 import ./message { Kind, Message }
-import ./outbound { Own }
 import ./packet { Address }
+import ./proofs/outbound { Own }
 import ./queue { Queue }
 import ./reader { Reader }
 import ./reading { Reading }

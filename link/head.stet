@@ -6,14 +6,14 @@
 // A head that isn't calibrated keeps its pad at full length and ignores its timer. So once it's
 // told its pad, it still has every trigger that's yet to come due.
 
-import ./contents
 import ./message { Message }
 import ./packet { Address }
 import ./pad { Pad }
+import ./proofs/contents
+import ./proofs/schedule { Shot }
 import ./queue { Queue }
 import ./reader { Flaw, Found, Reader }
 import ./reading { Counts, Reading }
-import ./schedule { Shot }
 import ./symbol { Symbol, idle }
 import ./timing { Ticks, max_ticks }
 

@@ -1,8 +1,8 @@
 // A head's delay line, and the timer behind it. The line's length can change while it's in use.
 // Every symbol still reaches the timer once and in order, so the triggers on their way just move.
 
+import ./proofs/schedule { announced, codes_on }
 import ./queue { Queue }
-import ./schedule { announced, codes_on }
 import ./symbol { Symbol }
 import ./timer { Timer, Verdict }
 

@@ -3,8 +3,8 @@
 
 must only panic explicitly
 
-import ./contents { Packet, open_bytes, packets_in }
 import ./packet { Address, Channel, address_size, checksum_size, header_size }
+import ./proofs/contents { Packet, open_bytes, packets_in }
 import ./symbol { Symbol, dark, is_byte, packet_end, packet_start, trigger_start }
 import ./trigger { frame_size }
 

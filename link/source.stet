@@ -1,15 +1,15 @@
 // The root of the tree, which decides what goes on the fiber in each tick.
 
 import ./calibrator { Calibrator, Outcome }
-import ./contents { Packet, bulk_in }
-import ./damage
 import ./ledger { Ledger }
 import ./message
-import ./outbound
 import ./packet { Address }
+import ./proofs/contents { Packet, bulk_in }
+import ./proofs/damage
+import ./proofs/outbound
+import ./proofs/schedule { Shot, announced }
 import ./queue { Queue }
 import ./rounds { Record, RepeatedAddress, Rounds }
-import ./schedule { Shot, announced }
 import ./symbol { Symbol, dark, idle, packet_end }
 import ./timing { Delay, Ticks, max_ticks }
 import ./trigger { Trigger, frame_size, max_wait, queue_depth }

@@ -1,7 +1,7 @@
 // Finds the triggers in a stream of symbols, and holds each for the part of max_wait that it didn't
 // spend at the source.
 
-import ./schedule { Shot, announced, codes_on }
+import ./proofs/schedule { Shot, announced, codes_on }
 import ./shots { Shots }
 import ./symbol { Symbol, idle, trigger_end, trigger_start }
 import ./trigger { Frame, Trigger, frame_size }

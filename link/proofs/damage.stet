@@ -1,9 +1,9 @@
 // Says how much damage it takes to make a trigger that was never sent. One wrong symbol in any five
 // can't, and damage.tests shows that two can.
 
+import ../symbol { Symbol, trigger_end, trigger_start }
+import ../trigger { Frame, Trigger }
 import ./schedule { announced }
-import ./symbol { Symbol, trigger_end, trigger_start }
-import ./trigger { Frame, Trigger }
 
 // Whether a trigger's start and end are only found in intact triggers.
 pub spec fn is_well_framed(line: [Symbol]) -> Bool {

@@ -1,5 +1,5 @@
-import ./timer { Timer }
-import ./wire { frame, framed, quiet }
+import ../timer { Timer }
+import ../wire { frame, framed, quiet }
 
 fn fired(line: [Symbol]) -> List<u8> {
   var receiver = Timer(), codes = List<u8>()

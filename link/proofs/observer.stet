@@ -1,14 +1,14 @@
-// This file is only here for its proofs. A head's own claims are about what it notes as fired, and
-// these show that its caller is told just the same.
+// Observes a head's events. A head's own claims are about what it notes as fired, and these show
+// that its caller is told just the same.
 
-import ./head { Event, Head }
-import ./reading { Counts }
+import ../head { Event, Head }
+import ../reading { Counts }
+import ../symbol { Symbol }
+import ../timing { Ticks }
 import ./schedule { Shot }
-import ./symbol { Symbol }
-import ./timing { Ticks }
 
 // What a head's caller can tell from its events alone.
-pub type Watch {
+pub type Observer {
   // The pad of the last `calibrated`, unless `calibration_lost` has come since.
   pub readonly pad: Ticks? = none,
 
@@ -25,9 +25,9 @@ pub type Watch {
   pub readonly counts: Counts = Counts {},
 }
 
-pub fn Watch.new() -> Watch { Watch {} }
+pub fn Observer.new() -> Observer { Observer {} }
 
-fn Watch.note(edit self, tick: Int, event: Event) {
+fn Observer.note(edit self, tick: Int, event: Event) {
   match event {
     :fired(_) => @counts.fired += 1
     :trigger_rejected => @counts.rejected_triggers += 1
@@ -55,20 +55,20 @@ fn Watch.note(edit self, tick: Int, event: Event) {
   }
 }
 
-pub spec fn Watch.agrees_with(self, head: Head) -> Bool {
+pub spec fn Observer.agrees_with(self, head: Head) -> Bool {
   @shows(head.is_calibrated, head.pad.length, head.since, head.fired)
     and @settled == head.pad.settled
     and @packets == head.delivered
     and @counts == head.counts
 }
 
-spec fn Watch.shows(self, is_calibrated: Bool, pad: Int, since: Int, fired: [Shot]) -> Bool {
+spec fn Observer.shows(self, is_calibrated: Bool, pad: Int, since: Int, fired: [Shot]) -> Bool {
   if @has_fired_uncalibrated { return false }
   told = @pad else return not is_calibrated
   is_calibrated and told == pad and @since == since and @fired == fired
 }
 
-pub fn Watch.run(edit self, edit head: Head, input: [Symbol], edit output: [Symbol]) {
+pub fn Observer.run(edit self, edit head: Head, input: [Symbol], edit output: [Symbol]) {
   require output.size == input.size
   proved require @agrees_with(head)
 

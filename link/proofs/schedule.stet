@@ -1,8 +1,8 @@
 // Says which triggers a stream of symbols calls for, and when. The source and the head are both
 // proved against this, and it knows nothing of their queues. A tick is a position in the stream.
 
-import ./symbol { Symbol, trigger_end, trigger_start }
-import ./trigger { Trigger }
+import ../symbol { Symbol, trigger_end, trigger_start }
+import ../trigger { Trigger }
 
 pub spec data Shot { tick: Int, code: u8 }
 

@@ -1,17 +1,16 @@
-// This file is only here for its proofs. It joins the real source to a real head, and shows that
-// the head fires on the ticks that the source promised, after any calls in any order. A new source
-// may take over between any two of them.
+// Joins the real source to a real head, and shows that the head fires on the ticks that the source
+// promised, after any calls in any order. A new source may take over between any two of them.
 
+import ../delay_line { DelayLine }
+import ../head { Head }
+import ../packet { Address }
+import ../pad { fires_after_its_length }
+import ../source { Source }
+import ../symbol { Symbol, darkness, idle }
+import ../timing { Delay, Ticks }
 import ./contents { Packet }
-import ./delay_line { DelayLine }
-import ./head { Head }
-import ./packet { Address }
-import ./pad { fires_after_its_length }
+import ./observer { Observer }
 import ./schedule { Shot, announced, codes_on }
-import ./source { Source }
-import ./symbol { Symbol, darkness, idle }
-import ./timing { Delay, Ticks }
-import ./watch { Watch }
 
 pub type Rig {
   source: Source,
@@ -19,7 +18,7 @@ pub type Rig {
   // This stands for all the fibers and repeaters between the two.
   path: DelayLine,
   head: Head,
-  told: Watch = Watch(),
+  told: Observer = Observer(),
 
   // What this source's `trigger` has returned, with each code.
   promised: ProofOnly<List<Shot>> = proof_only([]),

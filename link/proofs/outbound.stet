@@ -1,11 +1,11 @@
 // Says how many of the caller's packets are still to leave, which a cancel works out by counting
 // their ends.
 
+import ../message { Message }
+import ../packet { Address, Channel }
+import ../symbol { Symbol, dark, packet_end, packet_start, trigger_start }
+import ../trigger { Frame }
 import ./contents { bulk_in }
-import ./message { Message }
-import ./packet { Address, Channel }
-import ./symbol { Symbol, dark, packet_end, packet_start, trigger_start }
-import ./trigger { Frame }
 
 // What's left of the source's own message. Its `end` is how many of the waiting symbols have to
 // leave before it's out, or 0 if it isn't among them.

@@ -2,9 +2,9 @@
 // reader are both proved against this.
 
 import crc
-import ./packet { Address, Channel }
-import ./symbol { Symbol, dark, packet_end, packet_start, trigger_start }
-import ./trigger { Frame }
+import ../packet { Address, Channel }
+import ../symbol { Symbol, dark, packet_end, packet_start, trigger_start }
+import ../trigger { Frame }
 
 pub spec data Packet { to: Int, channel: Channel, payload: List<u8> }
 
