@@ -2,30 +2,32 @@
 
 import ./symbol { Symbol, dark }
 
-// The first `length` slots are a ring, in which `oldest` is the next symbol to come out.
-pub type DelayLine { slots: List<Symbol>, pub readonly length: Size, oldest: Size }
-  claim @oldest <= @length <= @slots.size
+// The slots are a ring, in which `oldest` is the next symbol to come out.
+pub type DelayLine { slots: List<Symbol>, oldest: Size }
+  claim @oldest <= @slots.size
 
 // A new line is dark until its first symbol has come through.
 pub fn DelayLine.new(length: Size) -> DelayLine {
   claim result.held() == symbol.darkness(length)
 
-  DelayLine { slots: List.filled(length, dark), length, oldest: 0 }
+  DelayLine { slots: List.filled(length, dark), oldest: 0 }
 }
+
+pub fn DelayLine.length(self) -> Size { @slots.size }
 
 // The symbols that are on their way, in the order that they'll come out.
 pub spec fn DelayLine.held(self) -> [Symbol] {
-  claim result.size == @length
+  claim result.size == @length()
 
-  @slots[@oldest..@length] + @slots[..@oldest]
+  @slots[@oldest..] + @slots[..@oldest]
 }
 
 // Puts in the input, and visits as many symbols that come out, in pieces that may be empty.
 pub inline fn DelayLine.pass(edit self, input: [Symbol], visit: fn([Symbol])) {
   // If the input is longer than the line, its front comes out without being stored.
-  stored = min(input.size, @length)
+  stored = min(input.size, @length())
   direct = input.size - stored
-  before_wrap = min(stored, @length - @oldest)
+  before_wrap = min(stored, @length() - @oldest)
   after_wrap = stored - before_wrap
 
   visit(@slots[@oldest..@oldest + before_wrap])
@@ -44,7 +46,7 @@ pub inline fn DelayLine.pass(edit self, input: [Symbol], visit: fn([Symbol])) {
 pub fn DelayLine.carry(edit self, input: [Symbol], edit output: [Symbol]) {
   require output.size == input.size
 
-  claim output + @held() == (old self).held() + input and @length == old @length
+  claim output + @held() == (old self).held() + input and @length() == (old self).length()
 
   var at = 0
   @pass(input, piece => {

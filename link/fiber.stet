@@ -31,8 +31,8 @@ pub fn Strand.flip(edit self, tick: Int, flips: Flips) { @damage.get_or_insert(t
 
 // Loses the symbols that were about to come out, or puts idle ones ahead of them.
 fn Strand.resize(edit self, length: Length) {
-  var held = List.filled(max(length - @line.length, 0), idle)
-  @line.pass(List.filled(@line.length, idle), piece => held.extend(piece))
+  var held = List.filled(max(length - @line.length(), 0), idle)
+  @line.pass(List.filled(@line.length(), idle), piece => held.extend(piece))
   lost = held.size - length
 
   // A head that missed all of a new source's darkness would fire with the old one's pad.

@@ -6,7 +6,7 @@ import ./symbol { Symbol, dark, garbled, idle }
 import ./timing { Ticks }
 
 pub type Repeater { down: DelayLine, up: DelayLine }
-  claim @down.length == @up.length
+  claim @down.length() == @up.length()
 
 pub fn Repeater.new(latency: Ticks) -> Repeater {
   claim result.down.held() == symbol.darkness(latency) and result.up.held() == result.down.held()

@@ -28,17 +28,19 @@ pub type Rig {
   earlier: ProofOnly<List<Symbol>>,
 }
   // Once a source's first symbol has arrived, the head has no pad from before that.
-  claim if @has_arrived() and @told.pad is not none { @told.since > @start + @path.length }
+  claim if @has_arrived() and @told.pad is not none { @told.since > @start + @path.length() }
 
   // From the moment that it then has the right pad, it fires just what this source promised for
   // each tick. But if a shorter pad has already let a trigger fire early, that doesn't fire again.
-  claim if @has_arrived() and @told.pad is some(pad) and 19 + @path.length + pad == @source.delay {
-    every tick in @told.since..@head.now {
-      fired = codes_on(@told.fired, tick - pad)
-      due = codes_on(@promised, tick - @start)
-      if tick - pad >= @told.settled { fired == due } else { fired.is_empty() }
-    }
-  }
+  claim if @has_arrived()
+      and @told.pad is some(pad)
+      and 19 + @path.length() + pad == @source.delay {
+        every tick in @told.since..@head.now {
+          fired = codes_on(@told.fired, tick - pad)
+          due = codes_on(@promised, tick - @start)
+          if tick - pad >= @told.settled { fired == due } else { fired.is_empty() }
+        }
+      }
 
   // The head gets the packets that were sent to it and fit, unchanged and in order, and no others.
   // Once no packet's end is still on its way, it has them all. A cancelled one is no longer owed.
@@ -52,10 +54,10 @@ pub type Rig {
   claim @head.has_had_light() and @told.agrees_with(@head)
   claim @promised == postponed(@source.accepted, @source.delay - 19)
   claim @head.reader.seen + @path.held() == @earlier + @source.sent
-  claim @earlier.size == @start + @path.length
+  claim @earlier.size == @start + @path.length()
 
 // Whether this source's first symbol has reached the head.
-spec fn Rig.has_arrived(self) -> Bool { @source.now > @path.length }
+spec fn Rig.has_arrived(self) -> Bool { @source.now > @path.length() }
 
 // The payloads of the packets that earlier sources sent whole, and then of all of this one's.
 spec fn owed(earlier: [Symbol], from: Source, to: Head) -> [List<u8>] {
@@ -130,7 +132,7 @@ pub fn Rig.run(edit self, edit answers: [Symbol]) {
   spec pad = @head.pad.length
   proof if @head.now > @earlier.size
       and @head.is_calibrated
-      and 19 + @path.length + pad == @source.delay {
+      and 19 + @path.length() + pad == @source.delay {
     prove every tick in @told.since..@head.now {
       fired = codes_on(@told.fired, tick - pad)
       due = codes_on(@promised, tick - @start)
@@ -144,17 +146,17 @@ pub fn Rig.run(edit self, edit answers: [Symbol]) {
 proof fn promise_is_kept(earlier: [Symbol], from: Source, path: DelayLine, to: Head, tick: Int) {
   spec line = to.reader.seen
   spec pad = to.pad.length
-  spec start = earlier.size - path.length
+  spec start = earlier.size - path.length()
 
   require to.is_calibrated, to.has_had_light()
-  require line + path.held() == earlier + from.sent, from.now > path.length
-  require 19 + path.length + pad == from.delay, tick - start < from.now
+  require line + path.held() == earlier + from.sent, from.now > path.length()
+  require 19 + path.length() + pad == from.delay, tick - start < from.now
 
   spec due = codes_on(postponed(from.accepted, from.delay - 19), tick - start)
   claim codes_on(to.fired, tick - pad) == if tick - pad >= to.pad.settled { due } else { [] }
 
   // The head has forgotten all that came before this source's symbols, and none of those.
-  spec arrived = from.sent[..from.now - path.length]
+  spec arrived = from.sent[..from.now - path.length()]
   spec lit = earlier.size + min(arrived.size, 15)
   symbol.light_is_not_lost(line[..lit], line[lit..])
   prove to.pad.heard == darkness(earlier.size) + arrived
