@@ -15,9 +15,8 @@
 
 import ./ledger { Ledger }
 import ./message { Kind, Message }
+import ./outbox { Outbox }
 import ./packet { Address }
-import ./proofs/outbound { Own }
-import ./queue { Queue }
 import ./reader { Reader }
 import ./reading { Reading }
 import ./symbol { Symbol, garbled }
@@ -70,15 +69,7 @@ pub type Calibrator {
   // This tells the answers of the current calibration from late ones.
   serial: u32 = 0,
 
-  // The latest message, and how many symbols of the packet queue have to leave before it's out.
-  pub readonly latest: Message = Message { kind: :probe, serial: 0 },
-  unsent: Size = 0,
-
-  // The tick on which that message's last symbol left. Timing from there means that neither the
-  // packets ahead of a probe nor the triggers inside it are counted as fiber.
-  sent_at: Int = 0,
-
-  // Whether anything has come back garbled since that message was queued.
+  // Whether anything has come back garbled since the latest message was queued.
   is_garbled: Bool = false,
 
   // How many of the messages that it gave up on may yet have a late answer to make up for.
@@ -91,40 +82,23 @@ pub type Calibrator {
 }
   claim @reader.follows(@reader.seen)
 
-// Whether the packet queue will have room for the next message by the time that there is one.
-pub spec fn Calibrator.has_room_in(self, packets: Queue) -> Bool {
-  packets.room() + @unsent >= message.framed_size
-    and (@expects_answer() or @unsent == 0)
-    and packets.capacity >= message.framed_size
-    and @unsent <= packets.size()
-}
-
-// What's left of its latest message, and where that is in the packet queue.
-pub spec fn Calibrator.own(self) -> Own {
-  rest = @whole_message()[max(message.framed_size - @unsent, 0)..]
-  Own { rest, end: @unsent }
-}
-
-spec fn Calibrator.whole_message(self) -> [Symbol] { outbound.framed(@reader.address, @latest) }
-
-// Whether it has left the queue and its message alone, or else added a new one after the last left.
-pub spec fn Calibrator.follows(self, was: Calibrator, earlier: Queue, packets: Queue) -> Bool {
-  if @unsent == was.unsent {
-    identical(packets, earlier) and (@latest, @reader.address) == (was.latest, was.reader.address)
-  } else {
-    was.unsent == 0
-      and @unsent == packets.size()
-      and packets.waiting() == earlier.waiting() + @whole_message()
-  }
+// Whether the outbox will be free for the next message by the time that there is one.
+pub spec fn Calibrator.is_in_step_with(self, outbox: Outbox) -> Bool {
+  @expects_answer() or outbox.unsent == 0
 }
 
 // Whether it has kept clear of the ticks in which an earlier source may be answered.
-pub spec fn Calibrator.has_held_back(self, now: Int) -> Bool {
+pub spec fn Calibrator.has_held_back(self, outbox: Outbox, now: Int) -> Bool {
   match @stage {
     :resting | :holding => true
     :probing | :checking(_) | :counting(_) | :ordering(_) => {
       // A cancel may take away all that's ahead of the message.
-      soonest_end = if @unsent > 0 { now + min(@unsent, message.framed_size) - 1 } else { @sent_at }
+      soonest_end = if outbox.unsent > 0 {
+        now + min(outbox.unsent, message.framed_size) - 1
+      } else {
+        outbox.sent_at
+      }
+
       soonest_end >= 2 * @reach + 15
     }
     :done(_) => now > 2 * @reach + 31
@@ -132,10 +106,10 @@ pub spec fn Calibrator.has_held_back(self, now: Int) -> Bool {
 }
 
 // Whether it has the true number of triggers that were due, once a sample's tick has come.
-pub spec fn Calibrator.has_counted(self, promised: [Int], now: Int) -> Bool {
+pub spec fn Calibrator.has_counted(self, outbox: Outbox, promised: [Int], now: Int) -> Bool {
   (if @sample is some(taken) { taken.agrees_with(promised, now) })
-    and if @stage is :counting(round_trip) and @unsent == 0 {
-      tick = @sent_at + round_trip / 2 + 1
+    and if @stage is :counting(round_trip) and outbox.unsent == 0 {
+      tick = outbox.sent_at + round_trip / 2 + 1
       if tick <= now { @due == promised.count(each => each < tick) }
     }
 }
@@ -143,15 +117,12 @@ pub spec fn Calibrator.has_counted(self, promised: [Int], now: Int) -> Bool {
 // The symbols of the probe that it's holding, if that may leave by this tick.
 pub spec fn Calibrator.probe_due_by(self, tick: Int) -> [Symbol] {
   if @stage is not :holding or tick < 2 * @reach { return [] }
-  probe = Message { kind: :probe, serial: @serial }
-  packet.framed(@reader.address, :calibration, message.encode(probe))
+  message.framed(@reader.address, Message { kind: :probe, serial: @serial })
 }
 
 pub fn Calibrator.new(delay: Delay, reach: Ticks) -> Calibrator {
   Calibrator { delay, reach, reader: Reader(0, reading.size) }
 }
-
-pub spec fn Calibrator.head(self) -> Address { @reader.address }
 
 pub fn Calibrator.is_busy(self) -> Bool { @stage is :holding or @expects_answer() }
 
@@ -163,9 +134,6 @@ fn Calibrator.expects_answer(self) -> Bool {
 pub fn Calibrator.hold_left(self, now: Int) -> Int? {
   if @stage is :holding { max(2 * @reach - now, 0) } else { none }
 }
-
-// Returns how many symbols of its latest message are still in the packet queue.
-pub fn Calibrator.symbols_queued(self) -> Size { min(@unsent, message.framed_size) }
 
 pub fn Calibrator.outcome(self) -> Outcome? {
   if @stage is :done(outcome) { outcome } else { none }
@@ -179,43 +147,32 @@ pub fn Calibrator.start(edit self, head: Address) {
   (@stage, @sample) = (:holding, none)
 }
 
-internal fn Calibrator.probe_if_due(edit self, now: Int, edit packets: Queue) {
-  proved require @has_room_in(packets) and @has_held_back(now)
+internal fn Calibrator.probe_if_due(edit self, now: Int, edit outbox: Outbox) {
+  proved require @is_in_step_with(outbox) and @has_held_back(outbox, now)
 
-  claim @has_room_in(packets) and @has_held_back(now)
-  claim identical(packets, old packets) or message.is_added(old packets, packets)
-  claim packets.waiting() == (old packets).waiting() + (old self).probe_due_by(now)
-  claim @follows(old self, old packets, packets)
+  claim @is_in_step_with(outbox) and @has_held_back(outbox, now)
+  claim outbox.waiting() == (old outbox).waiting() + (old self).probe_due_by(now)
+  claim outbox.has_at_most_a_new_message(old outbox)
 
   if @hold_left(now) != 0 { return }
   @stage = :probing
-  @send(:probe, 0, edit packets)
-}
-
-// Empties the packet queue of all but what's left of its message, which is then the next to leave.
-internal fn Calibrator.keep_only_message(edit self, edit packets: Queue) {
-  proved require @has_room_in(packets)
-
-  packets.keep(@unsent - @symbols_queued(), @unsent)
-  @unsent = @symbols_queued()
-}
-
-// Notes that `count` symbols of the packet queue have left, the first of them on the tick `start`.
-pub fn Calibrator.note_sent(edit self, start: Int, count: Size) {
-  if 0 < @unsent <= count { @sent_at = start + @unsent - 1 }
-  @unsent -= min(@unsent, count)
+  @send(:probe, 0, edit outbox)
 }
 
 // Notes that the ticks from `start` up to `end` have been transmitted. The ledger is asked now,
 // since it may have forgotten them by the time that the reading is heard.
-pub fn Calibrator.note_due(edit self, ledger: Ledger, start: Int, end: Int) {
-  if @stage is :counting(round_trip) and @unsent == 0 and start < @sample_tick(round_trip) <= end {
-    @due = ledger.due_before(@sample_tick(round_trip))
+pub fn Calibrator.note_due(edit self, outbox: Outbox, ledger: Ledger, start: Int, end: Int) {
+  if @stage is :counting(round_trip)
+      and outbox.unsent == 0
+      and start < @sample_tick(outbox, round_trip) <= end {
+    @due = ledger.due_before(@sample_tick(outbox, round_trip))
   }
 }
 
 // The first tick that a reading leaves out. The head takes it as the request's last symbol arrives.
-fn Calibrator.sample_tick(self, round_trip: Size) -> Int { @sent_at + round_trip / 2 + 1 }
+fn Calibrator.sample_tick(self, outbox: Outbox, round_trip: Size) -> Int {
+  outbox.sent_at + round_trip / 2 + 1
+}
 
 // Takes the symbols that came back, the first of them on the tick `start`.
 internal fn Calibrator.listen(
@@ -223,53 +180,50 @@ internal fn Calibrator.listen(
   start: Int,
   input: [Symbol],
   errand: Errand,
-  edit packets: Queue,
+  edit outbox: Outbox,
   promised: ProofOnly<List<Int>>,
 ) {
-  proved require @has_room_in(packets) and @has_held_back(start + input.size)
-  proved require @has_counted(promised, start + input.size)
+  proved require @is_in_step_with(outbox) and @has_held_back(outbox, start + input.size)
+  proved require @has_counted(outbox, promised, start + input.size)
 
-  claim @has_room_in(packets) and @has_held_back(start + input.size)
-  claim identical(packets, old packets) or (@is_busy() and message.is_added(old packets, packets))
+  claim @is_in_step_with(outbox) and @has_held_back(outbox, start + input.size)
+  claim identical(outbox, old outbox) or (@is_busy() and outbox.has_new_message(old outbox))
   claim @is_busy() or @outcome() is not none or not (old self).is_busy()
-  claim if start + input.size <= 2 * @reach + 31 { identical(packets, old packets) }
+  claim if start + input.size <= 2 * @reach + 31 { identical(outbox, old outbox) }
   claim if not (old self).expects_answer() { identical(self, old self) }
-  claim @has_counted(promised, start + input.size)
-  claim @follows(old self, old packets, packets)
+  claim @has_counted(outbox, promised, start + input.size)
 
   if @expects_answer() and input.has(garbled) { @is_garbled = true }
   var at: Size = 0
   while at < input.size and @expects_answer() {
     // The prover can do without the first of these, but then it takes a long search.
     invariant if not (old self).expects_answer() { identical(self, old self) }
-    invariant identical(packets, old packets)
-      or (@unsent > 0 and message.is_added(old packets, packets))
-    invariant @has_counted(promised, start + input.size)
-    invariant @follows(old self, old packets, packets)
+    invariant @has_counted(outbox, promised, start + input.size)
+    invariant outbox.has_at_most_a_new_message(old outbox)
 
     (count, found) = @reader.scan(input[at..])
     at += count
     if found is not some(:packet(:calibration)) { continue }
     if message.decode(@reader.payload()) is some(answer) {
-      @hear(answer, start + at - 1, errand, edit packets)
+      @hear(answer, start + at - 1, errand, edit outbox)
     } else if reading.decode(@reader.payload()) is some(answer) {
-      @hear_reading(answer, start + at - 1, errand, edit packets)
+      @hear_reading(answer, start + at - 1, errand, edit outbox)
     }
   }
 
-  is_overdue = @unsent == 0 and @round_trip(start + input.size) > 2 * @reach
-  if @expects_answer() and is_overdue { @repeat_or_give_up(errand, edit packets) }
+  is_overdue = outbox.unsent == 0 and @round_trip(outbox, start + input.size) > 2 * @reach
+  if @expects_answer() and is_overdue { @repeat_or_give_up(errand, edit outbox) }
 }
 
-fn Calibrator.repeat_or_give_up(edit self, errand: Errand, edit packets: Queue) {
-  proved require packets.room() >= message.framed_size
+fn Calibrator.repeat_or_give_up(edit self, errand: Errand, edit outbox: Outbox) {
+  proved require outbox.unsent == 0
 
   if @is_garbled and @given_up > 0 and errand is not :abandoned {
     @given_up -= 1
 
     // This head may be the far one, and its late echo mustn't pass for that of the new probe.
     if @stage is :probing { @serial = @serial +% 1 }
-    @send(@latest.kind, @latest.value, edit packets)
+    @send(outbox.latest.kind, outbox.latest.value, edit outbox)
   } else {
     @given_up = min(@given_up + 1, @max_late_answers())
     @stage = :done(:no_answer)
@@ -282,44 +236,47 @@ fn Calibrator.max_late_answers(self) -> Size {
 }
 
 // The ticks spent on the path, there and back, if the answer's last symbol comes on this tick. A
-// head begins its answer on the tick after a message ends.
-fn Calibrator.round_trip(self, tick: Int) -> Int {
-  tick - @sent_at - if @stage is :counting(_) { reading.framed_size } else { message.framed_size }
+// head begins its answer on the tick after a message ends. Timing from the message's last symbol
+// means that neither the packets ahead of it nor the triggers inside it are counted as fiber.
+fn Calibrator.round_trip(self, outbox: Outbox, tick: Int) -> Int {
+  tick
+    - outbox.sent_at
+    - if @stage is :counting(_) { reading.framed_size } else { message.framed_size }
 }
 
 // Whether an answer that ends on this tick can be to the latest message.
-fn Calibrator.is_awaited(self, serial: u32, tick: Int) -> Bool {
-  serial == @serial and @unsent == 0 and 0 <= @round_trip(tick) <= 2 * @reach
+fn Calibrator.is_awaited(self, outbox: Outbox, serial: u32, tick: Int) -> Bool {
+  serial == @serial and outbox.unsent == 0 and 0 <= @round_trip(outbox, tick) <= 2 * @reach
 }
 
-fn Calibrator.hear(edit self, answer: Message, tick: Int, errand: Errand, edit packets: Queue) {
-  proved require @has_room_in(packets) and (@unsent > 0 or @sent_at >= 2 * @reach + 15)
+fn Calibrator.hear(edit self, answer: Message, tick: Int, errand: Errand, edit outbox: Outbox) {
+  proved require @is_in_step_with(outbox)
+    and (outbox.unsent > 0 or outbox.sent_at >= 2 * @reach + 15)
 
   // Nothing can answer a message that hasn't left, and the answers of another calibration or an
   // earlier source don't count.
-  claim if old @unsent > 0 or answer.serial != old @serial or tick < 2 * @reach + 31 {
-    identical(self, old self) and identical(packets, old packets)
+  claim if old outbox.unsent > 0 or answer.serial != old @serial or tick < 2 * @reach + 31 {
+    identical(self, old self) and identical(outbox, old outbox)
   }
 
-  claim @has_room_in(packets)
-  claim identical(packets, old packets) or (@unsent > 0 and message.is_added(old packets, packets))
-  claim @follows(old self, old packets, packets)
+  claim @is_in_step_with(outbox)
+  claim outbox.has_at_most_a_new_message(old outbox)
 
-  if not @is_awaited(answer.serial, tick) { return }
-  round_trip = @round_trip(tick)
+  if not @is_awaited(outbox, answer.serial, tick) { return }
+  round_trip = @round_trip(outbox, tick)
   match (@stage, answer.kind) {
     (:probing, :echo) => match errand {
       :calibration => {
         @stage = :checking(round_trip)
-        @send(:probe, 0, edit packets)
+        @send(:probe, 0, edit outbox)
       }
       :visit(attempt) => {
         @stage = :counting(round_trip)
-        @send(:read_counts, attempt.life, edit packets)
+        @send(:read_counts, attempt.life, edit outbox)
       }
       :abandoned => @stage = :done(:no_answer)
     }
-    (:checking(first), :echo) if round_trip == first => @order(judge(first, @delay), edit packets)
+    (:checking(first), :echo) if round_trip == first => @order(judge(first, @delay), edit outbox)
     (:checking(_), :echo) => @stage = :done(:no_answer)
     (:ordering(:calibrated(branch)), :pad_is_set) => @stage = :done(:calibrated(branch))
     (:ordering(:calibrated(branch)), :pad_is_clear) => @stage = :done(:too_near(branch))
@@ -333,25 +290,25 @@ fn Calibrator.hear_reading(
   answer: Reading,
   tick: Int,
   errand: Errand,
-  edit packets: Queue,
+  edit outbox: Outbox,
 ) {
-  proved require @has_room_in(packets) and (@unsent > 0 or @sent_at >= 2 * @reach + 15)
+  proved require @is_in_step_with(outbox)
+    and (outbox.unsent > 0 or outbox.sent_at >= 2 * @reach + 15)
 
-  claim if old @unsent > 0 or answer.serial != old @serial or tick < 2 * @reach + 31 {
-    identical(self, old self) and identical(packets, old packets)
+  claim if old outbox.unsent > 0 or answer.serial != old @serial or tick < 2 * @reach + 31 {
+    identical(self, old self) and identical(outbox, old outbox)
   }
 
-  claim @has_room_in(packets)
-  claim identical(packets, old packets) or (@unsent > 0 and message.is_added(old packets, packets))
-  claim @follows(old self, old packets, packets)
+  claim @is_in_step_with(outbox)
+  claim outbox.has_at_most_a_new_message(old outbox)
 
   :counting(round_trip) = @stage else return
-  if not @is_awaited(answer.serial, tick) { return }
+  if not @is_awaited(outbox, answer.serial, tick) { return }
 
   // If the path has changed since the probe, both the sample's tick and the pad would be wrong.
-  if errand is :visit(attempt) and @round_trip(tick) == round_trip {
+  if errand is :visit(attempt) and @round_trip(outbox, tick) == round_trip {
     @sample = Sample {
-      tick: @sample_tick(round_trip),
+      tick: @sample_tick(outbox, round_trip),
       due: @due,
       life: answer.life,
       counts: answer.counts,
@@ -361,7 +318,7 @@ fn Calibrator.hear_reading(
     if outcome is :asymmetric and not attempt.is_last {
       @stage = :done(outcome)
     } else {
-      @order(outcome, edit packets)
+      @order(outcome, edit outbox)
     }
   } else {
     @stage = :done(:no_answer)
@@ -383,21 +340,20 @@ fn judge(round_trip: Size, delay: Delay) -> Outcome {
 }
 
 // A head that can't be calibrated is told so, since it may still have a pad from before.
-fn Calibrator.order(edit self, outcome: Outcome, edit packets: Queue) {
-  proved require packets.room() >= message.framed_size
+fn Calibrator.order(edit self, outcome: Outcome, edit outbox: Outbox) {
+  proved require outbox.unsent == 0
 
   @stage = :ordering(outcome)
   if outcome is :calibrated(branch) {
-    @send(:set_pad, u16(branch.pad), edit packets)
+    @send(:set_pad, u16(branch.pad), edit outbox)
   } else {
-    @send(:clear_pad, 0, edit packets)
+    @send(:clear_pad, 0, edit outbox)
   }
 }
 
-fn Calibrator.send(edit self, kind: Kind, value: u16, edit packets: Queue) {
-  proved require packets.room() >= message.framed_size
+fn Calibrator.send(edit self, kind: Kind, value: u16, edit outbox: Outbox) {
+  proved require outbox.unsent == 0
 
-  @latest = Message { kind, serial: @serial, value }
-  message.write(edit packets, @reader.address, @latest)
-  (@unsent, @is_garbled) = (packets.size(), false)
+  outbox.add_message(@reader.address, Message { kind, serial: @serial, value })
+  @is_garbled = false
 }

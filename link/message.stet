@@ -7,6 +7,7 @@
 
 import ./packet { Address }
 import ./queue { Queue }
+import ./symbol { Symbol }
 
 // All messages have one size, so a head has always finished one when the next answer is called for.
 pub const size = 7
@@ -21,18 +22,17 @@ pub data Message { kind: Kind, serial: u32, value: u16 = 0 }
 pub fn write(edit queue: Queue, address: Address, message: Message) {
   require framed_size <= queue.room()
 
-  claim is_added(old queue, queue)
+  claim queue.waiting() == (old queue).waiting() + framed(address, message)
+  claim queue.capacity == old queue.capacity
 
   packet.write(edit queue, address, :calibration, encode(message))
 }
 
-// Whether a queue has just what it had, and then one whole message.
-pub spec fn is_added(was: Queue, now: Queue) -> Bool {
-  now.capacity == was.capacity and now.size() == was.size() + framed_size and any address: Address {
-    any message: Message {
-      now.waiting() == was.waiting() + packet.framed(address, :calibration, encode(message))
-    }
-  }
+// A message's symbols on the fiber.
+pub spec fn framed(address: Address, message: Message) -> [Symbol] {
+  claim result.size == framed_size
+
+  packet.framed(address, :calibration, encode(message))
 }
 
 pub fn encode(message: Message) -> [u8; size] {

@@ -2,7 +2,7 @@
 
 import ./calibrator { Calibrator, Outcome }
 import ./ledger { Ledger }
-import ./message
+import ./outbox { Outbox, message_is_not_bulk }
 import ./packet { Address }
 import ./proofs/contents { Packet, bulk_in }
 import ./proofs/damage
@@ -30,9 +30,7 @@ pub type Source {
 
   // The opening darkness starts out in here, so that triggers wait for it as for each other.
   triggers: Queue,
-
-  // This keeps room for one calibration message, which `send` can't take.
-  packets: Queue,
+  outbox: Outbox,
 
   // The caller's calibrations and the visits take turns with this.
   calibrator: Calibrator,
@@ -51,10 +49,10 @@ pub type Source {
   internal readonly queued: ProofOnly<List<Packet>> = proof_only([]),
 }
   claim @triggers.capacity == 4 * frame_size
-  claim @calibrator.delay == @delay and @calibrator.has_room_in(@packets)
+  claim @calibrator.delay == @delay and @calibrator.is_in_step_with(@outbox)
 
   // No probe leaves before its tick, and no call loses one that's waiting for it.
-  claim @calibrator.has_held_back(@now)
+  claim @calibrator.has_held_back(@outbox, @now)
   claim every pub method { @calibrator.reach == old @calibrator.reach }
   claim every pub method {
     if (old @calibrator).hold_left(@now) is some(left) and left > 0 {
@@ -64,9 +62,7 @@ pub type Source {
 
   // No call puts more ahead of a message that has yet to leave, or makes it begin again.
   claim every pub method {
-    if not (old @calibrator).own().rest.is_empty() {
-      @calibrator.own().end <= (old @calibrator).own().end
-    }
+    if not (old @outbox).own().rest.is_empty() { @outbox.own().end <= (old @outbox).own().end }
   }
 
   // The calibrator works for the caller or for a visit, and the caller only ever waits for a visit.
@@ -88,27 +84,27 @@ pub type Source {
   // The ledger has the tick that was returned for each trigger, and the tallies are true to it.
   claim @ledger.promised == @accepted.map(shot => shot.tick - 19 + @delay)
   claim @ledger.horizon <= @now and every tick in @ledger.promised { tick <= @now + @delay }
-  claim @calibrator.has_counted(@ledger.promised, @now)
+  claim @calibrator.has_counted(@outbox, @ledger.promised, @now)
   claim @rounds.has_counted(@ledger.promised, @now)
 
   // The fiber gets each accepted trigger once, and nothing else that could pass for one.
   claim @sent.size == @now and announced(@sent + @triggers.waiting()) == @accepted
   claim damage.is_well_framed(@sent + @triggers.waiting())
-  claim schedule.is_ordinary(@packets.waiting())
+  claim schedule.is_ordinary(@outbox.waiting())
 
   // It never puts out the light again, which would cost the heads their calibration.
   claim symbol.is_dark_until(@sent + @triggers.waiting(), 15)
-  claim not @packets.waiting().has(dark) and not @triggers.waiting().has(packet_end)
+  claim not @outbox.waiting().has(dark) and not @triggers.waiting().has(packet_end)
 
   // With the triggers taken out, the fiber gets each packet once, unchanged and in order.
-  claim bulk_in(@sent + @triggers.waiting() + @packets.waiting()) == @queued
+  claim bulk_in(@sent + @triggers.waiting() + @outbox.waiting()) == @queued
   claim contents.to_skip(@sent + @triggers.waiting()) == 0
-  claim outbound.is_countable(@sent + @triggers.waiting(), @packets.waiting(), @calibrator.own())
+  claim outbound.is_countable(@sent + @triggers.waiting(), @outbox.waiting(), @outbox.own())
 
 // The caller's latest calibration. It's `waiting` for the end of a visit.
 type Request = never_made | waiting(Address) | running | ended(Outcome)
 
-internal spec fn Source.waiting(self) -> [Symbol] { @triggers.waiting() + @packets.waiting() }
+internal spec fn Source.waiting(self) -> [Symbol] { @triggers.waiting() + @outbox.waiting() }
 
 // A trigger was refused, and will never fire. The first that's offered at `retry_at` or later will
 // be accepted.
@@ -150,7 +146,7 @@ pub fn Source.new(
   reach: Ticks = max_ticks,
 ) -> Source {
   claim result.delay == delay and result.calibrator.reach == reach
-  claim result.packets.room() == buffer_size + packet.overhead + message.framed_size
+  claim result.outbox.room() == buffer_size + packet.overhead
   claim result.triggers.waiting() == symbol.darkness(15)
 
   var triggers = Queue(queue_depth * frame_size)
@@ -163,7 +159,7 @@ pub fn Source.new(
     now: 0,
     heard: 0,
     triggers,
-    packets: Queue(Int(buffer_size) + packet.overhead + message.framed_size),
+    outbox: Outbox(Int(buffer_size) + packet.overhead),
     calibrator: Calibrator(delay, reach),
     ledger: Ledger(delay),
   }
@@ -187,7 +183,7 @@ pub fn Source.trigger(edit self, code: u8) -> Int fails TooDense {
     @accepted == old @accepted + [Shot { tick: @now + 19, code }]
   }
 
-  claim identical(@packets, old @packets)
+  claim identical(@outbox, old @outbox)
   claim never allocates
 
   backlog = @triggers.size()
@@ -195,9 +191,9 @@ pub fn Source.trigger(edit self, code: u8) -> Int fails TooDense {
   frame = trigger.encode(Trigger { code, wait })
   proof schedule.frame_is_announced(@sent + ahead, Trigger { code, wait })
   proof damage.frame_keeps_framing(@sent + ahead, Trigger { code, wait })
-  proof contents.trigger_changes_nothing(@sent + ahead, frame, @packets.waiting())
+  proof contents.trigger_changes_nothing(@sent + ahead, frame, @outbox.waiting())
   proof contents.trigger_changes_nothing(@sent + ahead, frame, [])
-  proof outbound.trigger_cuts_in(@sent + ahead, frame, @packets.waiting(), @calibrator.own())
+  proof outbound.trigger_cuts_in(@sent + ahead, frame, @outbox.waiting(), @outbox.own())
   @triggers.push(frame)
   @ledger.add(@now, @now + @delay)
   @accepted = proof_only(@accepted + [Shot { tick: @now + 19, code }])
@@ -206,10 +202,10 @@ pub fn Source.trigger(edit self, code: u8) -> Int fails TooDense {
 
 // Queues a packet for one head, behind those that were sent before it.
 pub fn Source.send(edit self, to: Address, payload: [u8]) fails NoRoom {
-  claim fails == (payload.size + packet.overhead + message.framed_size > (old self).room())
+  claim fails == (payload.size + packet.overhead > (old @outbox).room())
   claim if fails { identical(self, old self) }
   claim if succeeds {
-    @packets.waiting() == (old @packets).waiting() + packet.framed(to, :bulk, payload)
+    @outbox.waiting() == (old @outbox).waiting() + packet.framed(to, :bulk, payload)
   }
 
   claim if succeeds {
@@ -219,18 +215,18 @@ pub fn Source.send(edit self, to: Address, payload: [u8]) fails NoRoom {
   claim identical(@triggers, old @triggers)
   claim never allocates
 
-  needed = payload.size + packet.overhead + message.framed_size
-  if needed > @packets.capacity { fail :larger_than_buffer }
-  if needed > @room() { fail :full }
+  needed = payload.size + packet.overhead
+  if needed > @outbox.capacity() { fail :larger_than_buffer }
+  if needed > @outbox.room() { fail :full }
   proof contents.packet_reads_back(@sent + @waiting(), to, :bulk, payload)
   proof outbound.packet_joins(
     @sent + @triggers.waiting(),
-    @packets.waiting(),
-    @calibrator.own(),
+    @outbox.waiting(),
+    @outbox.own(),
     to,
     payload,
   )
-  packet.write(edit @packets, to, :bulk, payload)
+  @outbox.add_packet(to, payload)
   @queued = proof_only(@queued + [Packet { to, channel: :bulk, payload }])
 }
 
@@ -243,44 +239,29 @@ pub fn Source.cancel(edit self) -> Size {
   claim @queued == bulk_in(@sent)
 
   // Just the rest of the source's own message stays, and the caller has all of a new source's room.
-  claim @packets.waiting() == (old @calibrator).own().rest and @room() == @packets.capacity
-  claim @packets.capacity == old @packets.capacity
+  claim @outbox.waiting() == (old @outbox).own().rest and @outbox.room() == @outbox.capacity()
+  claim @outbox.capacity() == (old @outbox).capacity()
 
   // No trigger, outcome or record is touched.
-  claim identical(self, Source {
-    ..old self,
-    packets: @packets,
-    calibrator: @calibrator,
-    queued: @queued,
-  })
+  claim identical(self, Source { ..old self, outbox: @outbox, queued: @queued })
+  claim if (old @outbox).waiting().is_empty() {
+    result == 0 and @outbox.latest == old @outbox.latest and @outbox.sent_at == old @outbox.sent_at
+  }
 
-  claim if (old @packets).size() == 0 { result == 0 and identical(@calibrator, old @calibrator) }
   claim never allocates
 
   spec line = @sent + @triggers.waiting()
-  proof outbound.ends_give_the_count(line, @packets.waiting(), @calibrator.own())
-  proof outbound.message_stays(
-    line,
-    @packets.waiting(),
-    @calibrator.own(),
-    @calibrator.head(),
-    @calibrator.latest,
-  )
+  proof outbound.ends_give_the_count(line, @outbox.waiting(), @outbox.own())
+  proof outbound.message_stays(line, @outbox.waiting(), @outbox.own(), @outbox.to, @outbox.latest)
   proof contents.later_symbols_only_add(@sent, @triggers.waiting())
-  ends = @packets.waiting().count(next => next == packet_end)
-  own = if @calibrator.symbols_queued() > 0 { 1 } else { 0 }
-  @calibrator.keep_only_message(edit @packets)
   @queued = proof_only(bulk_in(line))
-  ends - own
+  @outbox.cancel_packets()
 }
-
-// The source's message is in the room that's kept for one, so it takes none of the caller's.
-fn Source.room(self) -> Int { @packets.room() + @calibrator.symbols_queued() }
 
 // Writes the symbols of the next ticks, one for each place in the output.
 pub fn Source.transmit(edit self, edit output: [Symbol]) {
   spec frames = (old @triggers).waiting()
-  spec bulk = (old @packets).waiting()
+  spec bulk = (old @outbox).waiting()
   spec frames_end = min(frames.size, output.size)
   spec bulk_end = min(frames.size + bulk.size, output.size)
   spec probe = (old @calibrator).probe_due_by(old @now + output.size)
@@ -290,7 +271,7 @@ pub fn Source.transmit(edit self, edit output: [Symbol]) {
   // Triggers leave first, and then the packets go on from just where they had stopped. A probe that
   // was held back joins them on its tick, however the ticks are cut into slices.
   claim output[..frames_end] + @triggers.waiting() == frames
-  claim output[frames_end..bulk_end] + output[probe_start..probe_end] + @packets.waiting()
+  claim output[frames_end..bulk_end] + output[probe_start..probe_end] + @outbox.waiting()
     == bulk + probe
   claim every at in bulk_end..output.size { output[at] == idle or probe_start <= at < probe_end }
   claim @now == old @now + output.size and @sent == old @sent + output
@@ -306,20 +287,19 @@ pub fn Source.transmit(edit self, edit output: [Symbol]) {
 // Transmits what's in the queues, and then idles.
 fn Source.drain(edit self, edit output: [Symbol]) {
   spec frames = (old @triggers).waiting()
-  spec bulk = (old @packets).waiting()
+  spec bulk = (old @outbox).waiting()
   spec frames_end = min(frames.size, output.size)
   spec bulk_end = min(frames.size + bulk.size, output.size)
 
   claim output[..frames_end] + @triggers.waiting() == frames
-  claim output[frames_end..bulk_end] + @packets.waiting() == bulk
+  claim output[frames_end..bulk_end] + @outbox.waiting() == bulk
   claim every at in bulk_end..output.size { output[at] == idle }
   claim @now == old @now + output.size and @sent == old @sent + output
 
   urgent = @triggers.drain(edit output)
-  ordinary = @packets.drain(edit output[urgent..])
+  ordinary = @outbox.drain(@now + urgent, edit output[urgent..])
   output[urgent + ordinary..].fill(idle)
-  @calibrator.note_sent(@now + urgent, ordinary)
-  @calibrator.note_due(@ledger, @now, @now + output.size)
+  @calibrator.note_due(@outbox, @ledger, @now, @now + output.size)
   @now += output.size
 
   spec line = @sent + frames
@@ -330,7 +310,7 @@ fn Source.drain(edit self, edit output: [Symbol]) {
   proof schedule.nothing_ends(line, output[urgent..])
   proof contents.nothing_to_skip(line, output[urgent..])
   proof contents.later_symbols_only_add(line + bulk, output[bulk_end..])
-  proof outbound.symbols_leave(line, bulk, (old @calibrator).own(), ordinary)
+  proof outbound.symbols_leave(line, bulk, (old @outbox).own(), ordinary)
   proof outbound.nothing_waits(@sent + @triggers.waiting())
 }
 
@@ -341,26 +321,20 @@ pub fn Source.listen(edit self, input: [Symbol]) {
 
   claim @heard == old @heard + input.size
   claim identical(@triggers, old @triggers) and @now == old @now
-  claim identical(@packets, old @packets) or message.is_added(old @packets, @packets)
+  claim @outbox.has_at_most_a_new_message(old @outbox)
   claim never allocates
 
   // A head within reach may answer an earlier source until tick 2 * reach + 15. Until a whole
   // message can have followed that, it gives no pad and ends no calibration, whatever comes back.
   claim if @now <= 2 * @calibrator.reach + 31 {
-    identical(@packets, old @packets) and @outcome() is none
+    identical(@outbox, old @outbox) and @outcome() is none
   }
 
   start = replace(edit @heard, @now)
   if @calibrator.is_busy() {
-    @calibrator.listen(start, input, @rounds.errand(), edit @packets, @ledger.promised)
-    proof message_is_not_bulk(
-      @sent + @triggers.waiting(),
-      old @calibrator,
-      @calibrator,
-      old @packets,
-      @packets,
-    )
-    prove @calibrator.has_counted(@ledger.promised, @now)
+    @calibrator.listen(start, input, @rounds.errand(), edit @outbox, @ledger.promised)
+    proof message_is_not_bulk(@sent + @triggers.waiting(), old @outbox, @outbox)
+    prove @calibrator.has_counted(@outbox, @ledger.promised, @now)
     outcome = @calibrator.outcome() else return
     if @request is :running {
       @request = :ended(outcome)
@@ -388,9 +362,9 @@ pub fn Source.calibrate(edit self, head: Address) fails Busy {
   } else if (old @rounds).is_visiting() {
     identical(self, Source { ..old self, request: :waiting(head) })
   } else if @now >= 2 * @calibrator.reach {
-    message.is_added(old @packets, @packets)
+    @outbox.has_new_message(old @outbox)
   } else {
-    identical(@packets, old @packets)
+    identical(@outbox, old @outbox)
       and not @calibrator.probe_due_by(2 * @calibrator.reach).is_empty()
   }
 
@@ -420,7 +394,7 @@ pub fn Source.watch(edit self, heads: [Address], rest: Size) fails RepeatedAddre
   }
 
   claim identical(@triggers, old @triggers) and @now == old @now and @request == old @request
-  claim identical(@packets, old @packets) or message.is_added(old @packets, @packets)
+  claim @outbox.has_at_most_a_new_message(old @outbox)
 
   @rounds.replace_list(heads, rest)
   if not @calibrator.is_busy() and @rounds.begin_try(@now) is some(head) {
@@ -441,18 +415,12 @@ fn next_turn(edit request: Request, edit rounds: Rounds, now: Int) -> Address? {
 }
 
 fn Source.probe_if_due(edit self) {
-  claim identical(self, Source { ..old self, packets: @packets, calibrator: @calibrator })
-  claim identical(@packets, old @packets) or message.is_added(old @packets, @packets)
-  claim @packets.waiting() == (old @packets).waiting() + (old @calibrator).probe_due_by(@now)
+  claim identical(self, Source { ..old self, outbox: @outbox, calibrator: @calibrator })
+  claim @outbox.has_at_most_a_new_message(old @outbox)
+  claim @outbox.waiting() == (old @outbox).waiting() + (old @calibrator).probe_due_by(@now)
 
-  @calibrator.probe_if_due(@now, edit @packets)
-  proof message_is_not_bulk(
-    @sent + @triggers.waiting(),
-    old @calibrator,
-    @calibrator,
-    old @packets,
-    @packets,
-  )
+  @calibrator.probe_if_due(@now, edit @outbox)
+  proof message_is_not_bulk(@sent + @triggers.waiting(), old @outbox, @outbox)
 }
 
 // Returns how the caller's latest calibration ended, or none if it hasn't.
@@ -487,22 +455,4 @@ internal proof fn has_sent_what_is_due(source: Source, tick: Int) {
   claim schedule.codes_on(announced(source.sent), tick) == schedule.codes_on(source.accepted, tick)
 
   schedule.past_is_settled(source.sent, source.triggers.waiting(), tick)
-}
-
-proof fn message_is_not_bulk(
-  line: [Symbol],
-  was: Calibrator,
-  now: Calibrator,
-  earlier: Queue,
-  packets: Queue,
-) {
-  require now.follows(was, earlier, packets),
-    outbound.is_countable(line, earlier.waiting(), was.own())
-
-  claim bulk_in(line + packets.waiting()) == bulk_in(line + earlier.waiting())
-  claim outbound.is_countable(line, packets.waiting(), now.own())
-
-  if packets.size() != earlier.size() {
-    outbound.message_joins(line, earlier.waiting(), was.own(), now.head(), now.latest)
-  }
 }

@@ -1,4 +1,5 @@
 import ./calibrator { Branch }
+import ./message
 import ./symbol { garbled }
 import ./wire { frame, quiet, said }
 
@@ -218,7 +219,7 @@ test "an answer that comes before its message has left is ignored" {
   source.listen(quiet(16) + said(:echo))
 
   // Nothing follows the probe until its real echo comes, and that one gives the path.
-  left = source.packets.size()
+  left = source.outbox.waiting().size
   expect source.next(left + 76)[left..] == quiet(76)
   source.listen(quiet(left + 60) + said(:echo))
   source.exchange(said(:probe), 60, said(:echo))

@@ -37,12 +37,6 @@ spec fn is_bulk_end(line: [Symbol], more: [Symbol], own_end: Int, count: Int) ->
     == bulk_in(line + more[..count - 1]).size + if count == own_end { 0 } else { 1 }
 }
 
-pub spec fn framed(to: Address, order: Message) -> [Symbol] {
-  claim result.size == message.framed_size
-
-  packet.framed(to, :calibration, message.encode(order))
-}
-
 pub proof fn nothing_waits(line: [Symbol]) {
   claim is_countable(line, [], Own { rest: [], end: 0 })
 }
@@ -85,8 +79,8 @@ pub proof fn message_joins(
 ) {
   require is_countable(line, waiting, was), was.end == 0
 
-  spec longer = waiting + framed(to, order)
-  claim is_countable(line, longer, Own { rest: framed(to, order), end: longer.size })
+  spec longer = waiting + message.framed(to, order)
+  claim is_countable(line, longer, Own { rest: message.framed(to, order), end: longer.size })
   claim bulk_in(line + longer) == bulk_in(line + waiting)
 
   joining(line, waiting, 0, to, :calibration, message.encode(order))
@@ -155,7 +149,7 @@ pub proof fn message_stays(
   order: Message,
 ) {
   require is_countable(line, waiting, own)
-  require own.end == own.rest.size or own.rest == framed(to, order)
+  require own.end == own.rest.size or own.rest == message.framed(to, order)
   require every at in 0..own.rest.size - 1 { own.rest[at] != packet_end }
 
   claim is_countable(line, own.rest, Own { ..own, end: own.rest.size })
