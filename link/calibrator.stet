@@ -6,10 +6,6 @@
 // the caller, that's another probe. On a visit, it reads the head's counts instead. It knows the
 // path by then, and so the tick on which the head reads them out.
 //
-// A head beyond the reach answers after the source has given up on it, and can garble another
-// head's answer. So a message whose answer was garbled is sent again, once for each earlier message
-// that it gave up on. That's enough for every late answer, and noise can't keep it asking forever.
-//
 // An answer to an earlier source can look just like one to this source, or garble it. So no probe
 // leaves until a round trip at its reach has passed since the source's start.
 
@@ -19,7 +15,8 @@ import ./outbox { Outbox }
 import ./packet { Address }
 import ./reader { Reader }
 import ./reading { Reading }
-import ./symbol { Symbol, garbled }
+import ./repeats { Repeats }
+import ./symbol { Symbol }
 import ./tally { Sample }
 import ./timing { Delay, Ticks }
 
@@ -64,16 +61,11 @@ pub type Calibrator {
   pub readonly delay: Delay,
   pub readonly reach: Ticks,
   reader: Reader,
+  repeats: Repeats,
   stage: Stage = :resting,
 
   // This tells the answers of the current calibration from late ones.
   serial: u32 = 0,
-
-  // Whether anything has come back garbled since the latest message was queued.
-  is_garbled: Bool = false,
-
-  // How many of the messages that it gave up on may yet have a late answer to make up for.
-  given_up: Size = 0,
 
   // How many triggers were due when the head read out its counts, and both of those once they're
   // in.
@@ -121,7 +113,7 @@ pub spec fn Calibrator.probe_due_by(self, tick: Int) -> [Symbol] {
 }
 
 pub fn Calibrator.new(delay: Delay, reach: Ticks) -> Calibrator {
-  Calibrator { delay, reach, reader: Reader(0, reading.size) }
+  Calibrator { delay, reach, reader: Reader(0, reading.size), repeats: Repeats(reach) }
 }
 
 pub fn Calibrator.is_busy(self) -> Bool { @stage is :holding or @expects_answer() }
@@ -193,7 +185,7 @@ internal fn Calibrator.listen(
   claim if not (old self).expects_answer() { identical(self, old self) }
   claim @has_counted(outbox, promised, start + input.size)
 
-  if @expects_answer() and input.has(garbled) { @is_garbled = true }
+  if @expects_answer() { @repeats.note_heard(input) }
   var at: Size = 0
   while at < input.size and @expects_answer() {
     // The prover can do without the first of these, but then it takes a long search.
@@ -218,21 +210,14 @@ internal fn Calibrator.listen(
 fn Calibrator.repeat_or_give_up(edit self, errand: Errand, edit outbox: Outbox) {
   proved require outbox.unsent == 0
 
-  if @is_garbled and @given_up > 0 and errand is not :abandoned {
-    @given_up -= 1
-
+  if errand is not :abandoned and @repeats.spend() {
     // This head may be the far one, and its late echo mustn't pass for that of the new probe.
     if @stage is :probing { @serial = @serial +% 1 }
     @send(outbox.latest.kind, outbox.latest.value, edit outbox)
   } else {
-    @given_up = min(@given_up + 1, @max_late_answers())
+    @repeats.note_given_up()
     @stage = :done(:no_answer)
   }
-}
-
-// How many answers can be on their way from the longest path, if it gives up on one after another.
-fn Calibrator.max_late_answers(self) -> Size {
-  timing.max_ticks / (@reach + message.framed_size) + 1
 }
 
 // The ticks spent on the path, there and back, if the answer's last symbol comes on this tick. A
@@ -355,5 +340,5 @@ fn Calibrator.send(edit self, kind: Kind, value: u16, edit outbox: Outbox) {
   proved require outbox.unsent == 0
 
   outbox.add_message(@reader.address, Message { kind, serial: @serial, value })
-  @is_garbled = false
+  @repeats.note_queued()
 }
