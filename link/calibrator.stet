@@ -9,7 +9,6 @@
 // An answer to an earlier source can look just like one to this source, or garble it. So no probe
 // leaves until a round trip at its reach has passed since the source's start.
 
-import ./ledger { Ledger }
 import ./message { Kind, Message }
 import ./outbox { Outbox }
 import ./packet { Address }
@@ -17,7 +16,6 @@ import ./reader { Reader }
 import ./reading { Reading }
 import ./repeats { Repeats }
 import ./symbol { Symbol }
-import ./tally { Sample }
 import ./timing { Delay, Ticks }
 
 // The ticks that a symbol takes to reach a head, and those that the head has to add.
@@ -67,10 +65,8 @@ pub type Calibrator {
   // This tells the answers of the current calibration from late ones.
   serial: u32 = 0,
 
-  // How many triggers were due when the head read out its counts, and both of those once they're
-  // in.
-  due: Int = 0,
-  pub readonly sample: Sample? = none,
+  // The head's counts, once a try of a visit has heard them.
+  pub readonly counted: Reading? = none,
 }
   claim @reader.follows(@reader.seen)
 
@@ -97,13 +93,12 @@ pub spec fn Calibrator.has_held_back(self, outbox: Outbox, now: Int) -> Bool {
   }
 }
 
-// Whether it has the true number of triggers that were due, once a sample's tick has come.
-pub spec fn Calibrator.has_counted(self, outbox: Outbox, promised: [Int], now: Int) -> Bool {
-  (if @sample is some(taken) { taken.agrees_with(promised, now) })
-    and if @stage is :counting(round_trip) and outbox.unsent == 0 {
-      tick = outbox.sent_at + round_trip / 2 + 1
-      if tick <= now { @due == promised.count(each => each < tick) }
-    }
+// Whether `sampled` is the first tick that the awaited reading leaves out, once that has come.
+pub spec fn Calibrator.is_sampled_on(self, outbox: Outbox, sampled: Int, now: Int) -> Bool {
+  if @stage is :counting(round_trip) and outbox.unsent == 0 {
+    tick = outbox.sent_at + round_trip / 2 + 1
+    if tick <= now { sampled == tick }
+  }
 }
 
 // The symbols of the probe that it's holding, if that may leave by this tick.
@@ -136,7 +131,7 @@ pub fn Calibrator.start(edit self, head: Address) {
 
   @reader.reset(head)
   @serial = @serial +% 1
-  (@stage, @sample) = (:holding, none)
+  (@stage, @counted) = (:holding, none)
 }
 
 internal fn Calibrator.probe_if_due(edit self, now: Int, edit outbox: Outbox) {
@@ -151,19 +146,11 @@ internal fn Calibrator.probe_if_due(edit self, now: Int, edit outbox: Outbox) {
   @send(:probe, 0, edit outbox)
 }
 
-// Notes that the ticks from `start` up to `end` have been transmitted. The ledger is asked now,
-// since it may have forgotten them by the time that the reading is heard.
-pub fn Calibrator.note_due(edit self, outbox: Outbox, ledger: Ledger, start: Int, end: Int) {
-  if @stage is :counting(round_trip)
-      and outbox.unsent == 0
-      and start < @sample_tick(outbox, round_trip) <= end {
-    @due = ledger.due_before(@sample_tick(outbox, round_trip))
-  }
-}
-
-// The first tick that a reading leaves out. The head takes it as the request's last symbol arrives.
-fn Calibrator.sample_tick(self, outbox: Outbox, round_trip: Size) -> Int {
-  outbox.sent_at + round_trip / 2 + 1
+// Returns the first tick that the awaited reading leaves out, once its request has left. The head
+// takes it as the request's last symbol arrives.
+pub fn Calibrator.reading_tick(self, outbox: Outbox) -> Int? {
+  :counting(round_trip) = @stage else return none
+  if outbox.unsent == 0 { outbox.sent_at + round_trip / 2 + 1 } else { none }
 }
 
 // Takes the symbols that came back, the first of them on the tick `start`.
@@ -173,24 +160,22 @@ internal fn Calibrator.listen(
   input: [Symbol],
   errand: Errand,
   edit outbox: Outbox,
-  promised: ProofOnly<List<Int>>,
 ) {
   proved require @is_in_step_with(outbox) and @has_held_back(outbox, start + input.size)
-  proved require @has_counted(outbox, promised, start + input.size)
 
   claim @is_in_step_with(outbox) and @has_held_back(outbox, start + input.size)
   claim identical(outbox, old outbox) or (@is_busy() and outbox.has_new_message(old outbox))
   claim @is_busy() or @outcome() is not none or not (old self).is_busy()
   claim if start + input.size <= 2 * @reach + 31 { identical(outbox, old outbox) }
   claim if not (old self).expects_answer() { identical(self, old self) }
-  claim @has_counted(outbox, promised, start + input.size)
+  claim if @is_busy() and outbox.unsent == 0 { @stage == old @stage }
 
   if @expects_answer() { @repeats.note_heard(input) }
   var at: Size = 0
   while at < input.size and @expects_answer() {
     // The prover can do without the first of these, but then it takes a long search.
     invariant if not (old self).expects_answer() { identical(self, old self) }
-    invariant @has_counted(outbox, promised, start + input.size)
+    invariant if @is_busy() and outbox.unsent == 0 { @stage == old @stage }
     invariant outbox.has_at_most_a_new_message(old outbox)
 
     (count, found) = @reader.scan(input[at..])
@@ -292,13 +277,7 @@ fn Calibrator.hear_reading(
 
   // If the path has changed since the probe, both the sample's tick and the pad would be wrong.
   if errand is :visit(attempt) and @round_trip(outbox, tick) == round_trip {
-    @sample = Sample {
-      tick: @sample_tick(outbox, round_trip),
-      due: @due,
-      life: answer.life,
-      counts: answer.counts,
-    }
-
+    @counted = answer
     outcome = judge(round_trip, @delay)
     if outcome is :asymmetric and not attempt.is_last {
       @stage = :done(outcome)

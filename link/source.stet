@@ -10,6 +10,7 @@ import ./proofs/outbound
 import ./proofs/schedule { Shot, announced }
 import ./queue { Queue }
 import ./rounds { Record, RepeatedAddress, Rounds }
+import ./sampler { Sampler }
 import ./symbol { Symbol, dark, idle, packet_end }
 import ./timing { Delay, Ticks, max_ticks }
 import ./trigger { Trigger, frame_size, max_wait, queue_depth }
@@ -39,6 +40,7 @@ pub type Source {
 
   // This is kept even with no list, since a first tally can take in triggers that are on their way.
   ledger: Ledger,
+  sampler: Sampler = Sampler(),
 
   // Every symbol that it has transmitted, and every trigger that it has accepted, with the tick at
   // which a head with no path and no pad would fire it.
@@ -84,7 +86,8 @@ pub type Source {
   // The ledger has the tick that was returned for each trigger, and the tallies are true to it.
   claim @ledger.promised == @accepted.map(shot => shot.tick - 19 + @delay)
   claim @ledger.horizon <= @now and every tick in @ledger.promised { tick <= @now + @delay }
-  claim @calibrator.has_counted(@outbox, @ledger.promised, @now)
+  claim @sampler.has_counted(@ledger.promised, @now)
+  claim @calibrator.is_sampled_on(@outbox, @sampler.tick, @now)
   claim @rounds.has_counted(@ledger.promised, @now)
 
   // The fiber gets each accepted trigger once, and nothing else that could pass for one.
@@ -299,7 +302,10 @@ fn Source.drain(edit self, edit output: [Symbol]) {
   urgent = @triggers.drain(edit output)
   ordinary = @outbox.drain(@now + urgent, edit output[urgent..])
   output[urgent + ordinary..].fill(idle)
-  @calibrator.note_due(@outbox, @ledger, @now, @now + output.size)
+  if @calibrator.reading_tick(@outbox) is some(tick) and @now < tick <= @now + output.size {
+    @sampler.note_due(@ledger, tick)
+  }
+
   @now += output.size
 
   spec line = @sent + frames
@@ -332,14 +338,13 @@ pub fn Source.listen(edit self, input: [Symbol]) {
 
   start = replace(edit @heard, @now)
   if @calibrator.is_busy() {
-    @calibrator.listen(start, input, @rounds.errand(), edit @outbox, @ledger.promised)
+    @calibrator.listen(start, input, @rounds.errand(), edit @outbox)
     proof message_is_not_bulk(@sent + @triggers.waiting(), old @outbox, @outbox)
-    prove @calibrator.has_counted(@outbox, @ledger.promised, @now)
     outcome = @calibrator.outcome() else return
     if @request is :running {
       @request = :ended(outcome)
     } else {
-      @rounds.end_try(outcome, @calibrator.sample, @now)
+      @rounds.end_try(outcome, @calibrator.counted.map(answer => @sampler.sample(answer)), @now)
     }
   }
 
