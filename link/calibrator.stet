@@ -55,6 +55,10 @@ type Stage =
   | ordering(Outcome)
   | done(Outcome)
 
+// What a head has sent back, with the serial number of the calibration that it's for.
+type Answer { serial: u32, content: Content }
+type Content = message(Kind) | reading(Reading)
+
 pub type Calibrator {
   pub readonly delay: Delay,
   pub readonly reach: Ticks,
@@ -181,15 +185,21 @@ internal fn Calibrator.listen(
     (count, found) = @reader.scan(input[at..])
     at += count
     if found is not some(:packet(:calibration)) { continue }
-    if message.decode(@reader.payload()) is some(answer) {
-      @hear(answer, start + at - 1, errand, edit outbox)
-    } else if reading.decode(@reader.payload()) is some(answer) {
-      @hear_reading(answer, start + at - 1, errand, edit outbox)
-    }
+    answer = decode_answer(@reader.payload()) else continue
+    @hear(answer, start + at - 1, errand, edit outbox)
   }
 
   is_overdue = outbox.unsent == 0 and @round_trip(outbox, start + input.size) > 2 * @reach
   if @expects_answer() and is_overdue { @repeat_or_give_up(errand, edit outbox) }
+}
+
+fn decode_answer(payload: [u8]) -> Answer? {
+  if message.decode(payload) is some(said) {
+    return Answer { serial: said.serial, content: :message(said.kind) }
+  }
+
+  read_out = try reading.decode(payload)
+  Answer { serial: read_out.serial, content: :reading(read_out) }
 }
 
 fn Calibrator.repeat_or_give_up(edit self, errand: Errand, edit outbox: Outbox) {
@@ -219,7 +229,7 @@ fn Calibrator.is_awaited(self, outbox: Outbox, serial: u32, tick: Int) -> Bool {
   serial == @serial and outbox.unsent == 0 and 0 <= @round_trip(outbox, tick) <= 2 * @reach
 }
 
-fn Calibrator.hear(edit self, answer: Message, tick: Int, errand: Errand, edit outbox: Outbox) {
+fn Calibrator.hear(edit self, answer: Answer, tick: Int, errand: Errand, edit outbox: Outbox) {
   proved require @is_in_step_with(outbox)
     and (outbox.unsent > 0 or outbox.sent_at >= 2 * @reach + 15)
 
@@ -234,8 +244,8 @@ fn Calibrator.hear(edit self, answer: Message, tick: Int, errand: Errand, edit o
 
   if not @is_awaited(outbox, answer.serial, tick) { return }
   round_trip = @round_trip(outbox, tick)
-  match (@stage, answer.kind) {
-    (:probing, :echo) => match errand {
+  match (@stage, answer.content) {
+    (:probing, :message(:echo)) => match errand {
       :calibration => {
         @stage = :checking(round_trip)
         @send(:probe, 0, edit outbox)
@@ -246,46 +256,19 @@ fn Calibrator.hear(edit self, answer: Message, tick: Int, errand: Errand, edit o
       }
       :abandoned => @stage = :done(:no_answer)
     }
-    (:checking(first), :echo) if round_trip == first => @order(judge(first, @delay), edit outbox)
-    (:checking(_), :echo) => @stage = :done(:no_answer)
-    (:ordering(:calibrated(branch)), :pad_is_set) => @stage = :done(:calibrated(branch))
-    (:ordering(:calibrated(branch)), :pad_is_clear) => @stage = :done(:too_near(branch))
-    (:ordering(refusal), :pad_is_clear) => @stage = :done(refusal)
-    else => {}
-  }
-}
-
-fn Calibrator.hear_reading(
-  edit self,
-  answer: Reading,
-  tick: Int,
-  errand: Errand,
-  edit outbox: Outbox,
-) {
-  proved require @is_in_step_with(outbox)
-    and (outbox.unsent > 0 or outbox.sent_at >= 2 * @reach + 15)
-
-  claim if old outbox.unsent > 0 or answer.serial != old @serial or tick < 2 * @reach + 31 {
-    identical(self, old self) and identical(outbox, old outbox)
-  }
-
-  claim @is_in_step_with(outbox)
-  claim outbox.has_at_most_a_new_message(old outbox)
-
-  :counting(round_trip) = @stage else return
-  if not @is_awaited(outbox, answer.serial, tick) { return }
-
-  // If the path has changed since the probe, both the sample's tick and the pad would be wrong.
-  if errand is :visit(attempt) and @round_trip(outbox, tick) == round_trip {
-    @counted = answer
-    outcome = judge(round_trip, @delay)
-    if outcome is :asymmetric and not attempt.is_last {
-      @stage = :done(outcome)
-    } else {
-      @order(outcome, edit outbox)
+    (:checking(first), :message(:echo)) | (:counting(first), :reading(_)) => {
+      // If the two differ, neither a pad nor a reading's tick can be worked out from them.
+      if round_trip == first and errand is not :abandoned {
+        if answer.content is :reading(read_out) { @counted = read_out }
+        @order(judge(round_trip, @delay), errand, edit outbox)
+      } else {
+        @stage = :done(:no_answer)
+      }
     }
-  } else {
-    @stage = :done(:no_answer)
+    (:ordering(:calibrated(branch)), :message(:pad_is_set)) => @stage = :done(:calibrated(branch))
+    (:ordering(:calibrated(branch)), :message(:pad_is_clear)) => @stage = :done(:too_near(branch))
+    (:ordering(refusal), :message(:pad_is_clear)) => @stage = :done(refusal)
+    else => {}
   }
 }
 
@@ -303,9 +286,15 @@ fn judge(round_trip: Size, delay: Delay) -> Outcome {
   :calibrated(Branch { path, pad })
 }
 
-// A head that can't be calibrated is told so, since it may still have a pad from before.
-fn Calibrator.order(edit self, outcome: Outcome, edit outbox: Outbox) {
+// A head that can't be calibrated is told so, since it may still have a pad from before. But a path
+// may only be asymmetric while it changes, so a visit that has tries left leaves the pad alone.
+fn Calibrator.order(edit self, outcome: Outcome, errand: Errand, edit outbox: Outbox) {
   proved require outbox.unsent == 0
+
+  if outcome is :asymmetric and errand is :visit(attempt) and not attempt.is_last {
+    @stage = :done(outcome)
+    return
+  }
 
   @stage = :ordering(outcome)
   if outcome is :calibrated(branch) {
