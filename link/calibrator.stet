@@ -130,12 +130,22 @@ pub fn Calibrator.outcome(self) -> Outcome? {
   if @stage is :done(outcome) { outcome } else { none }
 }
 
-pub fn Calibrator.start(edit self, head: Address) {
+// Begins to calibrate a head, and queues the probe unless it has to be held back.
+internal fn Calibrator.start(edit self, head: Address, now: Int, edit outbox: Outbox) {
   require not @is_busy()
+  proved require @is_in_step_with(outbox)
+
+  claim @is_in_step_with(outbox) and @has_held_back(outbox, now)
+  claim if now >= 2 * @reach {
+    @stage is :probing and outbox.has_new_message(old outbox)
+  } else {
+    @stage is :holding and identical(outbox, old outbox)
+  }
 
   @reader.reset(head)
   @serial = @serial +% 1
   (@stage, @counted) = (:holding, none)
+  @probe_if_due(now, edit outbox)
 }
 
 internal fn Calibrator.probe_if_due(edit self, now: Int, edit outbox: Outbox) {

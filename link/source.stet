@@ -283,8 +283,18 @@ pub fn Source.transmit(edit self, edit output: [Symbol]) {
   hold = @calibrator.hold_left(@now) else return @drain(edit output)
   held = min(hold, output.size)
   @drain(edit output[..held])
-  @probe_if_due()
+  @release_probe()
   @drain(edit output[held..])
+}
+
+// Queues the probe that's being held back, if its tick has come.
+fn Source.release_probe(edit self) {
+  claim identical(self, Source { ..old self, outbox: @outbox, calibrator: @calibrator })
+  claim @outbox.has_at_most_a_new_message(old @outbox)
+  claim @outbox.waiting() == (old @outbox).waiting() + (old @calibrator).probe_due_by(@now)
+
+  @calibrator.probe_if_due(@now, edit @outbox)
+  proof message_is_not_bulk(@sent + @triggers.waiting(), old @outbox, @outbox)
 }
 
 // Transmits what's in the queues, and then idles.
@@ -350,10 +360,9 @@ pub fn Source.listen(edit self, input: [Symbol]) {
 
   prove @rounds.has_counted(@ledger.promised, @now)
   if next_turn(edit @request, edit @rounds, @now) is some(head) {
-    prove @now > 2 * @calibrator.reach + 31
     prove @rounds.has_counted(@ledger.promised, @now)
-    @calibrator.start(head)
-    @probe_if_due()
+    @calibrator.start(head, @now, edit @outbox)
+    proof message_is_not_bulk(@sent + @triggers.waiting(), old @outbox, @outbox)
   }
 }
 
@@ -383,8 +392,8 @@ pub fn Source.calibrate(edit self, head: Address) fails Busy {
   }
 
   @request = :running
-  @calibrator.start(head)
-  @probe_if_due()
+  @calibrator.start(head, @now, edit @outbox)
+  proof message_is_not_bulk(@sent + @triggers.waiting(), old @outbox, @outbox)
 }
 
 // Gives the source the heads to watch, in place of any earlier list. It visits them in order, rests
@@ -403,8 +412,8 @@ pub fn Source.watch(edit self, heads: [Address], rest: Size) fails RepeatedAddre
 
   @rounds.replace_list(heads, rest)
   if not @calibrator.is_busy() and @rounds.begin_try(@now) is some(head) {
-    @calibrator.start(head)
-    @probe_if_due()
+    @calibrator.start(head, @now, edit @outbox)
+    proof message_is_not_bulk(@sent + @triggers.waiting(), old @outbox, @outbox)
   }
 }
 
@@ -417,15 +426,6 @@ fn next_turn(edit request: Request, edit rounds: Rounds, now: Int) -> Address? {
   }
 
   rounds.begin_try(now)
-}
-
-fn Source.probe_if_due(edit self) {
-  claim identical(self, Source { ..old self, outbox: @outbox, calibrator: @calibrator })
-  claim @outbox.has_at_most_a_new_message(old @outbox)
-  claim @outbox.waiting() == (old @outbox).waiting() + (old @calibrator).probe_due_by(@now)
-
-  @calibrator.probe_if_due(@now, edit @outbox)
-  proof message_is_not_bulk(@sent + @triggers.waiting(), old @outbox, @outbox)
 }
 
 // Returns how the caller's latest calibration ended, or none if it hasn't.
