@@ -12,6 +12,7 @@
 import ./message { Kind, Message }
 import ./outbox { Outbox }
 import ./packet { Address }
+import ./proofs/numbers { first_echo_end, first_probe_end }
 import ./reader { Reader }
 import ./reading { Reading }
 import ./repeats { Repeats }
@@ -91,9 +92,9 @@ pub spec fn Calibrator.has_held_back(self, outbox: Outbox, now: Int) -> Bool {
         outbox.sent_at
       }
 
-      soonest_end >= 2 * @reach + 15
+      soonest_end >= first_probe_end(@reach)
     }
-    :done(_) => now > 2 * @reach + 31
+    :done(_) => now > first_echo_end(@reach)
   }
 }
 
@@ -180,7 +181,7 @@ internal fn Calibrator.listen(
   claim @is_in_step_with(outbox) and @has_held_back(outbox, start + input.size)
   claim identical(outbox, old outbox) or (@is_busy() and outbox.has_new_message(old outbox))
   claim @is_busy() or @outcome() is not none or not (old self).is_busy()
-  claim if start + input.size <= 2 * @reach + 31 { identical(outbox, old outbox) }
+  claim if start + input.size <= first_echo_end(@reach) { identical(outbox, old outbox) }
   claim if not (old self).expects_answer() { identical(self, old self) }
   claim if @is_busy() and outbox.unsent == 0 { @stage == old @stage }
 
@@ -241,11 +242,11 @@ fn Calibrator.is_awaited(self, outbox: Outbox, serial: u32, tick: Int) -> Bool {
 
 fn Calibrator.hear(edit self, answer: Answer, tick: Int, errand: Errand, edit outbox: Outbox) {
   proved require @is_in_step_with(outbox)
-    and (outbox.unsent > 0 or outbox.sent_at >= 2 * @reach + 15)
+    and (outbox.unsent > 0 or outbox.sent_at >= first_probe_end(@reach))
 
   // Nothing can answer a message that hasn't left, and the answers of another calibration or an
   // earlier source don't count.
-  claim if old outbox.unsent > 0 or answer.serial != old @serial or tick < 2 * @reach + 31 {
+  claim if old outbox.unsent > 0 or answer.serial != old @serial or tick < first_echo_end(@reach) {
     identical(self, old self) and identical(outbox, old outbox)
   }
 

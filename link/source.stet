@@ -6,6 +6,7 @@ import ./outbox { Outbox, message_is_not_bulk }
 import ./packet { Address }
 import ./proofs/contents { Packet, bulk_in }
 import ./proofs/damage
+import ./proofs/numbers { first_echo_end, longest_wait, opening_darkness }
 import ./proofs/outbound
 import ./proofs/schedule { Shot, announced }
 import ./queue { Queue }
@@ -70,7 +71,7 @@ pub type Source {
   // The calibrator works for the caller or for a visit, and the caller only ever waits for a visit.
   claim @calibrator.is_busy() == (@request is :running or @rounds.is_visiting())
   claim if @rounds.is_visiting() { @request is not :running } else { @request is not :waiting(_) }
-  claim if @now <= 2 * @calibrator.reach + 31 {
+  claim if @now <= first_echo_end(@calibrator.reach) {
     @request is not :ended(_) and (@calibrator.is_busy() or @rounds.entries.is_empty())
   }
 
@@ -96,7 +97,7 @@ pub type Source {
   claim schedule.is_ordinary(@outbox.waiting())
 
   // It never puts out the light again, which would cost the heads their calibration.
-  claim symbol.is_dark_until(@sent + @triggers.waiting(), 15)
+  claim symbol.is_dark_until(@sent + @triggers.waiting(), opening_darkness)
   claim not @outbox.waiting().has(dark) and not @triggers.waiting().has(packet_end)
 
   // With the triggers taken out, the fiber gets each packet once, unchanged and in order.
@@ -150,7 +151,7 @@ pub fn Source.new(
 ) -> Source {
   claim result.delay == delay and result.calibrator.reach == reach
   claim result.outbox.room() == buffer_size + packet.overhead
-  claim result.triggers.waiting() == symbol.darkness(15)
+  claim result.triggers.waiting() == symbol.darkness(opening_darkness)
 
   var triggers = Queue(queue_depth * frame_size)
   triggers.push([dark; dark_ticks])
@@ -172,9 +173,9 @@ pub fn Source.new(
 pub fn Source.trigger(edit self, code: u8) -> Int fails TooDense {
   spec ahead = (old @triggers).waiting()
 
-  claim fails == (ahead.size > 15)
+  claim fails == (ahead.size > longest_wait)
   claim if fails { identical(self, old self) }
-  claim if fails refusal { refusal.retry_at == @now + ahead.size - 15 }
+  claim if fails refusal { refusal.retry_at == @now + ahead.size - longest_wait }
 
   // The tag is the number of symbols that will leave before this frame does.
   claim if succeeds {
@@ -340,9 +341,9 @@ pub fn Source.listen(edit self, input: [Symbol]) {
   claim @outbox.has_at_most_a_new_message(old @outbox)
   claim never allocates
 
-  // A head within reach may answer an earlier source until tick 2 * reach + 15. Until a whole
-  // message can have followed that, it gives no pad and ends no calibration, whatever comes back.
-  claim if @now <= 2 * @calibrator.reach + 31 {
+  // While an answer could still be an earlier source's, it gives no pad and ends no calibration,
+  // whatever comes back.
+  claim if @now <= first_echo_end(@calibrator.reach) {
     identical(@outbox, old @outbox) and @outcome() is none
   }
 

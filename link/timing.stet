@@ -5,6 +5,8 @@
 //   path              in fibers and repeaters
 //   pad               in the head's delay line, which makes up for a short path
 //   max_wait - wait   in the head's queue, which makes up for a short wait
+//
+// Claims spell these sizes out as numbers, which proofs/numbers.stet explains.
 
 import ./trigger { frame_size, max_wait }
 

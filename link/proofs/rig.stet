@@ -9,6 +9,7 @@ import ../source { Source }
 import ../symbol { Symbol, darkness, idle }
 import ../timing { Delay, Ticks }
 import ./contents { Packet }
+import ./numbers
 import ./observer { Observer }
 import ./schedule { Shot, announced, codes_on }
 
@@ -157,7 +158,7 @@ proof fn promise_is_kept(earlier: [Symbol], from: Source, path: DelayLine, to: H
 
   // The head has forgotten all that came before this source's symbols, and none of those.
   spec arrived = from.sent[..from.now - path.length()]
-  spec lit = earlier.size + min(arrived.size, 15)
+  spec lit = earlier.size + min(arrived.size, numbers.opening_darkness)
   symbol.light_is_not_lost(line[..lit], line[lit..])
   prove to.pad.heard == darkness(earlier.size) + arrived
 
