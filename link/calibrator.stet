@@ -9,6 +9,7 @@
 // An answer to an earlier source can look just like one to this source, or garble it. So no probe
 // leaves until a round trip at its reach has passed since the source's start.
 
+import hint
 import ./message { Kind, Message }
 import ./outbox { Outbox }
 import ./packet { Address }
@@ -16,7 +17,7 @@ import ./proofs/numbers { first_echo_end, first_probe_end }
 import ./reader { Reader }
 import ./reading { Reading }
 import ./repeats { Repeats }
-import ./symbol { Symbol }
+import ./symbol { Symbol, garbled }
 import ./timing { Delay, Ticks }
 
 // The ticks that a symbol takes to reach a head, and those that the head has to add.
@@ -185,11 +186,10 @@ internal fn Calibrator.listen(
   claim if not (old self).expects_answer() { identical(self, old self) }
   claim if @is_busy() and outbox.unsent == 0 { @stage == old @stage }
 
-  if @expects_answer() { @repeats.note_heard(input) }
+  if not @expects_answer() { return }
+  if input.has(garbled) { @repeats.note_garbled() }
   var at: Size = 0
-  while at < input.size and @expects_answer() {
-    // The prover can do without the first of these, but then it takes a long search.
-    invariant if not (old self).expects_answer() { identical(self, old self) }
+  while at < input.size {
     invariant if @is_busy() and outbox.unsent == 0 { @stage == old @stage }
     invariant outbox.has_at_most_a_new_message(old outbox)
 
@@ -198,10 +198,10 @@ internal fn Calibrator.listen(
     if found is not some(:packet(:calibration)) { continue }
     answer = decode_answer(@reader.payload()) else continue
     @hear(answer, start + at - 1, errand, edit outbox)
+    if not @expects_answer() { return }
   }
 
-  is_overdue = outbox.unsent == 0 and @round_trip(outbox, start + input.size) > 2 * @reach
-  if @expects_answer() and is_overdue { @repeat_or_give_up(errand, edit outbox) }
+  if @is_overdue(outbox, start + input.size) { @repeat_or_give_up(errand, edit outbox) }
 }
 
 fn decode_answer(payload: [u8]) -> Answer? {
@@ -216,6 +216,7 @@ fn decode_answer(payload: [u8]) -> Answer? {
 fn Calibrator.repeat_or_give_up(edit self, errand: Errand, edit outbox: Outbox) {
   proved require outbox.unsent == 0
 
+  hint.no_inline()  // This is rare, and would slow every tick of `listen` if it were inside that.
   if errand is not :abandoned and @repeats.spend() {
     // This head may be the far one, and its late echo mustn't pass for that of the new probe.
     if @stage is :probing { @serial = @serial +% 1 }
@@ -233,6 +234,12 @@ fn Calibrator.round_trip(self, outbox: Outbox, tick: Int) -> Int {
   tick
     - outbox.sent_at
     - if @stage is :counting(_) { reading.framed_size } else { message.framed_size }
+}
+
+// Whether the answer to the latest message would have ended before this tick, from within the
+// reach.
+fn Calibrator.is_overdue(self, outbox: Outbox, tick: Int) -> Bool {
+  outbox.unsent == 0 and @round_trip(outbox, tick) > 2 * @reach
 }
 
 // Whether an answer that ends on this tick can be to the latest message.

@@ -50,10 +50,8 @@ pub fn Outbox.waiting(self) -> [Symbol] { @queue.waiting() }
 
 pub fn Outbox.capacity(self) -> Int { @queue.capacity - message.framed_size }
 
-pub fn Outbox.room(self) -> Int { @capacity() - (@queue.size() - @message_symbols()) }
-
-// How many of the waiting symbols are the message's, and not the caller's.
-fn Outbox.message_symbols(self) -> Size { min(@unsent, message.framed_size) }
+// The caller has the queue's room, less what's kept for a message and isn't in use.
+pub fn Outbox.room(self) -> Int { @queue.room() - max(message.framed_size - @unsent, 0) }
 
 pub fn Outbox.add_packet(edit self, to: Address, payload: [u8]) {
   require payload.size + packet.overhead <= @room()
@@ -73,8 +71,11 @@ internal fn Outbox.add_message(edit self, to: Address, next: Message) {
 // Moves as many symbols as fit to the front of the output, and returns how many that was. The first
 // leaves on the tick `start`.
 pub fn Outbox.drain(edit self, start: Int, edit output: [Symbol]) -> Size {
+  claim result == min(output.size, (old self).waiting().size)
+
   count = @queue.drain(edit output)
-  if 0 < @unsent <= count { @sent_at = start + @unsent - 1 }
+  if @unsent == 0 { return count }
+  if @unsent <= count { @sent_at = start + @unsent - 1 }
   @unsent -= min(@unsent, count)
   count
 }
@@ -83,7 +84,7 @@ pub fn Outbox.drain(edit self, start: Int, edit output: [Symbol]) -> Size {
 // one end among the waiting symbols, and so has the message.
 pub fn Outbox.cancel_packets(edit self) -> Int {
   ends = @queue.waiting().count(next => next == packet_end)
-  kept = @message_symbols()
+  kept = min(@unsent, message.framed_size)
   @queue.keep(@unsent - kept, @unsent)
   @unsent = kept
   if kept > 0 { ends - 1 } else { ends }

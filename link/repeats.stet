@@ -6,7 +6,6 @@
 // forever.
 
 import ./message
-import ./symbol { Symbol, garbled }
 import ./timing { Ticks, max_ticks }
 
 pub type Repeats {
@@ -27,9 +26,7 @@ pub fn Repeats.new(reach: Ticks) -> Repeats {
 
 pub fn Repeats.note_queued(edit self) { @is_garbled = false }
 
-pub fn Repeats.note_heard(edit self, input: [Symbol]) {
-  if input.has(garbled) { @is_garbled = true }
-}
+pub fn Repeats.note_garbled(edit self) { @is_garbled = true }
 
 pub fn Repeats.note_given_up(edit self) { @earned = min(@earned + 1, @limit) }
 
