@@ -190,7 +190,6 @@ internal fn Calibrator.listen(
   if input.has(garbled) { @repeats.note_garbled() }
   var at: Size = 0
   while at < input.size {
-    invariant if @is_busy() and outbox.unsent == 0 { @stage == old @stage }
     invariant outbox.has_at_most_a_new_message(old outbox)
 
     (count, found) = @reader.scan(input[at..])

@@ -86,9 +86,7 @@ internal fn Reader.scan(edit self, symbols: [Symbol]) -> (Size, Found?) {
   var at: Size = 0
   while at < symbols.size {
     invariant at <= symbols.size and @seen == old @seen + symbols[..at] and @follows(@seen)
-    invariant @has_found(none, old @seen)
     invariant if symbol.ends_lit(old @seen) { not symbols[..at].has(dark) }
-    invariant symbol.since_dark(@seen) == symbol.since_dark(old @seen) + symbols[..at]
 
     at += @take_run(symbols[at..])
     if at == symbols.size { break }

@@ -56,8 +56,10 @@ pub fn Rounds.replace_list(edit self, heads: [Address], rest: Size) fails Repeat
   var entries = Map<Address, Entry>()
   for at, address in heads {
     invariant entries.keys() == heads[..at]
-    invariant every later in 0..at { not heads[..later].has(heads[later]) }
     invariant every head, entry in entries { entry == (@entries.get(head) else Entry {}) }
+
+    // The prover can find this one, but it shows why a list that gets through has no repeat.
+    invariant every later in 0..at { not heads[..later].has(heads[later]) }
 
     if entries.has(address) { fail RepeatedAddress { address } }
     entries[address] = @entries.get(address) else Entry {}

@@ -190,7 +190,6 @@ proof fn packets_arrive(
   contents.darkness_divides(earlier, from.sent + from.waiting())
   all = contents.packets_in(line + coming)
   own = contents.packets_in(from.sent + from.waiting())
-  prove all == contents.packets_in(earlier) + own
   sharing(contents.packets_in(earlier), own, to.address(), to.reader.max_payload())
   prove owed(earlier, from, to) == contents.bulk_payloads(to.reader.share_of(line + coming))
 
