@@ -1,10 +1,15 @@
 # triglink
-A fiber link layer that slips triggers between the bytes of ordinary packets, and fires them at every head after the same fixed delay. It measures each head's path through a tree of repeaters, and pads the shorter branches.
+An industrial laser has several cutting heads, and one fiber goes to each. That fiber has to carry both bulky packets, such as diagnostics, and the triggers that make every head fire a pulse at the same instant. This package is the link layer for it. It slips each trigger between the bytes of whatever packet is being sent, and every calibrated head fires it after the same fixed delay.
 
-Time is counted in ticks, and a fiber carries one symbol a tick. At 125 million symbols a second, a tick is 8 ns, or about 1.6 m of fiber. Ticks are whole, and so are paths and pads. If a path drifts, its head is out by that much until it's calibrated again.
+A `Source` at the laser sends to each `Head` through a tree of fibers and `Repeater`s. Time is counted in whole *ticks*, and a fiber carries one symbol a tick. At 125 million symbols a second, a tick is 8 ns, or about 1.6 m of fiber. To *calibrate* a head, the source measures its *path*, which is the ticks that a symbol takes to reach it. It then gives the head a *pad*, which is the ticks that it has to wait to make up the delay.
 
-## Start with the simulation
+Two wrong symbols can make a head fire a trigger that was never sent, so don't let this link be a laser's only interlock. Read the [limits](#limits) first.
+
+## Use it
 Add the package with `stet add DIR laser/triglink`, where DIR is this folder.
+
+### Calibrate, send and fire
+This program calibrates two simulated heads, sends a packet to one, and fires a trigger at both.
 
 ```stet
 import laser/triglink { Head, Repeater, Source }
@@ -29,37 +34,10 @@ fn main() {
 }
 ```
 
-demo/main.stet goes on to refused triggers, flipped bits and a replaced fiber. Build it with `stet build demo/main.stet -o tmp/demo`.
+The source accepts a trigger whether or not any head is calibrated, and only calibrated heads fire it. A packet needs no calibration, and isn't padded. `stet run demo/main.stet` goes on to refused triggers, flipped bits and a replaced fiber.
 
-## Drive the devices yourself
-The devices use no ports or clocks. Each turns slices of symbols into other slices, of one tick or thousands. A symbol is a byte, with bit 8 set for a control code, as an 8b/10b transceiver presents it.
-
-```stet
-import laser/triglink { Head, Source, idle }
-
-fn main() {
-  var source = Source(100, reach: 10), head = Head(1), down = [idle; 64], up = [idle; 64]
-  source.calibrate(1)
-  for block in 0..5 {
-    if block == 3 and source.outcome() is some(:calibrated(_)) { _ = source.trigger(7) }
-    source.transmit(edit down)
-    head.run(down, edit up, (tick, event) => Console.print("{tick} {event}"))
-    source.listen(up)
-  }
-}
-// 143 padded by 81
-// 292 fired 7
-```
-
-A `Repeater` goes between them, with `send_down`, `merge` and `send_up`. On real fibers, the timing depends on you in five ways:
-- Give every head its own address, and every device the symbol of every tick. Two heads with one address can be reported as `calibrated`, and the farther one then fires late.
-- Make each path take as long in both directions. Calibration only notices a difference that's an odd number of ticks, and any other puts the head out by half of it.
-- Have each `listen` take the ticks that were transmitted since the last, all of them, or it panics. So a driver can't transmit ahead of what it listens to. Its own buffers are part of the path, and have to be as long in both directions too.
-- Pass `dark` for a tick with no light. That's how a head learns that its fiber or its source may have changed, and it then holds its fire until it's calibrated again.
-- Have the source watch its heads, as below. Or call `calibrate` again after `no_answer`, and from time to time to follow drift or find a head that went dark. It measures the round trip twice, and ends in `no_answer` if the two differ, which leaves the head's pad alone. A path that drifts during it needs another. It's safe while triggers are flowing, since those on their way move to the new pad. If a shorter pad moves any to a tick that's already past, the head reports `triggers_missed`.
-
-## Watch the heads
-Give the source a list of heads, and it visits them in order, rests, and begins again. A visit calibrates the head and brings its tally up to date. That all happens in `transmit` and `listen`, so it's the same if you drive the devices yourself.
+### Watch the heads
+Fibers drift and get cut, so a head needs calibrating again from time to time. Give the source a list of heads, and it visits them in order, rests, and begins again. A *visit* calibrates the head and brings a tally of its pulses up to date.
 
 ```stet
 import laser/triglink { Head, Source }
@@ -92,27 +70,54 @@ fn pulse(edit network: Network) {
 }
 ```
 
-- **The list** can be replaced at any time. One that repeats an address fails with `RepeatedAddress`, and changes nothing. Heads that stay keep their records, and one that's left out is forgotten and keeps its pad. A new list starts at its first head once any visit under way has ended, so don't give one more often than a round takes, even if it's unchanged. The later heads are then never visited, and a dead one goes on reading as `calibrated`.
-- **A visit** makes three tries before it ends in `no_answer`, or ends as `asymmetric` and takes the pad away. After either, that head gets one try until it's better.
-- **A head beyond the reach** ends in `no_answer`. Its answer comes late, and can garble another head's, so the source then asks that head again. This doesn't use up a try, and it's the same for your own `calibrate`.
-- **Your own `calibrate`** takes turns with the visits, and is never `Busy` because of one. `outcome` is only ever yours, and only visits change records. Calibrations and visits take none of your room for packets.
-- **A record** has the `outcome` of the head's latest visit, and the tick that it `ended_at`. `all_calibrated` says whether every listed head's was `calibrated`.
-- **A tally** covers the source's ticks from `start` up to `end`, which is left out. It starts in the first visit that the head answered, before that gave it a pad, and ends in the latest. It has how many triggers were `due` by their promised ticks, and the head's `fired`, `rejected_triggers`, `dropped_packets` and `lost_calibrations`.
+A head's *record* has the `outcome` of its latest visit, and the tick that it `ended_at`. `all_calibrated` says whether that was `calibrated` for every listed head. A visit makes three tries before it ends in `no_answer` or `asymmetric`, and that head then gets one try until it's better. Your own `calibrate` takes turns with the visits. `Source.outcome` is only ever yours, and only visits change records.
 
-A tally is exact on a steady path that's equal both ways. On an unequal one, the head's counts are for a span that's shifted by half of the difference. A lost answer costs no count, and counts have 63 bits. If a head restarts, its tally goes on, and lacks what the head had counted since `end`. It also loses the triggers that it was holding, even if it's calibrated again before they're due, and no event reports that. A head that takes another's place has to be freshly started, or its earlier counts may be added, and hide lost pulses.
+A *tally* covers the source's ticks from `start` up to `end`, which is left out. It starts in the first visit that the head answered, before that gave it a pad, and ends in the latest. It has how many triggers were `due` by their promised ticks, and the head's `fired`, `rejected_triggers`, `dropped_packets` and `lost_calibrations`.
 
-To rehearse all this, the simulation also has `restart_head`, and `resize_fiber`, which makes a fiber longer or shorter without darkness.
+You can replace the list at any time. Heads that stay keep their records, and one that's left out is forgotten and keeps its pad. To rehearse other mishaps, the simulation has `flip_bits`, `restart_head` and `resize_fiber`, which changes a length without putting out the light.
 
-### How stale a record can be
-A record only changes when a visit ends, so a head that has gone dark reads as `calibrated` until its next visit has failed.
+### Drive the devices yourself
+Each device turns slices of symbols into other slices, of one tick or thousands, and calibrating and watching both happen in `transmit` and `listen`. A symbol is a byte, with bit 8 set for a control code, as an 8b/10b transceiver presents it. A `Repeater` goes between the two with `send_down`, `merge` and `send_up`.
 
-On a quiet fiber, with `listen` called on every tick, a visit that goes well takes `6 * path + 127` ticks, and a try at an absent head takes `2 * reach + 32`. A head is visited again after the rest and a visit to each of the others.
+```stet
+import laser/triglink { Head, Source, idle }
 
-At worst, a record shows a change after `rest + 12 * (heads + 1) * exchange` ticks, since a visit is up to nine exchanges, and a calibration of your own before it is three. An exchange takes up to `2 * reach + 64` ticks, plus its wait behind packets and triggers, plus the time to the next `listen`, which is up to 2,048 ticks in the simulation. A trigger every five ticks holds up visits for as long as it lasts, so check `ended_at` too.
+fn main() {
+  var source = Source(100, reach: 10), head = Head(1), down = [idle; 64], up = [idle; 64]
+  source.calibrate(1)
+  for block in 0..5 {
+    if block == 3 and source.outcome() is some(:calibrated(_)) { _ = source.trigger(7) }
+    source.transmit(edit down)
+    head.run(down, edit up, (tick, event) => Console.print("{tick} {event}"))
+    source.listen(up)
+  }
+}
+// 143 padded by 81
+// 292 fired 7
+```
 
-Garbled answers add exchanges. The source repeats a message at most once for each earlier one that it gave up on, and keeps count of up to `late = 65,535 / (reach + 16) + 1` of those. So with a head beyond the reach or a noisy branch, the bound is `rest + (16 * (heads + 1) + 2 * late) * exchange`.
+### Cancel what hasn't gone out
+`cancel` throws away your packets whose last symbol hasn't left, and returns how many that was. They're always the latest that `send` accepted, so you know which to send again. You can call it on any tick, and it costs no trigger, calibration or visit.
 
-That makes up for every late answer of one head that's up to 65,535 ticks away, if the collision reaches `listen` as `garbled`, as it does through `merge`. The late answers of a farther head, of several heads or to an earlier source can still cost a try or a calibration. A noisy branch can use up the repeats, and keep other heads uncalibrated for as long as it lasts. Their records only say `no_answer`, and a head that has its pad goes on firing.
+```stet
+import laser/triglink { Head, Source }
+import laser/triglink/simulation { Network }
+
+fn main() {
+  var network = Network(Source(250, buffer_size: 4_000_000))
+  _ = network.add_head(Head(1, buffer_size: 4_000_000), 6)
+  network.source.send(1, List.filled(4_000_000, u8(0)))
+  network.run(1000)
+
+  Console.print("{network.source.cancel()}")  // 1
+  network.source.send(1, "next job")
+  network.run(30)
+  activity = network.take_activity(1)
+  Console.print("{activity.dropped_packets} {activity.packets[0].utf8_lossy()}")  // 1 next job
+}
+```
+
+A packet that has begun to leave stops where it is. Its head reports it as dropped, once, if its whole address had left. The next packet can be as large as the buffer. If you send it at once, it waits only for accepted triggers, a new source's darkness and up to 16 symbols of the source's own message.
 
 ### Check that a part got all its pulses
 Keep a log of the head's visits, and compare the tallies on each side of the part. Only `whole` is a pass, and a head that has stopped answering stays at `not_yet`. Start a new log with each new source.
@@ -175,142 +180,151 @@ fn cut_part(edit network: Network, edit log: List<Entry>) {
 }
 ```
 
-The verdict is `cant_tell` unless the head was `calibrated` with one path from two visits before the part until one after it. One visit before is enough if that was the head's first. So you can drop all but the last two entries before a part. This is what the check can't see:
-- **Which pulse was lost.** `pulse_lost` is about all that were due between the two tallies, so it may be a neighboring part's. A head's restart can give it too, by losing counts.
-- **A path that changes, and changes back between two entries.** Pulses are then mistimed, and one that's early can hide one that's lost. So can drift before the head's first visit, if it already had a pad.
-- **Whether a pulse was on time,** if the path isn't equal both ways.
-- **A pulse that makes up for a lost one,** from two wrong symbols, or in the counts of a spare head that wasn't freshly started.
+The verdict is `cant_tell` unless the head was `calibrated` with one path from two visits before the part until one after it. One visit before is enough if that was the head's first. So you can drop all but the last two entries before a part. There are four things that the check can't see:
+- It can't see which pulse was lost. `pulse_lost` is about all that were due between the two tallies, so it may be a neighboring part's. A head's restart can give it too, by losing counts.
+- It can't see a path that changes, and changes back between two entries. Pulses are then mistimed, and one that's early can hide one that's lost. So can drift before the head's first visit, if it already had a pad.
+- It can't see whether a pulse was on time, if the path isn't equal both ways.
+- It can't see a pulse that makes up for a lost one, from two wrong symbols, or in the counts of a spare head that wasn't freshly started.
 
-## Cancel what hasn't gone out
-`cancel` throws away the packets that are waiting, and returns how many of yours that was. They're always the latest that `send` accepted, so you know which to send again. You can call it on any tick, it never fails, and the heads keep their calibration.
+## What the answers mean
+### Outcomes
+Each calibration and each visit ends in one of these.
 
-```stet
-import laser/triglink { Head, Source }
-import laser/triglink/simulation { Network }
+| Outcome | What it means | What to do |
+|-|-|-|
+| `calibrated` | The head has the pad that's given, and fires on time. | Carry on. |
+| `too_far` | The path is longer than the delay less 19. The head has no pad, and doesn't fire. | Shorten the path, or use a source whose delay is at least 19 more than it. |
+| `too_near` | The pad that's needed is more than the head's `max_pad`. The head has no pad, and doesn't fire. | Use a head with that much `max_pad`, a longer path or a shorter delay. |
+| `asymmetric` | The round trip is an odd number of ticks. The head has no pad, and doesn't fire. | Make the path equal both ways, and calibrate again. |
+| `no_answer` | The head is absent, cut off or beyond the `reach`, a message was lost, or the two round trips that were measured differ. | Calibrate again. If it lasts, check the fiber, the address and the reach, and look for a noisy branch. |
 
-fn main() {
-  var network = Network(Source(250, buffer_size: 4_000_000))
-  _ = network.add_head(Head(1, buffer_size: 4_000_000), 6)
-  network.source.send(1, List.filled(4_000_000, u8(0)))
-  network.run(1000)
+**After `no_answer`, a head may still fire,** so don't take it for one that has stopped. If only its confirmation was lost, it has taken its new pad or given up its old one, as it was told. Otherwise the calibration has changed nothing. A head that has a pad goes on firing, and is out by as much as its path has drifted. One that has none, as after darkness or a restart, doesn't fire.
 
-  Console.print("{network.source.cancel()}")  // 1
-  network.source.send(1, "next job")
-  network.run(30)
-  activity = network.take_activity(1)
-  Console.print("{activity.dropped_packets} {activity.packets[0].utf8_lossy()}")  // 1 next job
-}
-```
+### Events
+`Head.run` reports these, each with the head's own tick. In the simulation, `take_activity` has the firings, the packets, and the counts of what was rejected and dropped.
 
-- **A packet whose last symbol has left** isn't cancelled, even if it's still in the fiber.
-- **One that has begun to leave** stops where it is, and counts as cancelled. Its head reports it as dropped, once, if its whole address had left, and a tally counts that.
-- **The next packet** can be as large as the buffer. If you send it at once, it's the next to leave, behind only the triggers that were accepted, a new source's darkness and up to 16 symbols of the source's own message. Those are never cancelled.
-- **A calibration or a visit** is never held up. Its message stays, whether it's waiting or half sent, and later packets go behind it.
+| Event | What it means | What to do |
+|-|-|-|
+| `fired` | The trigger with this code is due. | Fire the pulse. |
+| `packet` | A packet has arrived intact. | Copy the payload if you keep it, since it's borrowed. |
+| `calibrated` | The head has taken a new pad. Triggers that are on their way move to it, so it's safe to calibrate while they flow. | Carry on. |
+| `calibration_lost` | The light went out, which also drops the triggers that the head held, or the source took its pad away. | Calibrate it again, or let a visit do so. It doesn't fire until then. |
+| `triggers_missed` | A shorter pad has moved so many intact triggers to ticks that are past. | Count those pulses as lost. |
+| `trigger_rejected` | A trigger failed its check, and won't fire. It's a sign of damage, and not an exact count. | Look at the fiber. The tally shows whether a pulse was lost. |
+| `packet_dropped` | A packet was `damaged` or cancelled midway, or it's `larger_than_buffer`. | Send it again, since the link never does, or give the head a larger `buffer_size`. |
 
-With nothing waiting, `cancel` returns 0 and changes nothing. It reads through what's waiting to count the packets, which takes under half a millisecond for each megabyte. The source can't transmit or accept a trigger meanwhile.
+### Refusals
+A call that's refused changes nothing.
 
-## Restart the source
-A new `Source` can take over at any tick, with any delay, while the heads stay on. In the simulation, assign it to `network.source`.
-- It transmits `dark` for its first 15 ticks, so the fiber has to carry that like any other symbol. Its triggers and packets wait behind those ticks, and a trigger that would wait too long is refused with `TooDense`, as a second one on tick 0 is.
-- When the darkness reaches a calibrated head, that reports `calibration_lost` once. It then fires nothing until the new source has calibrated it.
+| Refusal | What it means | What to do |
+|-|-|-|
+| `TooDense`, from `trigger` | The trigger would wait more than 15 ticks for the fiber, so it will never fire. | Offer another at `retry_at` or later. |
+| `full`, from `send` | The source's buffer has no room for now. | Transmit more, or cancel, and send it again. |
+| `larger_than_buffer`, from `send` | The packet could never fit. | Split it, or give the source a larger `buffer_size`. |
+| `Busy`, from `calibrate` | Your last calibration hasn't ended. A visit never causes this. | Wait until `outcome` has an answer. |
+| `RepeatedAddress`, from `watch` | The list has this address twice. | List each head once. |
+| `AddressTaken`, from `add_head` | The simulation already has a head with this address. | Choose another address. |
+
+## Limits
+### Settings and rates
+- The `delay` has to be at least 19 more than the longest path, and is at most 65,535.
+- The source's `reach` is the longest path that it can calibrate, and should cover every head on the tree. It's 65,535 unless you give less.
+- A head's `max_pad` is also 65,535 unless you give less, and costs four bytes for each tick. A pad is a delay line of raw symbols, and not a queue of triggers.
+- The `buffer_size` of a source or a head is 65,536 bytes unless you give another. Calibrations and visits take none of the source's.
+- The link takes a burst of four triggers, and one every five ticks after that.
+- Triggers always go first, so one every five ticks holds up all packets, calibrations and visits for as long as it lasts.
+- The source's own messages queue with your packets, and each takes 16 ticks. Your packets only go from the source to the heads.
+- `cancel` reads through what's waiting, which takes under half a millisecond for each megabyte. The source can't transmit or accept a trigger meanwhile.
+
+### What the installer and the driver have to do
+- Give every head its own address. Two heads with one address can be reported as `calibrated`, and the farther one then fires late.
+- Make each path take as long in both directions, counting the driver's own buffers. Calibration only notices a difference that's an odd number of ticks. Any other puts the head out by half of it, and shifts the span of its tally's counts by as much.
+- Give every device the symbol of every tick. Pass `dark` for a tick with no light, since that's how a head learns that its fiber or its source may have changed.
+- Have each `listen` take all of the ticks that were transmitted since the last, so don't transmit ahead of what you listen to. A slice of the wrong size is a panic.
+- Watch the heads, or calibrate them from time to time. Paths and pads are whole ticks. A head whose path drifts is out by that much until it's calibrated again, and a path that drifts during your own calibration needs another.
+- Start a spare head afresh before it takes another's place, or its earlier counts may be added to the tally, and hide lost pulses.
+
+### How stale a record can be
+A record only changes when a visit ends, so a head that has gone dark reads as `calibrated` until its next visit has failed. Check `ended_at` too, since dense triggers can hold visits up.
+
+A new list starts at its first head once any visit under way has ended. So don't give one more often than a round takes, even if it's unchanged. The later heads are then never visited, and a dead one goes on reading as `calibrated`.
+
+On a quiet fiber, with `listen` called on every tick, a visit that goes well takes `6 * path + 127` ticks, and a try at an absent head takes `2 * reach + 32`. A head is visited again after the rest and a visit to each of the others.
+
+At worst, a record shows a change after `rest + 12 * (heads + 1) * exchange` ticks. An exchange of a message and its answer takes up to `2 * reach + 64` ticks, plus its wait behind packets and triggers, plus the time to the next `listen`, which is up to 2,048 ticks in the simulation.
+
+### Heads beyond the reach, and noisy branches
+A head beyond the reach ends in `no_answer`. Its answer comes late, and can garble another head's, so the source then repeats its message without using up a try. It does that at most once for each earlier message that it gave up on, and keeps count of up to `late = 65,535 / (reach + 16) + 1` of those. So with such a head or a noisy branch, the bound on staleness is `rest + (16 * (heads + 1) + 2 * late) * exchange`.
+
+That makes up for every late answer of one head that's up to 65,535 ticks away, if the collision reaches `listen` as `garbled`, as it does through `merge`. The late answers of a farther head, of several heads or to an earlier source can still cost a try or a calibration.
+
+A noisy branch can use up the repeats, and keep other heads uncalibrated for as long as it lasts. Their records only say `no_answer`. Packets still arrive, and a head that has its pad goes on firing.
+
+### When a head restarts
+A head that restarts loses its pad and the triggers that it was holding, even if it's calibrated again before they're due. No event reports that, and it isn't counted as a lost calibration. Its tally goes on, and lacks what the head had counted since `end`. Otherwise a tally is exact on a steady path that's equal both ways. A lost answer costs no count, and counts have 63 bits.
+
+### When the source restarts
+A new `Source` can take over at any tick, with any delay, while the heads stay on. In the simulation, assign it to `network.source`. Every source starts this way, even the first:
+- It transmits `dark` for its first 15 ticks, which the fiber has to carry like any other symbol. Its triggers and packets wait behind those, so a second trigger on tick 0 is `TooDense`.
+- When the darkness reaches a calibrated head, that reports `calibration_lost` once, and fires nothing until the new source has calibrated it.
 - A trigger of the old source's fires on its promised tick or not at all, so a far head may fire one that a near head drops. A packet that was half sent is never delivered.
-- It has no list and no records, so give it the list again. Its tallies start from nothing.
-- It holds calibrations and visits back for its first `2 * reach` ticks, until the answers to earlier sources are out of the way. Triggers and packets don't wait for that. `reach` is the longest path that it can calibrate, and is 65,535 unless you give it, as in `Source(250, reach: 300)`. That default holds for 131,070 ticks, or about 1 ms.
+- It has no list, records or tallies, so give it the list again.
+- It holds calibrations and visits back for its first `2 * reach` ticks, until the answers to earlier sources are out of the way. By default that's 131,070 ticks, or about 1 ms. Triggers and packets don't wait for it.
 
-A source can't tell whether it's the first, so every one starts this way.
+An old answer from beyond the new reach can come back after that hold. It may end a calibration in `no_answer`, or be taken for the new source's echo. If the second round trip happens to agree, the far head is given too long a pad and fires late, even if the outcome is `no_answer`.
 
-Give it a `reach` that covers every head on the tree. An old answer from farther away can come back after the hold. It may then end a calibration in `no_answer`, or be taken for the new source's echo. If the second round trip happens to agree, the far head is given too long a pad and fires late, even if the outcome is `no_answer`.
-
-## How it works
-| On the fiber | Symbols |
-|-|-|
-| A trigger | start, 3 bytes (8 bits of your code, 4 of wait, 12 of Golay check), end |
-| A packet | start, 2 bytes of address, 1 of channel, the payload, 4 of CRC-32C, end |
-
-A trigger never waits for a packet, only for other triggers. One that would wait more than 15 ticks is refused, so the link takes a burst of four, and one every five ticks after that. A head holds each for the rest of those 15 ticks, behind a delay line that makes up for its path:
-
-    delay = wait + 4 + path + pad + (15 - wait)
-
-So choose a delay of at least 19 more than the longest path. The most is 65,535. The queues at the source and in each head hold four triggers. A pad isn't one of them: it's a delay line of raw symbols, like a spool of fiber, and costs four bytes for each tick of the head's `max_pad`.
-
-Triggers always go first, so a steady one every five ticks holds up all packets, calibration and visits until it stops. Your packets only go from the source to the heads, and the way back carries just the answers to calibration and the heads' counts.
-
-The files in link/ begin with their formats, and NOTES.md has the smaller rules.
+### What damage can get past the checks
+- Two wrong symbols within five ticks can fire a trigger that was never sent. If they're a trigger's start and end, four ticks apart, the three bytes of packet between them fire if they happen to pass the check. One in 4,096 does, such as 131, 3, 131.
+- If two or three of a real trigger's bytes are replaced at random, it passes about one time in 4,096, with another code or wait.
+- One wrong symbol can cost a calibration or a visit's try, but not a pad, unless it's `dark` or a payload was built for it. Two can give a wrong pad, if they shorten both of the round trips alike.
+- A damaged packet passes its CRC about one time in 2^32.
+- Don't send bytes that an attacker chose. If a payload quotes a whole packet or calibration message, two wrong symbols can give that a start and an end, and it's then read as a real one. One is enough if the payload was built around the CRC, and that can cut a packet short or give a head a wrong pad.
+- If a packet is cancelled with only its end still to leave, one wrong symbol can supply that, and the head then gets the packet whole. That can be the next symbol after any triggers, so it may come well after the cancel.
 
 ## What's proved
-link/proofs/rig.stet joins the real source to a real head, which stays on, by an undamaged path of any fixed length. These hold after any calls in any order, with a new source taking over at any point, and however the ticks are cut into slices:
-- Once a source's first symbol has reached a head, the head has no pad from before that.
-- While it then has the right pad for its path, it fires each of that source's triggers on the tick that `trigger` returned, and nothing else. So all such heads fire together. But a trigger that already had its turn under too short a pad is left out, so that none fires twice.
-- A head reports the packets that were sent to it, weren't cancelled and fit its buffer, unchanged and in order, and no others, wherever triggers cut in. Of a source that was replaced, those are just the ones that had left it whole.
+The proofs are about calls that return. These hold after any calls in any order, for a head that stays on at the end of an undamaged path of fixed length, even if a new source takes over:
+- Once a source's first symbol has reached the head, the head has no pad from before that. While it then has the right pad, it fires that source's triggers on the ticks that `trigger` returned, and nothing else. One that already had its turn under too short a pad doesn't fire again.
+- The head gets just the packets that were sent to it, weren't cancelled and fit its buffer, unchanged and in order. Of a replaced source's, it gets those that had left whole.
 
-That calibration gives a head the right pad is only tested.
-
-Of a head, whatever symbols arrive:
-- It never fires before it reports `calibrated`, or after `calibration_lost`. A dark tick always ends its calibration, and nothing that came before one fires after it.
-- While it's calibrated, it fires a trigger exactly when five symbols in a row have passed the check, after its pad and the rest of the trigger's 15 ticks, unless a dark tick has come since or the trigger had its turn under an earlier pad. Its queue of four can't overflow.
-- It reports a packet exactly when one for it, with the triggers taken out, passes its CRC and fits.
-- It obeys an order to take a pad exactly when that has the serial number of its last probe, and fits. Decoding the order and noting the probe are only tested.
-- Its four counts are just the numbers of those events that it has reported.
-
-Of the source:
-- It's dark for its first 15 ticks, and never again.
-- It refuses a trigger exactly when that would wait more than 15 ticks, so it holds four at most, and a refusal changes nothing. The next is accepted exactly if it's offered at `retry_at` or later.
-- It transmits the waiting triggers first, and then goes on with the packets from just where they stopped. Nothing in a packet passes for a trigger.
-- `calibrate`, `watch` and `listen` leave the waiting triggers and packets as they were. They add at most one message behind them, which always has room.
-- `cancel` takes back just your packets whose last symbol hasn't left, which are the latest, and returns how many. It frees all of your room for packets, keeps what's left of the source's own message, and changes no trigger, outcome or record.
-- While a message of its own is waiting or half sent, no call adds to the packet symbols that have to leave before it's out.
-- It holds a calibration's first message, the probe, until tick `2 * reach`, and queues it on just that tick. It acts on no answer that ends before tick `2 * reach + 31`. That this is long enough for the answers to earlier sources from within reach is only tested.
-- Half of a measured round trip, its pad and 19 add up to the fixed delay. The measuring, and sending that pad to the head, are only tested.
-
-Of watching:
-- A list is refused exactly when it repeats an address, and that changes nothing. Otherwise the heads that stay keep their records, and the others have none.
-- `calibrate` is `Busy` exactly when your last one hasn't ended. Your outcome only changes by a calibration of your own, and a record only while a visit is under way, or by a new list.
-- A tally's `due` is the number of triggers that were promised for before its `end`, less those for before its `start`.
-- Once a head has a tally, losing an answer with its counts costs nothing: the next one adds up to the same tally, if the head hasn't restarted in between. Only the adding up is proved. That a tally has the head's true counts for its span is only tested.
-
-It isn't proved that a calibration or a visit ever ends. Steady triggers can hold them up for as long as they last.
-
-Of the rest:
-- A trigger with up to seven flipped bits, or any one wrong symbol, fails its check. Wrong symbols that are five or more ticks apart can't invent a trigger, or change one's code or wait.
-- A repeater delays every symbol by just its latency, in each direction.
-- Offering, sending, cancelling, calibrating, transmitting, listening, reading records, passing symbols through a repeater and running a head allocate no memory.
-
-The proofs are about calls that return, and take about three minutes. The `ProofOnly` fields are there for them, and aren't in a build.
+These hold whatever symbols arrive:
+- A head only fires between `calibrated` and `calibration_lost`, and darkness always ends its calibration and drops its triggers. It only fires a trigger that passed the check, and only reports a packet that passed its CRC. Its counts are those of the events that it reported.
+- A trigger with up to seven flipped bits, or any one wrong symbol, fails its check. Wrong symbols that are five or more ticks apart can't invent a trigger or alter one.
+- A trigger is refused exactly when it would wait more than 15 ticks, and `retry_at` is exact. No trigger queue holds more than four.
+- `cancel` takes back just your packets whose last symbol hasn't left, and frees all of your room. It changes no trigger, outcome or record.
+- Calibrating and watching leave the waiting triggers and packets as they were. The source's own message always has room, and no call puts more packets ahead of it.
+- A source is dark for just its first 15 ticks. It queues no message before tick `2 * reach`, and acts on no answer that ends before tick `2 * reach + 31`.
+- `calibrate` is `Busy` exactly when your last one hasn't ended, and no visit changes your outcome. A list is refused exactly when it repeats an address, and the heads that stay keep their records.
+- A tally's `due` is the number of triggers that were promised for its span. Once there's a tally, losing an answer doesn't change what the next adds up to, unless the head restarts in between.
+- A repeater delays every symbol by just its latency.
+- Offering, sending, cancelling, calibrating, transmitting, listening, reading records, and running a repeater or a head allocate no memory.
 
 ## What's only tested
-- That calibration measures the true path and ends, among other traffic and stray answers, and that a fiber replaced at any tick of one never leaves a head with a wrong pad.
-- That on a steady path, one wrong symbol gives no head a wrong pad, and takes no right one away. Each control code and a random byte are tried on every tick of a calibration or a visit, both ways, in random traffic.
-- That one head beyond the reach costs another no visit and no calibration, with random lengths, lists and rests.
-- The order, tries and times of visits, their turns with your calibrations, and that they take none of your room and leave a right pad alone.
-- That a tally has its head's counts for its span, through damage, cuts, drift and restarts. Random runs are compared with a log of the heads' events.
-- The check of a part's pulses. Its verdicts are compared with what the head fired, through damage, darkness, restarts and drift in one direction.
-- That calibrations and visits end as they should through cancels, within the bound on staleness, and that a head reports a packet that was cancelled midway as dropped just once. Random cancels are compared with a model.
-- That the source has room to note the tick of every trigger that's on its way.
-- The simulation: its tree, its damage, and the merging of branches. Random trees and traffic are compared with a model, while calibrations run.
-- That an old source's triggers fire on time or not at all while a new one's darkness is on its way, and that calibration is right after restarts at random ticks.
-- That rejected and missed triggers and dropped packets are reported, that damage is never reported as a missed trigger, and that events of different ticks come in order.
-- That random noise doesn't alter or invent packets, and that no stream of symbols makes a device panic.
-
-Slices of the wrong sizes are caught at run time, by a panic.
-
-## What damage can get past the checks
-Two wrong symbols within five ticks can make a head fire a trigger that was never sent, so don't let this link be a laser's only interlock.
-- If they're a trigger's start and end, four ticks apart, the three bytes of packet between them fire if they happen to pass the check. One in 4,096 does, such as 131, 3, 131.
-- If two or three of a real trigger's bytes are replaced at random, it passes about one time in 4,096, with another code or wait.
-
-One wrong symbol can cost a calibration or a visit's try, but not a pad, unless it's `dark` or a payload was built for it. Two can give a wrong pad, if they shorten both of the round trips alike.
-
-A damaged packet passes its CRC about one time in 2^32. If a payload quotes a whole packet or calibration message, two wrong symbols can also give that a start and an end, and it's then read as a real one. One is enough if the payload was built around the CRC on purpose, and that can cut a packet short or give a head a wrong pad. So don't send bytes that an attacker chose.
-
-If a packet is cancelled with only its end still to leave, one wrong symbol can supply that, and the head then gets the packet whole. That can be the next symbol, or the next after any triggers, so it may come well after the cancel.
+**That calibration gives a head the right pad is only tested,** and so is that a calibration or a visit ever ends. The sum that turns a round trip into a pad is proved. These are only tested too:
+- On a steady path, one wrong symbol gives no head a wrong pad, and takes no right one away. One head beyond the reach costs another no visit and no calibration.
+- Visits have the order, tries and times that are given above, even through cancels, and leave a right pad alone.
+- A tally has its head's true counts, and the check of a part's pulses agrees with what was fired, through damage, darkness, restarts and drift in one direction.
+- A new source's hold outlasts the old answers from within its reach, and an old source's triggers fire on time or not at all.
+- Rejected and missed triggers and dropped packets are reported as described, and events of different ticks come in order.
+- Random noise doesn't alter or invent packets, and neither it nor dense triggers make a device panic.
+- The simulation agrees with a model, on random trees and traffic.
 
 ## Speed
-bench/main.stet times 125 million ticks, which is one second of the link, on one core of an AMD EPYC.
+The benchmark times 125 million ticks, which is one second of the link, on one core. To run it:
+
+    stet build bench/main.stet -o tmp/bench && tmp/bench
+
+These are the best of five runs on a shared 2 GHz Intel Xeon, where the slowest took up to twice as long.
 
 | Load | Ticks a call | Time |
 |-|-:|-:|
-| A source and a head, with 1500-byte packets and triggers at 100 kHz | 1,250 | 0.05 s |
-| The same, with 64-byte packets and triggers at 1 MHz | 125 | 0.18 s |
-| The same, with nothing but triggers, at 25 MHz | 5 | 1.0 s |
-| The first, a tick at a time | 1 | 2.6 s |
-| The first, through a simulated tree of 8 repeaters and 64 heads | 1,250 | 2.4 s |
+| A source and a head, with 1500-byte packets and triggers at 100 kHz | 1,250 | 0.09 s |
+| The same, with 64 KiB packets | 1,250 | 0.06 s |
+| The same, with 64-byte packets and triggers at 1 MHz | 125 | 0.36 s |
+| The same, with nothing but triggers, at 25 MHz | 5 | 2.1 s |
+| The first, a tick at a time | 1 | 5.3 s |
+| The first, through a simulated tree of 8 repeaters and 64 heads | 1,250 | 5.0 s |
+
+With nothing cached, `stet prove --thorough` takes about five minutes on four of those cores.
+
+## Work on it
+The devices and their formats are in link/, each beside its own tests, and source.stet and head.stet are the places to start. link/proofs/ and proved.stet are only for proofs. Whole links are tested in tests/, where each file begins with what belongs in it. NOTES.md has the rules that a change has to keep.

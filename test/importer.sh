@@ -36,17 +36,22 @@ lens clean
 END
 
 check_example 2 <<END
-143 padded by 81
-292 fired 7
-END
-
-check_example 3 <<END
 true calibrated(Branch { path: 120, pad: 111 }): fired 1 of 1, lost 0
 false no_answer: fired 1 of 1, lost 0
 true calibrated(Branch { path: 100, pad: 131 }): fired 2 of 3, lost 1
 END
 
+check_example 3 <<END
+143 padded by 81
+292 fired 7
+END
+
 check_example 4 <<END
+1
+1 next job
+END
+
+check_example 5 <<END
 cant_tell
 whole
 pulse_lost
@@ -55,8 +60,3 @@ END
 
 # The check that README.md shows is the one that demo/pulse_check.tests tries.
 sed 's|^import laser/|import |' src/main.stet | diff - "$package/demo/pulse_check.stet"
-
-check_example 5 <<END
-1
-1 next job
-END
