@@ -9,7 +9,6 @@
 // An answer to an earlier source can look just like one to this source, or garble it. So no probe
 // leaves until a round trip at its reach has passed since the source's start.
 
-import hint
 import ./message { Kind, Message }
 import ./outbox { Outbox }
 import ./packet { Address }
@@ -188,6 +187,20 @@ internal fn Calibrator.listen(
 
   if not @expects_answer() { return }
   if input.has(garbled) { @repeats.note_garbled() }
+  @hear_all(start, input, errand, edit outbox)
+  if @is_overdue(outbox, start + input.size) { @repeat_or_give_up(errand, edit outbox) }
+}
+
+// Hears each answer in the input, until it expects no more.
+fn Calibrator.hear_all(
+  edit self,
+  start: Int,
+  input: [Symbol],
+  errand: Errand,
+  edit outbox: Outbox,
+) {
+  proved require @expects_answer() and @has_held_back(outbox, start + input.size)
+
   var at: Size = 0
   while at < input.size {
     invariant outbox.has_at_most_a_new_message(old outbox)
@@ -199,8 +212,6 @@ internal fn Calibrator.listen(
     @hear(answer, start + at - 1, errand, edit outbox)
     if not @expects_answer() { return }
   }
-
-  if @is_overdue(outbox, start + input.size) { @repeat_or_give_up(errand, edit outbox) }
 }
 
 fn decode_answer(payload: [u8]) -> Answer? {
@@ -215,7 +226,6 @@ fn decode_answer(payload: [u8]) -> Answer? {
 fn Calibrator.repeat_or_give_up(edit self, errand: Errand, edit outbox: Outbox) {
   proved require outbox.unsent == 0
 
-  hint.no_inline()  // This is rare, and would slow every tick of `listen` if it were inside that.
   if errand is not :abandoned and @repeats.spend() {
     // This head may be the far one, and its late echo mustn't pass for that of the new probe.
     if @stage is :probing { @serial = @serial +% 1 }
@@ -238,7 +248,7 @@ fn Calibrator.round_trip(self, outbox: Outbox, tick: Int) -> Int {
 // Whether the answer to the latest message would have ended before this tick, from within the
 // reach.
 fn Calibrator.is_overdue(self, outbox: Outbox, tick: Int) -> Bool {
-  outbox.unsent == 0 and @round_trip(outbox, tick) > 2 * @reach
+  @expects_answer() and outbox.unsent == 0 and @round_trip(outbox, tick) > 2 * @reach
 }
 
 // Whether an answer that ends on this tick can be to the latest message.
